@@ -1,0 +1,40 @@
+// How far from its own rating a waiting party will look.
+
+// Far more than any real gap in rating, and small enough that sums of these can't overflow.
+pub type Points = Int where 0 <= it <= 1_000_000
+
+pub data Policy {
+  name: Text,
+  start_range: Points,
+  widen_per_minute: Points,
+  max_range: Points? = none,
+  // Whether a party can only be picked for a search that's within its own range too.
+  mutual: Bool = false,
+  quiet: Quiet? = none,
+}
+  where not name.is_blank(), "a policy needs a name",
+    start_range <= (max_range else start_range), "max_range is below start_range"
+
+// Another rate, for when few players are online.
+pub data Quiet { below_online: Size, widen_per_minute: Points }
+
+pub fn Policy.rate(self, online: Size) -> Points {
+  if @quiet is some(quiet) and online < quiet.below_online { return quiet.widen_per_minute }
+  @widen_per_minute
+}
+
+// The range of a party that has waited this many seconds, while this many players are online.
+pub fn Policy.range(self, waited: Size, online: Size) -> Int {
+  claim result >= @start_range and (@max_range is not some(most) or result <= most)
+  claim if waited == 0 { result == @start_range }
+
+  widened = @start_range + @rate(online) * waited / 60
+  min(widened, @max_range else widened)
+}
+
+// Waiting never narrows a search, unless the number of players online changes.
+pub proof fn waiting_never_narrows(policy: Policy, shorter: Size, longer: Size, online: Size) {
+  require shorter <= longer
+
+  claim policy.range(shorter, online) <= policy.range(longer, online)
+}
