@@ -1,0 +1,44 @@
+import ./samples { Format, Sample, party_of }
+
+fn pack_all(parties: [Party], lineup: [Role]) -> List<Placement>? {
+  var borrowed = List<read Party>()
+  for party in parties { borrowed.push(party) }
+  pack(borrowed, Vacancies(lineup))
+}
+
+fn on_side(parties: [Party], placements: [Placement], side: Side) -> List<Party> {
+  placements.filter(placed => placed.side == side).map(placed => parties[placed.at])
+}
+
+test "a solo player is passed over if a party needs the room" {
+  parties = [party_of([0, 1]), party_of([0]), party_of([none, none])]
+  expect pack_all(parties, [0, 1])
+    == [Placement { at: 0, side: :home }, Placement { at: 2, side: :away }]
+}
+
+test "a party isn't split, even if that would make a match" {
+  duo = party_of([none, none])
+  expect pack_all([duo, duo, duo], [0, 1, 1]) is none
+}
+
+test "finds a match whenever there is one, as early in the list as possible" (
+  drawn: [Sample; 7],
+  format: Format,
+) {
+  parties = drawn.map(sample => sample.party())
+  fewest = List.filled_by(parties.size + 1, count => count).find_where(count => {
+    not samples.every_match(parties[..count], format.lineup).is_empty()
+  })
+
+  placements = pack_all(parties, format.lineup) else {
+    expect fewest is none
+    return
+  }
+
+  positions = placements.map(placed => Int(placed.at))
+  expect positions[0] == 0 and Set.of(positions).size == positions.size
+  expect positions.max().map(last => last + 1) == fewest
+  for side in Side.all {
+    expect samples.is_team(on_side(parties, placements, side), format.lineup)
+  }
+}
