@@ -1,0 +1,50 @@
+import ./samples { Format, Sample, party_of }
+import ./team { Role }
+
+fn total(parties: [Party]) -> Int { parties.flat_map(party => party.members).sum(m => m.rating) }
+
+// Evens out these teams, and returns the new ones.
+fn evened(home: [Party], away: [Party], lineup: [Role]) -> (List<Party>, List<Party>) {
+  parties = home + away
+  var borrowed = List<read Party>()
+  for party in parties { borrowed.push(party) }
+  before = List.filled(home.size, Side.home) + List.filled(away.size, Side.away)
+
+  var teams = (List<Party>(), List<Party>())
+  for at, side in even_out(borrowed, before, Vacancies(lineup)) {
+    if side == :home { teams.0.push(parties[at]) } else { teams.1.push(parties[at]) }
+  }
+
+  teams
+}
+
+fn solos(ratings: [Int]) -> List<Party> { ratings.map(rating => party_of([none], rating)) }
+
+test "the best and the worst player team up" {
+  expect evened(solos([2000, 1600]), solos([1400, 1000]), [0, 0])
+    == (solos([2000, 1000]), solos([1600, 1400]))
+}
+
+test "a strong party stays together" {
+  duo = party_of([none, none], 2000)
+  expect evened([duo], solos([1000, 1100]), [0, 0]) == ([duo], solos([1000, 1100]))
+}
+
+test "a match too large to try in full is still made even" {
+  ratings = List.filled_by(64, at => 1000 + at * at)
+  (home, away) = evened(solos(ratings[..32]), solos(ratings[32..]), List.filled(32, 0))
+  expect home.size == 32 and (total(home) - total(away)).abs() < 32
+}
+
+test "no division is more even" (drawn: [Sample; 6], format: Format) {
+  matches = samples.every_match(drawn.map(sample => sample.party()), format.lineup)
+  (first_home, first_away) = matches.first() else return
+  chosen = first_home + first_away
+  smallest_gap = samples.every_match(chosen, format.lineup)
+    .map(((home, away)) => (total(home) - total(away)).abs())
+    .min()
+
+  (home, away) = evened(first_home, first_away, format.lineup)
+  expect samples.is_team(home, format.lineup) and samples.is_team(away, format.lineup)
+  expect (total(home) - total(away)).abs() == smallest_gap
+}
