@@ -1,0 +1,56 @@
+import ./team { Party }
+
+const trios = Settings {
+  accounts: 6,
+  largest_party: 3,
+  newcomer_percent: 0.0,
+  flexible_percent: 0.0,
+  role_popularity: [0.0, 1.0],
+  skill: skill.Model { spread: 300, friend_spread: 100 },
+  ratings: rating.Rules { step: 20, placement_step: 100, placement_games: 1 },
+}
+
+test "every arrival finds players who are offline, however few accounts there are" (
+  seed: u8,
+  has_newcomers: Bool,
+) {
+  var rng = random.new(seed), online = Set<PlayerId>()
+  settings = Settings { ..trios, newcomer_percent: if has_newcomers { 50.0 } else { 0.0 } }
+  var population = Population(settings, edit rng)
+  for size in [1, 3, 2, 2, 1, 3, 1] {
+    before = online.size
+    online.extend(population.gather(size, online, edit rng))
+    expect online.size == before + size and online.all(id => population.players.has(id))
+  }
+}
+
+test "a newcomer replaces a player" {
+  var rng = random.new(1)
+  var population = Population(Settings { ..trios, newcomer_percent: 100.0 }, edit rng)
+  expect population.gather(2, Set(), edit rng) == [PlayerId(7), PlayerId(8)]
+  expect population.players.size == 6
+}
+
+test "a third friend who wants one of two seats offers to play anything" {
+  var rng = random.new(1), population = Population(trios, edit rng)
+  members = population.members(population.gather(3, Set(), edit rng), [0, 1, 1])
+  expect members.map(member => member.role) == [1, 1, none]
+}
+
+fn Population.solo_team(self, id: Int) -> Team {
+  Team { parties: [Party { members: @members([PlayerId(id)], [1]), joined: 0 }], roles: [1] }
+}
+
+test "a result moves each rating by that player's own step" {
+  var rng = random.new(1), population = Population(trios, edit rng)
+  population.record_result(population.solo_team(1), population.solo_team(2))
+  population.record_result(population.solo_team(3), population.solo_team(1))
+  expect [1, 2, 3, 4].map(id => population.players[PlayerId(id)].rating) == [1539, 1450, 1557, 1500]
+}
+
+test "the top talent is reached by the given share of players" {
+  var rng = random.new(1), population = Population(Settings { ..trios, accounts: 300 }, edit rng)
+  percent = each(0, 5, 100)
+  bar = population.top_talent(F64(percent))
+  expect population.players.count((_, player) => player.talent >= bar) == 3 * percent
+}
