@@ -1,0 +1,44 @@
+// Why the example is refused once `from` is replaced by `to`.
+fn refusal(from: Str, to: Str) -> Text {
+  _ = parse(example.replace(from, to)) catch e { return "{e}" }
+  "accepted"
+}
+
+expect parse(example).lineup() == [0, 1, 1, 2, 2]
+
+test "a mistake is reported with its place" {
+  expect refusal("flexible_percent", "flexible")
+    == `line 19: the name at column 3 isn't allowed here. Did you mean flexible_percent?`
+  expect refusal("[560, 360,", "[360,") == `"arrivals[5]": needs 24 hours`
+  expect refusal("[330,", "[-1,") == `"arrivals[0][0]": must be 0 to 1000000`
+  expect refusal("[330,", "[1e999,") == `"arrivals[0][0]": is out of range`
+  expect refusal("[66, 21, 7, 2, 4]", "[0, 0]") == `"party_sizes": needs a weight above 0`
+  expect refusal("[66, 21, 7, 2, 4]", "[1, 1, 1, 1, 1, 1]")
+    == `party_sizes lists a party that's larger than a team`
+  expect refusal(`"per_team": 1`, `"per_team": 0`) == `"roles[0].per_team": must be 1 to 1000`
+  expect refusal(`"per_team": 1`, `"per_team": 997`)
+    == `"roles": a team can have at most 1000 players`
+  expect refusal(`"tank"`, `"damage"`) == `"roles": two roles have the same name`
+  expect refusal(`"fast"`, `"slow"`) == `"policies": two policies have the same name`
+  expect refusal(`"max_range": 200`, `"max_range": 49`)
+    == `"policies[0]": max_range is below start_range`
+  expect refusal(`"friend_spread": 150`, `"friend_spread": 351`)
+    == `"skill": friend_spread is above spread`
+  expect refusal(`"longest": 30`, `"longest": 14`) == `"match_minutes": shortest is above longest`
+}
+
+test "late night may run past midnight" {
+  hours = List.filled_by(24, hour => Int(hour))
+  expect hours.filter(hour => Terms {}.is_late_night(hour)) == [2, 3, 4, 5, 6]
+  overnight = Terms { late_night_from: 22, late_night_until: 2 }
+  expect hours.filter(hour => overnight.is_late_night(hour)) == [0, 1, 22, 23]
+}
+
+expect Terms {}.is_underdog(0.25) and not Terms {}.is_underdog(0.2501)
+
+test "a damaged scenario is read or refused, and never panics" (position: u16, new_byte: u8?) {
+  var source = copy example
+  at = Int(position) % source.size
+  if new_byte is some(byte) { source[at] = byte } else { source.truncate(at) }
+  _ = parse(source) catch _ { return }
+}
