@@ -38,6 +38,10 @@ pub data PlayAgain {
   after_lopsided_loss: Percent = 45.0,
 }
 
+pub fn PlayAgain.after(self, won: Bool, was_underdog: Bool) -> Percent {
+  if won { @after_win } else if was_underdog { @after_lopsided_loss } else { @after_loss }
+}
+
 // What the report means by its words.
 pub data Terms {
   lopsided_percent: FavoritePercent = 75.0,

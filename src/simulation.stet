@@ -1,0 +1,198 @@
+// Plays one policy through a scenario, an hour at a time. Times are in seconds from the start of
+// the first Monday.
+import random
+import ./arrivals { Arrival, seconds_per_hour }
+import ./lobby { Lobby, MatchId, SearchId }
+import ./matchmaker
+import ./packing { Side }
+import ./policy { Policy }
+import ./population { Population }
+import ./scenario { Scenario }
+import ./team { Party, PlayerId, Role, Team }
+
+// One party's time in the queue, and what came of it. `standings` is in the order of its members.
+pub data Search { party: Party, standings: List<Standing>, ended: Int, outcome: Outcome }
+pub data Standing { is_newcomer: Bool, is_top: Bool }
+pub type Outcome = played(Game) | gave_up | still_waiting
+
+// A match as one party saw it. `win_chance` and `skill_gap` go by hidden skill.
+pub data Game {
+  id: MatchId,
+  side: Side,
+  roles: List<Role>,
+  ends: Int,
+  win_chance: F64,
+  skill_gap: F64,
+  won: Bool,
+}
+
+// The searches that ended in an hour, and how many players were online on average.
+pub data Hour { searches: List<Search>, online: F64 }
+
+type Event =
+  | arrive(Arrival)
+  | lose_patience(SearchId)
+  | finish(id: MatchId, home_chance: F64, home_won: Bool)
+
+// `order` keeps events that fall in the same second in the order that they were planned.
+type Planned { at: Int, order: Int, event: Event }
+
+fn is_sooner(a: Planned, b: Planned) -> Bool { (a.at, a.order) < (b.at, b.order) }
+
+pub type Simulation {
+  scenario: read Scenario,
+  policy: read Policy,
+  population: Population,
+  top_talent: F64,
+  lobby: Lobby,
+  // Arrivals have their own generator, so that nothing a policy does can change them.
+  arrivals_rng: random.Rng,
+  games_rng: random.Rng,
+  // A party keeps its patience until it goes offline. It's filed under its first member.
+  patience: Map<PlayerId, Int> = Map(),
+  agenda: Heap<Planned> = Heap(),
+  events_planned: Int = 0,
+  now: Int = 0,
+  ended: List<Search> = [],
+}
+
+pub fn Simulation.new(scenario: Scenario, policy: Policy, seed: Int) -> Simulation {
+  var population_rng = random.stream(seed, 0)
+  population = Population(scenario.population_settings(), edit population_rng)
+  Simulation {
+    scenario,
+    policy,
+    top_talent: population.top_talent(scenario.terms.top_percent),
+    population,
+    lobby: Lobby(scenario.lineup()),
+    arrivals_rng: random.stream(seed, 1),
+    games_rng: random.stream(seed, 2),
+  }
+}
+
+// With no ports, nothing but the scenario and the seed can affect a run.
+pub fn Simulation.play_hour(edit self) -> Hour uses nothing {
+  arriving = arrivals.during(
+    @now / seconds_per_hour,
+    @scenario.arrivals,
+    @scenario.party_sizes,
+    @scenario.patience,
+    edit @arrivals_rng,
+  )
+
+  for arrival in arriving { @plan(arrival.at, :arrive(arrival)) }
+
+  var seconds_online = 0
+  for _ in 0..seconds_per_hour {
+    while @next_due() is some(event) { @handle(event) }
+    if @now % @scenario.search_every_seconds == 0 { @start_matches() }
+    seconds_online += @lobby.online.size
+    @now += 1
+  }
+
+  Hour { searches: replace(edit @ended, []), online: F64(seconds_online) / F64(seconds_per_hour) }
+}
+
+// The searches that haven't ended, with their waits so far.
+pub fn Simulation.unfinished(self) -> List<Search> {
+  @lobby.queue.map((_, party) => @search(party, :still_waiting))
+}
+
+fn Simulation.plan(edit self, at: Int, event: Event) {
+  @events_planned += 1
+  @agenda.push(Planned { at, order: @events_planned, event }, is_sooner)
+}
+
+fn Simulation.next_due(edit self) -> Event? {
+  if (try @agenda.peek()).at > @now { return none }
+  @agenda.pop(is_sooner)?.event
+}
+
+fn Simulation.handle(edit self, event: Event) {
+  match event {
+    :arrive(arrival) => {
+      var rng = random.new(arrival.seed)
+      @queue_up(@population.gather(arrival.size, @lobby.online, edit rng), arrival.patience)
+    }
+    :lose_patience(id) => {
+      party = @lobby.give_up(id) else return  // It found a match in time.
+      _ = @take_patience(party)
+      @ended.push(@search(party, :gave_up))
+    }
+    :finish(id, home_chance, home_won) => {
+      game = @lobby.finish(id) else panic("a match finishes once")
+      if home_won {
+        @population.record_result(winners: game.home, losers: game.away)
+      } else {
+        @population.record_result(winners: game.away, losers: game.home)
+      }
+
+      @queue_again_or_leave(game.home, home_chance, home_won)
+      @queue_again_or_leave(game.away, 1.0 - home_chance, not home_won)
+    }
+  }
+}
+
+fn Simulation.queue_up(edit self, players: [PlayerId], patience: Int) {
+  party = Party { members: @population.members(players, @lobby.lineup), joined: @now }
+  id = @lobby.join(party) catch _ { panic("only players who are offline join the queue") }
+  @patience[players[0]] = patience
+  @plan(@now + patience, :lose_patience(id))
+}
+
+fn Simulation.take_patience(edit self, party: Party) -> Int {
+  @patience.swap_remove(party.members[0].player) else panic("it was filed when the party queued")
+}
+
+fn Simulation.start_matches(edit self) {
+  proposals = matchmaker.propose(@lobby.queue, @lobby.lineup, @policy, @now, @lobby.online.size)
+  for proposal in proposals {
+    id = @lobby.start(proposal)
+    teams = @lobby.matches[id]
+    odds = @population.odds(teams)
+    home_won = @games_rng.chance(odds.home_chance)
+    minutes = @scenario.match_minutes
+    ends = @now + @games_rng.between(60 * minutes.shortest, 60 * minutes.longest)
+
+    for side in Side.all {
+      is_home = side == :home
+      players = if is_home { teams.home } else { teams.away }
+      var first_seat = 0
+      for party in players.parties {
+        game = Game {
+          id,
+          side,
+          roles: players.roles[first_seat..first_seat + party.members.size],
+          ends,
+          win_chance: if is_home { odds.home_chance } else { 1.0 - odds.home_chance },
+          skill_gap: odds.skill_gap,
+          won: home_won == is_home,
+        }
+
+        @ended.push(@search(party, :played(game)))
+        first_seat += party.members.size
+      }
+    }
+
+    @plan(ends, :finish(id, odds.home_chance, home_won))
+  }
+}
+
+fn Simulation.queue_again_or_leave(edit self, side: Team, win_chance: F64, won: Bool) {
+  percent_again = @scenario.play_again_percent.after(won, @scenario.terms.is_underdog(win_chance))
+  for party in side.parties {
+    patience = @take_patience(party)
+    if @games_rng.chance(percent_again / 100.0) {
+      @queue_up(party.members.map(member => member.player), patience)
+    }
+  }
+}
+
+fn Simulation.search(self, party: Party, take outcome: Outcome) -> Search {
+  standings = party.members.map(member => Standing {
+    is_newcomer: @population.players[member.player].games_played < @scenario.terms.newcomer_games,
+    is_top: @population.skill(member.player) >= @top_talent,
+  })
+
+  Search { party, standings, ended: @now, outcome }
+}

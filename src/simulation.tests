@@ -1,0 +1,136 @@
+import ./rating
+import ./scenario { PlayAgain, TeamRole }
+import ./skill
+
+// The example, with few enough accounts that the same players keep coming back.
+fn small_scenario() -> Scenario {
+  Scenario { ..scenario.parse(scenario.example), accounts: 100 }
+}
+
+fn play(given: Scenario, policy_at: Int, seed: Int, hours: Int = 4) -> List<Search> {
+  var simulation = Simulation(given, given.policies[policy_at], seed), searches = List<Search>()
+  for _ in 0..hours { searches.append(simulation.play_hour().searches) }
+  searches + simulation.unfinished()
+}
+
+// Checks the record of a run against the rules, without the lobby's help.
+fn audit(searches: [Search], roles: [TeamRole]) {
+  var free_at = Map<PlayerId, Int>(), seats = Map<MatchId, List<(Side, Role)>>()
+  for search in searches {
+    expect search.party.joined <= search.ended
+    for at, member in search.party.members {
+      expect (free_at.get(member.player) else 0) <= search.party.joined
+      free_at[member.player] = search.ended
+      :played(game) = search.outcome else continue
+      free_at[member.player] = game.ends
+      expect member.role is none or member.role == game.roles[at]
+      seats.get_or_insert(game.id, []).push((game.side, game.roles[at]))
+    }
+  }
+
+  expect seats.size > 0
+  for _, taken in seats {
+    for role, wanted in roles {
+      for side in Side.all {
+        expect taken.count(seat => seat == (side, role)) == wanted.per_team
+      }
+    }
+  }
+}
+
+test "under each policy, matches are full and nobody is in two places" {
+  given = small_scenario()
+  audit(play(given, each(0..5), seed: each(1, 2)), given.roles)
+}
+
+test "a seed gives the same run each time, and another seed doesn't" {
+  given = small_scenario()
+  expect play(given, 1, seed: 7) == play(given, 1, seed: 7)
+  expect play(given, 1, seed: 7) != play(given, 1, seed: 8)
+}
+
+test "every policy meets the same arrivals, and records each search once" {
+  never_again = PlayAgain { after_win: 0.0, after_loss: 0.0, after_lopsided_loss: 0.0 }
+  given = Scenario { ..small_scenario(), play_again_percent: never_again }
+  var rng = random.stream(3, 1), arrived = List<Arrival>()
+  for hour in 0..4 {
+    arrived.append(
+      arrivals.during(hour, given.arrivals, given.party_sizes, given.patience, edit rng)
+    )
+  }
+
+  searches = play(given, each(0..5), seed: 3)
+  expect searches.map(search => (search.party.joined, search.party.members.size)).sorted()
+    == arrived.map(arrival => (arrival.at, Int(arrival.size))).sorted()
+}
+
+// Who was matched with whom, and when, leaving out all that hidden skill decides.
+fn pairings(searches: [Search]) -> List<(Party, Int, (MatchId, Side)?)> {
+  searches.map(search => {
+    place = if search.outcome is :played(game) { some((game.id, game.side)) } else { none }
+    (search.party, search.ended, place)
+  })
+}
+
+test "if results move neither ratings nor players, hidden skill makes no difference to matches" {
+  unmoved = Scenario {
+    ..small_scenario(),
+    ratings: rating.Rules { step: 0, placement_step: 0 },
+    play_again_percent: PlayAgain { after_win: 70.0, after_loss: 70.0, after_lopsided_loss: 70.0 },
+  }
+
+  all_equal = Scenario { ..unmoved, skill: skill.Model { spread: 0, friend_spread: 0 } }
+  expect pairings(play(unmoved, 1, seed: 1)) == pairings(play(all_equal, 1, seed: 1))
+  expect play(unmoved, 1, seed: 1) != play(all_equal, 1, seed: 1)
+}
+
+test "a party that can't be matched waits as long as its patience, and no longer" {
+  patience = arrivals.Patience { typical_seconds: 200, spread: 1.0 }
+  searches = play(Scenario { ..small_scenario(), party_sizes: [0.0, 1.0], patience }, 4, seed: 1)
+  expect searches.size > 100
+  for search in searches {
+    expect search.ended == min(search.party.joined + 200, 4 * 3600)
+    expect search.outcome == if search.ended < 4 * 3600 { :gave_up } else { :still_waiting }
+  }
+}
+
+test "whether a party plays again depends on how its game went" {
+  kind = each(0..3)
+  play_again_percent = PlayAgain {
+    after_win: if kind == 0 { 100.0 } else { 0.0 },
+    after_loss: if kind == 1 { 100.0 } else { 0.0 },
+    after_lopsided_loss: if kind == 2 { 100.0 } else { 0.0 },
+  }
+
+  searches = play(Scenario { ..small_scenario(), accounts: 5000, play_again_percent }, 4, seed: 1)
+  joins = Set.of(searches.map(search => (search.party.joined, players_of(search))))
+  for search in searches {
+    :played(game) = search.outcome else continue
+    if game.ends >= 4 * 3600 { continue }
+    how_it_went = if game.won { 0 } else if game.win_chance > 0.25 { 1 } else { 2 }
+    expect joins.has((game.ends, players_of(search))) == (how_it_went == kind)
+  }
+}
+
+fn players_of(search: Search) -> List<PlayerId> {
+  search.party.members.map(member => member.player)
+}
+
+test "favorites win as often as their odds say, and the best players climb" {
+  given = Scenario { ..small_scenario(), accounts: 1000, party_sizes: [1.0] }
+  var favored = 0.0, expected_wins = 0.0, wins = 0.0, top_ratings = List<Int>()
+  for search in play(given, 4, seed: 1, hours: 48) {
+    :played(game) = search.outcome else continue
+    if search.standings[0].is_top and search.ended > 40 * 3600 {
+      top_ratings.push(search.party.rating())
+    }
+
+    if game.win_chance <= 0.5 { continue }
+    favored += 1.0
+    expected_wins += game.win_chance
+    if game.won { wins += 1.0 }
+  }
+
+  expect expected_wins / favored > 0.6 and (wins - expected_wins).abs() / favored < 0.02
+  expect top_ratings.sum() / top_ratings.size > 1700
+}
