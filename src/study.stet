@@ -1,0 +1,82 @@
+// Plays whole weeks under each policy, and sorts what happened by who it happened to.
+import parallel
+import ./arrivals { hours_per_day, hours_per_week, seconds_per_hour }
+import ./policy { Policy }
+import ./scenario { Scenario, Terms }
+import ./simulation { Outcome, Search, Simulation, Standing }
+import ./tally { Tally, Verdict }
+
+pub type Weeks = Int where 1 <= it <= 10_000
+pub type WarmUpWeeks = Int where 0 <= it <= 10_000
+
+// Everyone starts unrated, so the first weeks are played only to let ratings settle.
+pub data Run { seed: Int, weeks: Weeks, warm_up: WarmUpWeeks }
+
+pub table Group      | title: Str {
+  everyone           | "Everyone"
+  newcomers          | "Newcomers"
+  top_players        | "Top players"
+  late_night         | "Late night"
+  late_night_parties | "Late-night parties"
+}
+
+pub type Results { pub readonly policy: Policy, by_group: List<Tally> }
+
+pub fn Results.of_group(self, group: Group) -> read Tally { @by_group[Int(group)] }
+
+pub fn compare(scenario: Scenario, run: Run) -> List<Results> {
+  parallel.map(scenario.policies, policy => measure(scenario, policy, run))
+}
+
+fn measure(scenario: Scenario, policy: Policy, run: Run) -> Results {
+  var results = Results.new(policy)
+  play(scenario, policy, run, searches => {
+    for search in searches { results.add(search, scenario.terms) }
+  })
+
+  results
+}
+
+// Passes on each search that ends after the warm-up, and lastly those that haven't ended.
+pub fn play<E>(scenario: Scenario, policy: Policy, run: Run, handle: fn([Search]) fails E) {
+  var simulation = Simulation(scenario, policy, run.seed)
+  for _ in 0..run.warm_up * hours_per_week { _ = simulation.play_hour() }
+  for _ in 0..run.weeks * hours_per_week { handle(simulation.play_hour().searches) }
+  handle(simulation.unfinished())
+}
+
+fn Results.new(policy: Policy) -> Results {
+  Results { policy, by_group: List.filled(Group.all.size, Tally()) }
+}
+
+fn Results.add(edit self, search: Search, terms: Terms) {
+  waited = search.ended - search.party.joined
+  verdict = judge(search.outcome, terms)
+  skill_gap = if search.outcome is :played(game) { game.skill_gap } else { 0.0 }
+  is_late = terms.is_late_night(search.party.joined / seconds_per_hour % hours_per_day)
+  for standing in search.standings {
+    for group in Group.all {
+      if not group.has(standing, is_late, search.party.members.size) { continue }
+      @by_group[Int(group)].add(waited, verdict, skill_gap)
+    }
+  }
+}
+
+fn Group.has(self, player: Standing, is_late: Bool, party_size: Size) -> Bool {
+  match self {
+    :everyone => true
+    :newcomers => player.is_newcomer
+    :top_players => player.is_top
+    :late_night => is_late
+    :late_night_parties => is_late and party_size > 1
+  }
+}
+
+fn judge(outcome: Outcome, terms: Terms) -> Verdict {
+  match outcome {
+    :gave_up | :still_waiting => :no_match
+    :played(game) if terms.is_underdog(game.win_chance) => :outmatched
+    :played(game) if terms.is_underdog(1.0 - game.win_chance) => :favored
+    :played(_) => :fair
+  }
+}

@@ -1,0 +1,44 @@
+import ./lobby { MatchId }
+import ./samples { party_of }
+import ./simulation { Game }
+
+const any_policy = Policy { name: "any", start_range: 0, widen_per_minute: 0 }
+const regular = Standing { is_newcomer: false, is_top: false }
+
+fn played(win_chance: F64) -> Outcome {
+  :played(Game {
+    id: MatchId(1),
+    side: :home,
+    roles: [],
+    ends: 0,
+    win_chance,
+    skill_gap: 0.0,
+    won: true,
+  })
+}
+
+fn search_of(standings: [Standing], joined: Int) -> Search {
+  party = party_of(List.filled(standings.size, none), joined: joined)
+  Search { party, standings, ended: joined + 120, outcome: played(0.5) }
+}
+
+// How many searches each group gains from this one.
+fn counts(search: Search) -> List<Int> {
+  var results = Results.new(any_policy)
+  results.add(search, Terms {})
+  Group.all.map(group => results.of_group(group).searches)
+}
+
+test "each player counts in their own groups, by the hour that they joined" {
+  newcomer = Standing { ..regular, is_newcomer: true }
+  star = Standing { ..regular, is_top: true }
+  expect counts(search_of([newcomer, star, star], joined: 2 * 3600 - 1)) == [3, 1, 2, 0, 0]
+  expect counts(search_of([regular], joined: 26 * 3600)) == [1, 0, 0, 1, 0]
+  expect counts(search_of([regular, newcomer], joined: 7 * 3600 - 1)) == [2, 1, 0, 2, 2]
+}
+
+test "a game is lopsided by its odds, whoever won" {
+  expect [0.0, 0.25, 0.26, 0.74, 0.75, 1.0].map(chance => judge(played(chance), Terms {}))
+    == [:outmatched, :outmatched, :fair, :fair, :favored, :favored]
+  expect judge(each(:gave_up, :still_waiting), Terms {}) == :no_match
+}
