@@ -1,10 +1,39 @@
 // These tests run the real main on a simulated machine.
-import server/scenarios { run_command }
+import server/scenarios { CommandResult, run_command }
 
-fn with_tool(scene: fn()) { scenarios.run(main, autostart: false, scene) }
+const one_week = "--weeks 1 --warm-up 0"
+
+// Evenly matched players, who arrive only at 03:00 and at noon and play one duel each. Ratings
+// never move, so every game is fair and a policy makes no difference.
+const duels: Str = embed "../test/data/duels.json"
+const duels_report: Str = embed "../test/data/duels.out"
+
+fn with_tool(scene: fn()) {
+  files = [("duels.json", duels.bytes), ("broken.json", `{"accounts": 0}`.bytes)]
+  scenarios.run(main, autostart: false, files: files, scene)
+}
+
+fn refused(message: Str) -> CommandResult {
+  CommandResult { exit_code: 2, stderr: "quiet-hours: {message}\n" }
+}
 
 test "the example is a scenario" with scenarios {
   with_tool(() => {
     expect scenario.parse(run_command("example").stdout).policies.size == 5
+  })
+}
+
+test "compare reports each group" with scenarios {
+  with_tool(() => {
+    expect run_command("compare duels.json {one_week}") == CommandResult { stdout: duels_report }
+  })
+}
+
+test "bad input exits with 2" with scenarios {
+  with_tool(() => {
+    expect run_command("compare missing.json") == refused(`"missing.json": no such file or folder`)
+    expect run_command("compare broken.json")
+      == refused(`broken.json: "accounts": must be 1 to 10000000`)
+    expect run_command("compare duels.json --weeks 0").exit_code == 2
   })
 }

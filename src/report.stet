@@ -1,0 +1,82 @@
+// The comparison, as text for a terminal.
+import unicode
+import ./scenario { Terms }
+import ./study { Group, Results, Run }
+
+const legend = """
+  searches    one for each player, each time that they join the queue
+  wait        minutes and seconds in the queue, whether or not it ended in a match
+  no match    searches that were given up, or still waiting at the end
+  lopsided    games whose favorite had at least the chance given above, by hidden skill
+  outmatched  games that were lopsided against this player
+  skill gap   from a game's best player to its worst, in rating points, on average
+  fair game   searches that ended in a game that wasn't lopsided
+  """
+
+pub fn text(compared: [Results], terms: Terms, run: Run) -> Text {
+  var sections: List<Text> = [heading(terms, run)]
+  for group in Group.all { sections.push(group_table(compared, group, terms)) }
+  sections.push("{legend}\n")
+  sections.join("\n")
+}
+
+fn heading(terms: Terms, run: Run) -> Text {
+  "{run.weeks.with_noun("week", "weeks")} after {run.warm_up} of warm-up, with seed {run.seed}. "
+    + "A game is lopsided from a {terms.lopsided_percent}% chance.\n"
+}
+
+fn group_table(compared: [Results], group: Group, terms: Terms) -> Text {
+  var rows: List<List<Text>> = [
+    [
+      "policy", "searches", "median wait", "90% wait", "no match", "lopsided", "outmatched",
+      "skill gap", "fair game",
+    ],
+  ]
+
+  for results in compared {
+    tally = results.of_group(group)
+    rows.push([
+      results.policy.name,
+      tally.searches.with_commas(),
+      duration(tally.wait(50)),
+      duration(tally.wait(90)),
+      percent(tally.no_match_percent()),
+      percent(tally.lopsided_percent()),
+      percent(tally.outmatched_percent()),
+      whole(tally.skill_gap()),
+      percent(tally.fair_percent()),
+    ])
+  }
+
+  "{group.title}{definition(group, terms)}\n{aligned(rows)}"
+}
+
+fn definition(group: Group, terms: Terms) -> Text {
+  hours = "queuing from {clock(terms.late_night_from)} to {clock(terms.late_night_until)}"
+  match group {
+    :everyone => ""
+    :newcomers => " (in their first {terms.newcomer_games.with_noun("game", "games")})"
+    :top_players => " (the best {terms.top_percent}% by hidden skill)"
+    :late_night => " (anyone {hours})"
+    :late_night_parties => " (two or more, {hours})"
+  }
+}
+
+// The first column is a label, and the rest are numbers.
+fn aligned(rows: [List<Text>]) -> Text {
+  unicode.format_table(rows, List.filled_by(rows[0].size, at => if at == 0 {
+    unicode.Align.left
+  } else {
+    :right
+  }))
+}
+
+fn clock(hour: Int) -> Text { "{hour.zero_pad(2)}:00" }
+
+// A dash stands for a figure that has nothing to measure.
+fn duration(seconds: Int?) -> Text { seconds.map(s => "{s / 60}:{(s % 60).zero_pad(2)}") else "-" }
+fn percent(share: F64?) -> Text { share.map(value => "{value.to_fixed(1)}%") else "-" }
+fn whole(number: F64?) -> Text { number.map(value => value.to_fixed(0)) else "-" }
+
+expect [5, 60, 3725].map(seconds => duration(seconds)) == ["0:05", "1:00", "62:05"]
+expect percent(12.34) == "12.3%" and percent(none) == "-"
