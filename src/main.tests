@@ -1,5 +1,5 @@
 // These tests run the real main on a simulated machine.
-import server/scenarios { CommandResult, run_command }
+import server/scenarios { CommandResult, run_command, write_file }
 
 const one_week = "--weeks 1 --warm-up 0"
 
@@ -35,5 +35,31 @@ test "bad input exits with 2" with scenarios {
     expect run_command("compare broken.json")
       == refused(`broken.json: "accounts": must be 1 to 10000000`)
     expect run_command("compare duels.json --weeks 0").exit_code == 2
+  })
+}
+
+// The first line of the report that draws a conclusion, when the duels have these policies.
+fn conclusion_with(policies: Str) -> Text? {
+  (before, _) = duels.cut_text(`"policies"`)
+  write_file(
+    "policies.json",
+    "{before}\"policies\": [{policies}] }".replace(
+      `"ratings": { "step": 0, "placement_step": 0 },`,
+      "",
+    ),
+  )
+  run_command("compare policies.json {one_week}").stdout
+    .lines()
+    .first_where(line => line.starts_with("Most"))
+}
+
+test "compare names the best policy, and any that are as good" with scenarios {
+  with_tool(() => {
+    exact = `{ "name": "exact", "start_range": 0, "widen_per_minute": 0 }`
+    open = `{ "name": "open", "start_range": 9999, "widen_per_minute": 0 }`
+    expect conclusion_with("{exact}, {open}") == "Most fair games: open."
+    expect conclusion_with("{exact}, {open}, {open.replace("open", "twin")}")
+      == "Most fair games: open. Too close to call: twin."
+    expect conclusion_with(open) is none
   })
 }

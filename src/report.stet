@@ -1,7 +1,9 @@
 // The comparison, as text for a terminal.
+import printf
 import unicode
 import ./scenario { Terms }
 import ./study { Group, Results, Run }
+import ./tally { Tally }
 
 const legend = """
   searches    one for each player, each time that they join the queue
@@ -11,6 +13,7 @@ const legend = """
   outmatched  games that were lopsided against this player
   skill gap   from a game's best player to its worst, in rating points, on average
   fair game   searches that ended in a game that wasn't lopsided
+  margin      how far luck may have moved that share, judging by how much the days differed
   """
 
 pub fn text(compared: [Results], terms: Terms, run: Run) -> Text {
@@ -29,7 +32,7 @@ fn group_table(compared: [Results], group: Group, terms: Terms) -> Text {
   var rows: List<List<Text>> = [
     [
       "policy", "searches", "median wait", "90% wait", "no match", "lopsided", "outmatched",
-      "skill gap", "fair game",
+      "skill gap", "fair game", "margin",
     ],
   ]
 
@@ -45,10 +48,31 @@ fn group_table(compared: [Results], group: Group, terms: Terms) -> Text {
       percent(tally.outmatched_percent()),
       whole(tally.skill_gap()),
       percent(tally.fair_percent()),
+      tally.fair_margin().map(margin => "±{margin.to_fixed(1)}") else "-",
     ])
   }
 
-  "{group.title}{definition(group, terms)}\n{aligned(rows)}"
+  "{group.title}{definition(group, terms)}\n{aligned(rows)}{conclusion(compared, group)}"
+}
+
+type Share { name: Text, tally: Tally, percent: F64 }
+
+// A policy can only win by both finding matches in time and keeping them even.
+fn conclusion(compared: [Results], group: Group) -> Text {
+  if compared.size < 2 { return "" }
+  shares = compared.filter_map(results => {
+    tally = results.of_group(group)
+    Share { name: results.policy.name, tally, percent: try tally.fair_percent() }
+  })
+
+  best = shares.max_by(share => share.percent) else return ""
+  if best.tally.fair == 0 { return "No policy found a fair game.\n" }
+
+  close = shares
+    .filter(share => share.name != best.name and not best.tally.clearly_beats(share.tally))
+    .map(share => share.name)
+  doubt = if close.is_empty() { "" } else { " Too close to call: {close.join(", ")}." }
+  printf.replace_control_chars("Most fair games: {best.name}.{doubt}") + "\n"
 }
 
 fn definition(group: Group, terms: Terms) -> Text {

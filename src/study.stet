@@ -53,11 +53,13 @@ fn Results.add(edit self, search: Search, terms: Terms) {
   waited = search.ended - search.party.joined
   verdict = judge(search.outcome, terms)
   skill_gap = if search.outcome is :played(game) { game.skill_gap } else { 0.0 }
-  is_late = terms.is_late_night(search.party.joined / seconds_per_hour % hours_per_day)
+  hours = search.party.joined / seconds_per_hour
+  (day, hour) = (hours / hours_per_day, hours % hours_per_day)
+  is_late = terms.is_late_night(hour)
   for standing in search.standings {
     for group in Group.all {
       if not group.has(standing, is_late, search.party.members.size) { continue }
-      @by_group[Int(group)].add(waited, verdict, skill_gap)
+      @by_group[Int(group)].add(day, waited, verdict, skill_gap)
     }
   }
 }

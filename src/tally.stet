@@ -3,6 +3,8 @@
 // How a search turned out for the player. A lopsided game is `outmatched` for the weaker team.
 pub type Verdict = no_match | fair | favored | outmatched
 
+type Day { searches: Int = 0, fair: Int = 0 }
+
 pub type Tally {
   pub readonly searches: Int = 0,
   pub readonly no_match: Int = 0,
@@ -12,6 +14,7 @@ pub type Tally {
   // How many searches took each number of seconds.
   waits: Map<Int, Int> = Map(),
   skill_gaps: F64 = 0.0,
+  days: Map<Int, Day> = Map(),
 }
   // Every search has one verdict and one wait, even if it found no match.
   claim @searches == @no_match + @fair + @favored + @outmatched
@@ -20,7 +23,7 @@ pub type Tally {
 pub fn Tally.new() -> Tally { Tally {} }
 
 // `skill_gap` is 0 if there was no match.
-pub fn Tally.add(edit self, waited: Int, verdict: Verdict, skill_gap: F64) {
+pub fn Tally.add(edit self, day: Int, waited: Int, verdict: Verdict, skill_gap: F64) {
   claim @searches == old @searches + 1
 
   @searches += 1
@@ -32,6 +35,10 @@ pub fn Tally.add(edit self, waited: Int, verdict: Verdict, skill_gap: F64) {
     :favored => @favored += 1
     :outmatched => @outmatched += 1
   }
+
+  edit today = @days.get_or_insert(day, Day {})
+  today.searches += 1
+  if verdict == :fair { today.fair += 1 }
 }
 
 // The shortest time within which this percentage of searches ended. These figures are all none if
@@ -62,3 +69,19 @@ pub fn Tally.fair_percent(self) -> F64? { percent_of(@fair, @searches) }
 pub fn Tally.lopsided_percent(self) -> F64? { percent_of(@favored + @outmatched, @games()) }
 pub fn Tally.outmatched_percent(self) -> F64? { percent_of(@outmatched, @games()) }
 pub fn Tally.skill_gap(self) -> F64? { ratio(@skill_gaps, @games()) }
+
+// Two standard errors of `fair_percent`. The players in a match share its verdict, so this treats
+// days as the independent samples, and not searches. It takes two days to tell.
+pub fn Tally.fair_margin(self) -> F64? {
+  if @days.size < 2 { return none }
+  share = F64(@fair) / F64(@searches)
+  squares = @days.values().sum(day => (F64(day.fair) - share * F64(day.searches)).powi(2))
+  200.0 * (squares * F64(@days.size) / F64(@days.size - 1)).sqrt() / F64(@searches)
+}
+
+// Whether this has a larger share of fair games than `other`, by more than luck would explain.
+pub fn Tally.clearly_beats(self, other: Tally) -> Bool {
+  (some(share), some(other_share)) = (@fair_percent(), other.fair_percent()) else return false
+  (some(margin), some(other_margin)) = (@fair_margin(), other.fair_margin()) else return false
+  share - other_share > margin.hypot(other_margin)
+}

@@ -1,10 +1,10 @@
 test "waits include searches that found no match, and shares of games don't" {
   var tally = Tally()
-  tally.add(600, :no_match, 0.0)
-  tally.add(10, :fair, 100.0)
-  tally.add(30, :fair, 200.0)
-  tally.add(20, :favored, 300.0)
-  tally.add(20, :outmatched, 600.0)
+  tally.add(0, 600, :no_match, 0.0)
+  tally.add(0, 10, :fair, 100.0)
+  tally.add(0, 30, :fair, 200.0)
+  tally.add(0, 20, :favored, 300.0)
+  tally.add(0, 20, :outmatched, 600.0)
   expect (tally.wait(50), tally.wait(80), tally.wait(90)) == (20, 30, 600)
   expect (tally.no_match_percent(), tally.fair_percent()) == (20.0, 40.0)
   expect (tally.lopsided_percent(), tally.outmatched_percent()) == (50.0, 25.0)
@@ -14,14 +14,39 @@ test "waits include searches that found no match, and shares of games don't" {
 test "with no games, there's no share of lopsided ones" {
   var tally = Tally()
   expect tally.wait(50) is none and tally.fair_percent() is none
-  tally.add(5, :no_match, 0.0)
+  tally.add(0, 5, :no_match, 0.0)
   expect tally.lopsided_percent() is none and tally.fair_percent() == 0.0
 }
 
 test "a percentile is the wait at that rank" (waits: List<u8>) {
   var tally = Tally()
-  for waited in waits { tally.add(waited, :fair, 0.0) }
+  for waited in waits { tally.add(0, waited, :fair, 0.0) }
   percent = each(50, 90)
   rank = (percent * waits.size).ceil_div(100)
   expect tally.wait(percent) == waits.sorted().get(rank - 1).map(waited => Int(waited))
+}
+
+// Each day has 100 searches, of which this many are fair.
+fn tally_of(fair_by_day: [Int]) -> Tally {
+  var tally = Tally()
+  for day, fair in fair_by_day {
+    for search in 0..100 {
+      tally.add(day, 0, if search < fair { :fair } else { :no_match }, 0.0)
+    }
+  }
+
+  tally
+}
+
+test "the margin comes from how much the days differ" {
+  expect tally_of([40, 60]).fair_margin() == 20.0
+  expect tally_of([50, 50]).fair_margin() == 0.0
+  expect tally_of([50]).fair_margin() is none
+}
+
+test "a lead is clear only if it's larger than the margins" {
+  expect tally_of([80, 82]).clearly_beats(tally_of([50, 52]))
+  expect not tally_of([50, 52]).clearly_beats(tally_of([80, 82]))
+  expect not tally_of([40, 80]).clearly_beats(tally_of([50, 52]))
+  expect not tally_of([100]).clearly_beats(tally_of([0]))
 }
