@@ -1,6 +1,7 @@
 // The comparison, as text for a terminal.
 import printf
 import unicode
+import ./arrivals { hours_per_day }
 import ./scenario { Terms }
 import ./study { Group, Results, Run }
 import ./tally { Tally }
@@ -14,11 +15,13 @@ const legend = """
   skill gap   from a game's best player to its worst, in rating points, on average
   fair game   searches that ended in a game that wasn't lopsided
   margin      how far luck may have moved that share, judging by how much the days differed
+  online      players in the queue or in a match, on average over the days and the policies
   """
 
 pub fn text(compared: [Results], terms: Terms, run: Run) -> Text {
   var sections: List<Text> = [heading(terms, run)]
   for group in Group.all { sections.push(group_table(compared, group, terms)) }
+  sections.push(hourly_table(compared))
   sections.push("{legend}\n")
   sections.join("\n")
 }
@@ -86,6 +89,25 @@ fn definition(group: Group, terms: Terms) -> Text {
   }
 }
 
+fn hourly_table(compared: [Results]) -> Text {
+  var rows: List<List<Text>> = [["hour", "online"]]
+  rows[0].append(compared.map(results => results.policy.name))
+  for hour in 0..hours_per_day {
+    online = compared.sum(results => results.online[hour]) / F64(compared.size)
+    var row: List<Text> = [clock(hour), whole(online)]
+    for results in compared {
+      tally = results.by_hour[hour]
+      row.push(
+        "{duration(tally.wait(90))} {percent(tally.lopsided_percent(), places: 0).pad_start(4)}"
+      )
+    }
+
+    rows.push(row)
+  }
+
+  "Hour by hour (the 90% wait, and the share of games that were lopsided)\n{aligned(rows)}"
+}
+
 // The first column is a label, and the rest are numbers.
 fn aligned(rows: [List<Text>]) -> Text {
   unicode.format_table(rows, List.filled_by(rows[0].size, at => if at == 0 {
@@ -99,7 +121,11 @@ fn clock(hour: Int) -> Text { "{hour.zero_pad(2)}:00" }
 
 // A dash stands for a figure that has nothing to measure.
 fn duration(seconds: Int?) -> Text { seconds.map(s => "{s / 60}:{(s % 60).zero_pad(2)}") else "-" }
-fn percent(share: F64?) -> Text { share.map(value => "{value.to_fixed(1)}%") else "-" }
+
+fn percent(share: F64?, places: Int = 1) -> Text {
+  share.map(value => "{value.to_fixed(places)}%") else "-"
+}
+
 fn whole(number: F64?) -> Text { number.map(value => value.to_fixed(0)) else "-" }
 
 expect [5, 60, 3725].map(seconds => duration(seconds)) == ["0:05", "1:00", "62:05"]

@@ -27,7 +27,7 @@ pub data Game {
 }
 
 // The searches that ended in an hour, and how many players were online on average.
-pub data Hour { searches: List<Search>, online: F64 }
+pub data Hour { number: Size, searches: List<Search>, online: F64 }
 
 type Event =
   | arrive(Arrival)
@@ -72,8 +72,9 @@ pub fn Simulation.new(scenario: Scenario, policy: Policy, seed: Int) -> Simulati
 
 // With no ports, nothing but the scenario and the seed can affect a run.
 pub fn Simulation.play_hour(edit self) -> Hour uses nothing {
+  number = @now / seconds_per_hour
   arriving = arrivals.during(
-    @now / seconds_per_hour,
+    number,
     @scenario.arrivals,
     @scenario.party_sizes,
     @scenario.patience,
@@ -90,7 +91,11 @@ pub fn Simulation.play_hour(edit self) -> Hour uses nothing {
     @now += 1
   }
 
-  Hour { searches: replace(edit @ended, []), online: F64(seconds_online) / F64(seconds_per_hour) }
+  Hour {
+    number,
+    searches: replace(edit @ended, []),
+    online: F64(seconds_online) / F64(seconds_per_hour),
+  }
 }
 
 // The searches that haven't ended, with their waits so far.

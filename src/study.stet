@@ -3,7 +3,7 @@ import parallel
 import ./arrivals { hours_per_day, hours_per_week, seconds_per_hour }
 import ./policy { Policy }
 import ./scenario { Scenario, Terms }
-import ./simulation { Outcome, Search, Simulation, Standing }
+import ./simulation { Hour, Outcome, Search, Simulation, Standing }
 import ./tally { Tally, Verdict }
 
 pub type Weeks = Int where 1 <= it <= 10_000
@@ -20,7 +20,14 @@ pub table Group      | title: Str {
   late_night_parties | "Late-night parties"
 }
 
-pub type Results { pub readonly policy: Policy, by_group: List<Tally> }
+// `by_hour` and `online` have an item for each hour of the day. A search belongs to the hour in
+// which it began, and `online` is the average number of players.
+pub type Results {
+  pub readonly policy: Policy,
+  by_group: List<Tally>,
+  pub readonly by_hour: List<Tally>,
+  pub readonly online: List<F64>,
+}
 
 pub fn Results.of_group(self, group: Group) -> read Tally { @by_group[Int(group)] }
 
@@ -30,23 +37,32 @@ pub fn compare(scenario: Scenario, run: Run) -> List<Results> {
 
 fn measure(scenario: Scenario, policy: Policy, run: Run) -> Results {
   var results = Results.new(policy)
-  play(scenario, policy, run, searches => {
-    for search in searches { results.add(search, scenario.terms) }
+  play(scenario, policy, run, hour => {
+    results.online[hour.number % hours_per_day] += hour.online / F64(7 * run.weeks)
+    for search in hour.searches { results.add(search, scenario.terms) }
   })
 
   results
 }
 
-// Passes on each search that ends after the warm-up, and lastly those that haven't ended.
-pub fn play<E>(scenario: Scenario, policy: Policy, run: Run, handle: fn([Search]) fails E) {
+// Passes on each hour after the warm-up. The last also has the searches that haven't ended.
+pub fn play<E>(scenario: Scenario, policy: Policy, run: Run, handle: fn(Hour) fails E) {
   var simulation = Simulation(scenario, policy, run.seed)
   for _ in 0..run.warm_up * hours_per_week { _ = simulation.play_hour() }
-  for _ in 0..run.weeks * hours_per_week { handle(simulation.play_hour().searches) }
-  handle(simulation.unfinished())
+  for _ in 1..run.weeks * hours_per_week { handle(simulation.play_hour()) }
+
+  var last = simulation.play_hour()
+  last.searches.append(simulation.unfinished())
+  handle(last)
 }
 
 fn Results.new(policy: Policy) -> Results {
-  Results { policy, by_group: List.filled(Group.all.size, Tally()) }
+  Results {
+    policy,
+    by_group: List.filled(Group.all.size, Tally()),
+    by_hour: List.filled(hours_per_day, Tally()),
+    online: List.filled(hours_per_day, 0.0),
+  }
 }
 
 fn Results.add(edit self, search: Search, terms: Terms) {
@@ -57,6 +73,7 @@ fn Results.add(edit self, search: Search, terms: Terms) {
   (day, hour) = (hours / hours_per_day, hours % hours_per_day)
   is_late = terms.is_late_night(hour)
   for standing in search.standings {
+    @by_hour[hour].add(day, waited, verdict, skill_gap)
     for group in Group.all {
       if not group.has(standing, is_late, search.party.members.size) { continue }
       @by_group[Int(group)].add(day, waited, verdict, skill_gap)

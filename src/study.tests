@@ -42,3 +42,31 @@ test "a game is lopsided by its odds, whoever won" {
     == [:outmatched, :outmatched, :fair, :fair, :favored, :favored]
   expect judge(each(:gave_up, :still_waiting), Terms {}) == :no_match
 }
+
+test "a search counts in the hour that it began, unless it ended in the warm-up" {
+  // In each day's last hour a player arrives every minute, waits an hour in vain and leaves.
+  given = scenario.parse(`
+    {
+      "arrivals": [[0, 0, 0, 0, 0, 0, 0, 0, 0, 0, 0, 0, 0, 0, 0, 0, 0, 0, 0, 0, 0, 0, 0, 60]],
+      "accounts": 1000,
+      "party_sizes": [1],
+      "roles": [
+        { "name": "loved", "per_team": 1, "popularity": 1 },
+        { "name": "shunned", "per_team": 1, "popularity": 0 }
+      ],
+      "skill": { "spread": 0, "friend_spread": 0 },
+      "patience": { "typical_seconds": 3600, "spread": 1 },
+      "search_every_seconds": 3600,
+      "policies": [{ "name": "any", "start_range": 0, "widen_per_minute": 0 }]
+    }
+    `)
+
+  both_weeks = compare(given, Run { seed: 1, weeks: 2, warm_up: 0 })[0]
+  arrived = both_weeks.of_group(:everyone).searches
+  expect 760 < arrived < 920 and both_weeks.by_hour[23].searches == arrived
+  expect 25.0 < both_weeks.online[23] < 35.0 and both_weeks.online[1] == 0.0
+
+  // Sunday's arrivals are still waiting when the first week ends, so they count in the second.
+  second_week = compare(given, Run { seed: 1, weeks: 1, warm_up: 1 })[0]
+  expect 420 < second_week.of_group(:everyone).searches < 540
+}
