@@ -2,22 +2,27 @@
 import cli
 import io
 import system
+import ./policy { Points, Policy }
 import ./report
 import ./scenario { Scenario }
 import ./study { Run, WarmUpWeeks, Weeks }
 
 // Simulates weeks of matchmaking, to show how quickly a search should widen when few are online.
-type Command =
-  | example                               // print a scenario to start from
-  | compare(scenario: cli.File, Compare)  // compare the scenario's policies
-
-data Compare {
+data Options {
   seed: Int = 1,             // the same seed gives the same weeks
   weeks: Weeks = 4,          // how many weeks to measure
   warm_up: WarmUpWeeks = 4,  // how many weeks to play first, so that ratings settle
+  command: Command,
 }
 
-Command is cli.Cli
+type Command =
+  | example                                                       // print a scenario to start from
+  | compare(scenario: cli.File)                                   // compare the scenario's policies
+  | sweep(scenario: cli.File, policy: Text, rates: List<Points>)  // try a policy at several rates
+
+Options is cli.Cli { command as "COMMAND" }
+
+const usual_rates: List<Points> = [0, 10, 20, 40, 80, 160, 320]
 
 // Each holds the message for the user.
 type Failure = bad_input(Text) | output_lost(Text)
@@ -31,15 +36,28 @@ fn print(output: [u8]) {
   io.with_stdout(add => add(output)) catch e { fail Failure.output_lost("output was lost: {e}") }
 }
 
-fn compare(given: Scenario, options: Compare) {
-  run = Run { seed: options.seed, weeks: options.weeks, warm_up: options.warm_up }
-  print(report.text(study.compare(given, run), given.terms, run))
+fn find_policy(given: Scenario, name: Str) -> Policy {
+  given.policies.first_where(policy => policy.name == name) else {
+    names = given.policies.map(policy => policy.name).join(", ")
+    fail Failure.bad_input("there's no policy called {name}. The scenario has: {names}")
+  }
 }
 
-fn perform(command: Command) {
-  match command {
+fn perform(options: Options) {
+  run = Run { seed: options.seed, weeks: options.weeks, warm_up: options.warm_up }
+  match options.command {
     :example => print(scenario.example)
-    :compare(file, options) => compare(load(file), options)
+    :compare(file) => {
+      given = load(file)
+      print(report.text(study.compare(given, given.policies, run), given.terms, run))
+    }
+    :sweep(file, name, rates) => {
+      given = load(file)
+      swept = find_policy(given, name)
+      tried = Set.of(if rates.is_empty() { usual_rates } else { rates })
+      compared = study.compare(given, tried.map(rate => swept.at_rate(rate)), run)
+      print(report.sweep_heading(swept) + report.text(compared, given.terms, run))
+    }
   }
 }
 
@@ -48,8 +66,8 @@ fn report_error(exit_code: u8, message: Str) -> u8 {
 }
 
 fn main() -> u8 {
-  command = cli.read<Command>("quiet-hours") catch e { return cli.report(e) }
-  perform(command) catch failure {
+  options = cli.read<Options>("quiet-hours") catch e { return cli.report(e) }
+  perform(options) catch failure {
     return match failure {
       :bad_input(message) => report_error(2, message)
       :output_lost(message) => report_error(3, message)

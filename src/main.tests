@@ -63,3 +63,17 @@ test "compare names the best policy, and any that are as good" with scenarios {
     expect conclusion_with(open) is none
   })
 }
+
+test "sweep tries each rate once, on the same weeks as compare" with scenarios {
+  with_tool(() => {
+    lines = run_command("sweep duels.json open 10 25 10 {one_week}").stdout.lines()
+    expect lines[0] == "Policy open, widening at each rate at all hours."
+    expect lines[5] == duels_report.lines()[4].replace("open  ", "10/min")
+    expect lines[6].starts_with("25/min") and lines[7].starts_with("Most fair games")
+
+    expect run_command("sweep duels.json open {one_week}").stdout.contains("\n320/min")
+    expect run_command("sweep duels.json shut")
+      == refused("there's no policy called shut. The scenario has: open")
+    expect run_command("sweep duels.json open -5").exit_code == 2
+  })
+}

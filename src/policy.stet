@@ -23,6 +23,13 @@ pub fn Policy.rate(self, online: Size) -> Points {
   @widen_per_minute
 }
 
+// This policy with another rate for quiet hours, or for all hours if it has only one rate.
+pub fn Policy.at_rate(self, rate: Points) -> Policy {
+  name = "{rate}/min"
+  quiet = @quiet else return Policy { ..self, name, widen_per_minute: rate }
+  Policy { ..self, name, quiet: Quiet { ..quiet, widen_per_minute: rate } }
+}
+
 // The range of a party that has waited this many seconds, while this many players are online.
 pub fn Policy.range(self, waited: Size, online: Size) -> Int {
   claim result >= @start_range and (@max_range is not some(most) or result <= most)

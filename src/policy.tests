@@ -12,3 +12,9 @@ test "the quiet rate applies only while fewer than its number are online" {
   expect policy.range(60, 100) == 80
   expect policy.range(600, 99) == 200
 }
+
+test "another rate replaces the quiet one, if there is one" {
+  expect steady.at_rate(90).rate(online: 10) == 90
+  policy = Policy { ..steady, quiet: Quiet { below_online: 100, widen_per_minute: 120 } }
+  expect (policy.at_rate(90).rate(online: 99), policy.at_rate(90).rate(online: 100)) == (90, 30)
+}

@@ -2,6 +2,7 @@
 import printf
 import unicode
 import ./arrivals { hours_per_day }
+import ./policy { Policy }
 import ./scenario { Terms }
 import ./study { Group, Results, Run }
 import ./tally { Tally }
@@ -24,6 +25,16 @@ pub fn text(compared: [Results], terms: Terms, run: Run) -> Text {
   sections.push(hourly_table(compared))
   sections.push("{legend}\n")
   sections.join("\n")
+}
+
+// Goes above the report, when its policies are this one at several rates.
+pub fn sweep_heading(swept: Policy) -> Text {
+  when = match swept.quiet {
+    some(quiet) => "while fewer than {quiet.below_online.with_commas()} are online"
+    none => "at all hours"
+  }
+
+  printf.replace_control_chars("Policy {swept.name}, widening at each rate {when}.") + "\n"
 }
 
 fn heading(terms: Terms, run: Run) -> Text {

@@ -31,8 +31,8 @@ pub type Results {
 
 pub fn Results.of_group(self, group: Group) -> read Tally { @by_group[Int(group)] }
 
-pub fn compare(scenario: Scenario, run: Run) -> List<Results> {
-  parallel.map(scenario.policies, policy => measure(scenario, policy, run))
+pub fn compare(scenario: Scenario, policies: [Policy], run: Run) -> List<Results> {
+  parallel.map(policies, policy => measure(scenario, policy, run))
 }
 
 fn measure(scenario: Scenario, policy: Policy, run: Run) -> Results {

@@ -61,12 +61,12 @@ test "a search counts in the hour that it began, unless it ended in the warm-up"
     }
     `)
 
-  both_weeks = compare(given, Run { seed: 1, weeks: 2, warm_up: 0 })[0]
+  both_weeks = compare(given, given.policies, Run { seed: 1, weeks: 2, warm_up: 0 })[0]
   arrived = both_weeks.of_group(:everyone).searches
   expect 760 < arrived < 920 and both_weeks.by_hour[23].searches == arrived
   expect 25.0 < both_weeks.online[23] < 35.0 and both_weeks.online[1] == 0.0
 
   // Sunday's arrivals are still waiting when the first week ends, so they count in the second.
-  second_week = compare(given, Run { seed: 1, weeks: 1, warm_up: 1 })[0]
+  second_week = compare(given, given.policies, Run { seed: 1, weeks: 1, warm_up: 1 })[0]
   expect 420 < second_week.of_group(:everyone).searches < 540
 }
