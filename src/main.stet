@@ -5,6 +5,7 @@ import system
 import ./policy { Points, Policy }
 import ./report
 import ./scenario { Scenario }
+import ./sheets
 import ./study { Run, WarmUpWeeks, Weeks }
 
 // Simulates weeks of matchmaking, to show how quickly a search should widen when few are online.
@@ -12,13 +13,15 @@ data Options {
   seed: Int = 1,             // the same seed gives the same weeks
   weeks: Weeks = 4,          // how many weeks to measure
   warm_up: WarmUpWeeks = 4,  // how many weeks to play first, so that ratings settle
+  csv: Bool,                 // print the figures of compare or sweep as CSV
   command: Command,
 }
 
 type Command =
-  | example                                                       // print a scenario to start from
-  | compare(scenario: cli.File)                                   // compare the scenario's policies
+  | example  // print a scenario to start from
+  | compare(scenario: cli.File)  // compare the scenario's policies
   | sweep(scenario: cli.File, policy: Text, rates: List<Points>)  // try a policy at several rates
+  | log(scenario: cli.File, policy: Text)  // print every search under one policy, as CSV
 
 Options is cli.Cli { command as "COMMAND" }
 
@@ -49,14 +52,23 @@ fn perform(options: Options) {
     :example => print(scenario.example)
     :compare(file) => {
       given = load(file)
-      print(report.text(study.compare(given, given.policies, run), given.terms, run))
+      compared = study.compare(given, given.policies, run)
+      if options.csv { return print(sheets.figures(compared)) }
+      print(report.text(compared, given.terms, run))
     }
     :sweep(file, name, rates) => {
       given = load(file)
       swept = find_policy(given, name)
       tried = Set.of(if rates.is_empty() { usual_rates } else { rates })
       compared = study.compare(given, tried.map(rate => swept.at_rate(rate)), run)
+      if options.csv { return print(sheets.figures(compared)) }
       print(report.sweep_heading(swept) + report.text(compared, given.terms, run))
+    }
+    :log(file, name) => {
+      given = load(file)
+      logged = find_policy(given, name)
+      print(sheets.log_header)
+      study.play(given, logged, run, hour => print(sheets.log_rows(hour.searches, given.roles)))
     }
   }
 }

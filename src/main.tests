@@ -1,5 +1,5 @@
 // These tests run the real main on a simulated machine.
-import server/scenarios { CommandResult, run_command, write_file }
+import server/scenarios { CommandResult, run_command, start_command, write_file }
 
 const one_week = "--weeks 1 --warm-up 0"
 
@@ -75,5 +75,33 @@ test "sweep tries each rate once, on the same weeks as compare" with scenarios {
     expect run_command("sweep duels.json shut")
       == refused("there's no policy called shut. The scenario has: open")
     expect run_command("sweep duels.json open -5").exit_code == 2
+  })
+}
+
+test "the CSV has the report's figures, and blanks where there are none" with scenarios {
+  with_tool(() => {
+    lines = run_command("compare duels.json --csv {one_week}").stdout.lines()
+    expect lines.size == 1 + 5 + 24
+    expect lines[1] == "open,everyone,,,259,56,300,11.97,0.00,0.00,0.00,88.03,4.73"
+    expect lines[5] == "open,late_night_parties,,,0,,,,,,,,"
+    expect run_command("sweep duels.json open 10 --csv {one_week}").stdout.lines()[1]
+      == lines[1].replace("open", "10/min")
+  })
+}
+
+test "the log has a row for each search that the report counts" with scenarios {
+  with_tool(() => {
+    rows = run_command("log duels.json open {one_week}").stdout.lines()
+    expect rows.size == 1 + 259 and rows.all(row => row.count(",") == 14)
+    expect rows.count(row => row.contains("gave_up")) == 31
+    expect rows.count(row => row.contains("won")) == 114
+  })
+}
+
+test "a reader that goes away ends the tool quietly" with scenarios {
+  with_tool(() => {
+    process = start_command("log duels.json open {one_week}")
+    process.close_output()
+    expect process.wait_for_exit(1m) == 141
   })
 }

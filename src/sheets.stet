@@ -1,0 +1,90 @@
+// The CSV outputs: the comparison's figures, and a log of every search.
+import csv
+import ./scenario { TeamRole }
+import ./simulation { Search }
+import ./study { Group, Results }
+import ./tally { Tally }
+
+// Names come from the scenario, so a spreadsheet mustn't run one as a formula.
+fn writer() -> csv.Writer { csv.Writer.for_people(',', line_ending: :lf) }
+
+// A figure that has nothing to measure is left blank.
+fn decimal(number: F64?) -> Text { number.map(value => value.to_fixed(2)) else "" }
+fn seconds(wait: Int?) -> Text { wait.map(value => "{value}") else "" }
+
+const figures_header = "policy,group,hour,online,searches,median_wait_seconds,p90_wait_seconds,"
+  + "no_match_percent,lopsided_percent,outmatched_percent,skill_gap,fair_percent,fair_margin\n"
+
+// Each policy has a row for each group, and then a row for everyone in each hour of the day.
+pub fn figures(compared: [Results]) -> Text {
+  var out = writer()
+  for results in compared {
+    for group in Group.all {
+      write_figures(edit out, [results.policy.name, group.name, "", ""], results.of_group(group))
+    }
+
+    for hour, tally in results.by_hour {
+      online = decimal(results.online[hour])
+      write_figures(edit out, [results.policy.name, Group.everyone.name, "{hour}", online], tally)
+    }
+  }
+
+  figures_header + out.take_text()
+}
+
+fn write_figures(edit out: csv.Writer, labels: [Text], tally: Tally) {
+  out.write_row(
+    labels + [
+      "{tally.searches}",
+      seconds(tally.wait(50)),
+      seconds(tally.wait(90)),
+      decimal(tally.no_match_percent()),
+      decimal(tally.lopsided_percent()),
+      decimal(tally.outmatched_percent()),
+      decimal(tally.skill_gap()),
+      decimal(tally.fair_percent()),
+      decimal(tally.fair_margin()),
+    ]
+  )
+}
+
+pub const log_header = "player,party_leader,party_size,rating,newcomer,top,asked_role,joined,"
+  + "left_queue,outcome,match,team,role,match_ends,win_chance\n"
+
+// A row for each player in each search.
+pub fn log_rows(searches: [Search], roles: [TeamRole]) -> Text {
+  var out = writer()
+  for search in searches {
+    party = search.party
+    for at, member in party.members {
+      outcome: List<Text> = match search.outcome {
+        :gave_up => ["gave_up", "", "", "", "", ""]
+        :still_waiting => ["still_waiting", "", "", "", "", ""]
+        :played(game) => [
+          if game.won { "won" } else { "lost" },
+          "{Int(game.id)}",
+          game.side.name,
+          roles[game.roles[at]].name,
+          "{game.ends}",
+          game.win_chance.to_fixed(6),
+        ]
+      }
+
+      player: List<Text> = [
+        "{Int(member.player)}",
+        "{Int(party.members[0].player)}",
+        "{party.members.size}",
+        "{member.rating}",
+        "{search.standings[at].is_newcomer}",
+        "{search.standings[at].is_top}",
+        member.role.map(role => roles[role].name) else "",
+        "{party.joined}",
+        "{search.ended}",
+      ]
+
+      out.write_row(player + outcome)
+    }
+  }
+
+  out.take_text()
+}
