@@ -1,6 +1,5 @@
 // Divides a match's parties so that the teams' ratings are as close as they can be.
-import ./packing { Side, Vacancies }
-import ./team { Party }
+import ./packing { Piece, Side, Vacancies }
 
 // Enough to try every division of a match with up to seven a side. A larger match gets the best
 // that was found, since the number of divisions doubles with each party.
@@ -20,20 +19,20 @@ fn signed(total: Int, side: Side) -> Int {
 }
 
 // `sides` is any division that makes two full teams. The result does too, and is no less even.
-pub fn even_out(parties: [read Party], take sides: List<Side>, empty: Vacancies) -> List<Side> {
-  totals = parties.map(party => party.members.sum(member => member.rating))
+pub fn even_out(pieces: [Piece], take sides: List<Side>, empty: Vacancies) -> List<Side> {
+  totals = pieces.map(piece => piece.party.members.sum(member => member.rating))
   var lead = 0
   for at, side in sides { lead += signed(totals[at], side) }
 
   var search = Search { totals, vacancies: empty, best: sides, best_gap: lead.abs() }
-  search.place_next(parties, 0)
+  search.place_next(pieces, 0)
   search.best
 }
 
 // `lead` is how far the home team is ahead so far.
-fn Search.place_next(edit self, parties: [read Party], lead: Int) {
+fn Search.place_next(edit self, pieces: [Piece], lead: Int) {
   at = @sides.size
-  if at == parties.size {
+  if at == pieces.size {
     if lead.abs() < @best_gap { (@best, @best_gap) = (@sides, lead.abs()) }
     return
   }
@@ -43,11 +42,11 @@ fn Search.place_next(edit self, parties: [read Party], lead: Int) {
   for side in order {
     is_mirror_image = at == 0 and side == :away
     if is_mirror_image or @best_gap == 0 or @steps >= most_steps { return }
-    if not @vacancies.seat(parties[at], side) { continue }
+    if not @vacancies.seat(pieces[at].party, side) { continue }
     @steps += 1
     @sides.push(side)
-    @place_next(parties, lead + signed(@totals[at], side))
+    @place_next(pieces, lead + signed(@totals[at], side))
     _ = @sides.pop()
-    @vacancies.unseat(parties[at], side)
+    @vacancies.unseat(pieces[at].party, side)
   }
 }

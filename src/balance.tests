@@ -1,17 +1,18 @@
+import ./packing { Shapes }
 import ./samples { Format, Sample, party_of }
-import ./team { Role }
+import ./team { Party, Role }
 
 fn total(parties: [Party]) -> Int { parties.flat_map(party => party.members).sum(m => m.rating) }
 
 // Evens out these teams, and returns the new ones.
 fn evened(home: [Party], away: [Party], lineup: [Role]) -> (List<Party>, List<Party>) {
   parties = home + away
-  var borrowed = List<read Party>()
-  for party in parties { borrowed.push(party) }
+  var shapes = Shapes(), pieces = List<Piece>()
+  for party in parties { pieces.push(shapes.piece(party)) }
   before = List.filled(home.size, Side.home) + List.filled(away.size, Side.away)
 
   var teams = (List<Party>(), List<Party>())
-  for at, side in even_out(borrowed, before, Vacancies(lineup)) {
+  for at, side in even_out(pieces, before, Vacancies(lineup)) {
     if side == :home { teams.0.push(parties[at]) } else { teams.1.push(parties[at]) }
   }
 

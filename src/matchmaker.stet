@@ -1,11 +1,12 @@
 // Proposes matches. All that it's given is the queue, which has only visible ratings.
 import ./balance
 import ./lobby { Proposal, SearchId }
-import ./packing { Supply, Vacancies }
+import ./packing { Piece, Shapes, Supply, Vacancies }
 import ./policy { Policy }
 import ./team { Party, Role }
 
-type Entry { id: SearchId, party: read Party, rating: Int, range: Int }
+type Entry { id: SearchId, piece: Piece, rating: Int, range: Int }
+type Span { low: Int, high: Int }
 
 // Parties search one at a time, longest wait first. Each takes the nearest parties in its range
 // that make a match. No party is in two of the proposals.
@@ -16,40 +17,64 @@ pub fn propose(
   now: Int,
   online: Size,
 ) -> List<Proposal> uses nothing {
-  var waiting = List<Entry>(), proposals = List<Proposal>()
+  var waiting = List<Entry>(), shapes = Shapes()
   for id, party in queue {
     range = policy.range(now - party.joined, online)
-    waiting.push(Entry { id, party, rating: party.rating(), range })
+    waiting.push(Entry { id, piece: shapes.piece(party), rating: party.rating(), range })
   }
 
   // The waiting parties are kept in order of rating, so that a range is a slice of them.
   waiting.sort_by(entry => (entry.rating, entry.id))
-  turns = waiting.map(entry => (entry.party.joined, entry.id, entry.rating)).sorted()
+  turns = waiting.map(entry => (entry.piece.party.joined, entry.id, entry.rating)).sorted()
   empty = Vacancies(lineup)
-  var supply = Supply(parties_of(waiting), empty)
+  var supply = Supply(pieces_of(waiting), empty)
+  var barren = List<Span>()
+  var proposals = List<Proposal>()
   for (_, id, rating) in turns {
     at = waiting.partition_point(entry => (entry.rating, entry.id) < (rating, id))
     if at == waiting.size or waiting[at].id != id { continue }  // It's in an earlier proposal.
 
-    range = waiting[at].range
-    from = waiting.partition_point(entry => entry.rating < rating - range)
-    to = waiting.partition_point(entry => entry.rating <= rating + range)
+    (from, to) = positions(waiting, rating, waiting[at].range)
     if not supply.is_enough(from, to, empty) { continue }
+    if barren.any(span => span.covers(waiting[from..to])) { continue }
 
     candidates = nearest_first(waiting[from..to], at - from, policy.mutual)
-    proposal = make_teams(candidates, empty) else continue
+    proposal = make_teams(candidates, empty) else {
+      if barren_span(waiting, waiting[at], empty) is some(span) { barren.push(span) }
+      continue
+    }
+
     waiting.retain(entry => not proposal.home.has(entry.id) and not proposal.away.has(entry.id))
-    supply = Supply(parties_of(waiting), empty)
+    supply = Supply(pieces_of(waiting), empty)
     proposals.push(proposal)
   }
 
   proposals
 }
 
-fn parties_of(entries: [Entry]) -> List<read Party> {
-  var parties = List<read Party>()
-  for entry in entries { parties.push(entry.party) }
-  parties
+fn pieces_of(entries: [Entry]) -> List<Piece> { entries.map(entry => entry.piece) }
+
+// Where the parties within `range` of `rating` begin and end.
+fn positions(waiting: [Entry], rating: Int, range: Int) -> (Int, Int) {
+  from = waiting.partition_point(entry => entry.rating < rating - range)
+  (from, waiting.partition_point(entry => entry.rating <= rating + range))
+}
+
+// Finds ratings around a failed search among which there's no match for anyone. When a missing role
+// clogs the queue, this spares hundreds of other parties from failing in the same way.
+fn barren_span(waiting: [Entry], searcher: Entry, empty: Vacancies) -> Span? {
+  var widest: Span? = none, range = searcher.range
+  loop {
+    (from, to) = positions(waiting, searcher.rating, range)
+    if packing.has_match(pieces_of(waiting[from..to]), empty) { return widest }
+    widest = Span { low: searcher.rating - range, high: searcher.rating + range }
+    if to - from == waiting.size { return widest }
+    range = 2 * range + 1
+  }
+}
+
+fn Span.covers(self, entries: [Entry]) -> Bool {
+  @low <= entries[0].rating and entries[entries.size - 1].rating <= @high
 }
 
 // Lists the searching party, and then those that it may take. A tie goes to the earlier search.
@@ -64,9 +89,9 @@ fn nearest_first(in_range: [Entry], at: Size, is_mutual: Bool) -> List<Entry> {
 fn Entry.distance(self, other: Entry) -> Int { (@rating - other.rating).abs() }
 
 fn make_teams(candidates: [Entry], empty: Vacancies) -> Proposal? {
-  placements = try packing.pack(parties_of(candidates), empty)
+  placements = try packing.pack(pieces_of(candidates), empty)
   chosen = placements.map(placed => candidates[placed.at])
-  sides = balance.even_out(parties_of(chosen), placements.map(placed => placed.side), empty)
+  sides = balance.even_out(pieces_of(chosen), placements.map(placed => placed.side), empty)
 
   var proposal = Proposal { home: [], away: [] }
   for at, side in sides {

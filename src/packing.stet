@@ -7,6 +7,21 @@ pub type Side = home | away
 // A party's position in the list that was searched, and its team.
 pub data Placement { at: Size, side: Side }
 
+// Parties have the same shape if they ask for the same roles, and then they fit in the same places.
+pub type Piece { pub readonly party: read Party, shape: Size }
+
+// Numbers the shapes. Pieces that are packed together have to come from the same one.
+pub type Shapes { known: Map<List<Role?>, Size> = Map(), scratch: List<Role?> = [] }
+
+pub fn Shapes.new() -> Shapes { Shapes {} }
+
+pub fn Shapes.piece(edit self, party: Party) -> Piece {
+  @scratch.clear()
+  for member in party.members { @scratch.push(member.role) }
+  @scratch.sort_by(role => (role is none, role else 0))
+  Piece { party, shape: @known.get_or_insert(@scratch, @known.size) }
+}
+
 // What one team still has room for. A flexible player takes a seat but no role, since whichever
 // role is left over will do.
 type Room { seats: Int, by_role: List<Int> }
@@ -52,13 +67,13 @@ pub fn Vacancies.unseat(edit self, party: Party, side: Side) { @room(side).adjus
 // and its last column is for flexible players.
 pub type Supply { columns: Size, totals: List<Int> }
 
-pub fn Supply.new(parties: [read Party], vacancies: Vacancies) -> Supply {
+pub fn Supply.new(pieces: [Piece], vacancies: Vacancies) -> Supply {
   columns = vacancies.home.by_role.size + 1
-  var totals = List.filled((parties.size + 1) * columns, 0)
-  for at, party in parties {
+  var totals = List.filled((pieces.size + 1) * columns, 0)
+  for at, piece in pieces {
     row = (at + 1) * columns
     for column in row..row + columns { totals[column] = totals[column - columns] }
-    for member in party.members { totals[row + (member.role else columns - 1)] += 1 }
+    for member in piece.party.members { totals[row + (member.role else columns - 1)] += 1 }
   }
 
   Supply { columns, totals }
@@ -78,24 +93,56 @@ pub fn Supply.is_enough(self, from: Size, to: Size, vacancies: Vacancies) -> Boo
   usable >= vacancies.seats()
 }
 
+// A piece that's worth trying. `at` is its place in the caller's list, and `previous_alike` is the
+// last option before it that has the same shape.
+type Option { at: Size, previous_alike: Size? }
+
 type Search {
+  pieces: List<Piece>,
+  options: List<Option>,  // one for each piece
   supply: Supply,
   vacancies: Vacancies,
   placements: List<Placement> = [],
-  // Vacancies that can't be filled by the parties from this position on.
+  // Vacancies that can't be filled by the pieces from this position on.
   dead_ends: Map<Vacancies, Size> = Map(),
 }
 
-// Returns two full teams that include the first party, and reach as short a way down the list as
+// Keeps no more pieces of each shape than a match could hold, so a long queue is no harder to
+// search than a short one.
+fn Search.new(offered: [Piece], empty: Vacancies) -> Search {
+  var pieces = List<Piece>(), options = List<Option>()
+  var players_by_shape = List<Int>(), latest_by_shape = List<Size?>()
+  for at, piece in offered {
+    players_by_shape.grow_to(piece.shape + 1, 0)
+    latest_by_shape.grow_to(piece.shape + 1, none)
+    players_by_shape[piece.shape] += piece.party.members.size
+    if players_by_shape[piece.shape] > empty.seats() { continue }
+
+    options.push(Option { at, previous_alike: latest_by_shape[piece.shape] })
+    latest_by_shape[piece.shape] = pieces.size
+    pieces.push(piece)
+  }
+
+  Search { supply: Supply(pieces, empty), pieces, options, vacancies: empty }
+}
+
+// Whether any of these pieces make two full teams.
+pub fn has_match(pieces: [Piece], empty: Vacancies) -> Bool {
+  // Large parties are the hardest to fit, so starting with them reaches dead ends soonest.
+  var search = Search(pieces.sorted_by(piece => -piece.party.members.size), empty)
+  search.fill(0, search.pieces.size)
+}
+
+// Returns two full teams that include the first piece, and reach as short a way down the list as
 // any could. Returns none only if there are no such teams.
-pub fn pack(parties: [read Party], empty: Vacancies) -> List<Placement>? {
-  var vacancies = empty
-  if not vacancies.seat(try parties.first(), :home) { return none }
-  var search = Search { supply: Supply(parties, empty), vacancies }
-  var best: List<Placement>? = none, reach = parties.size
-  while search.fill(parties[..reach], 1) {
+pub fn pack(pieces: [Piece], empty: Vacancies) -> List<Placement>? {
+  var search = Search(pieces, empty)
+  if not search.vacancies.seat((try pieces.first()).party, :home) { return none }
+  vacancies = search.vacancies
+  var best: List<Placement>? = none, reach = search.pieces.size
+  while search.fill(1, reach) {
     found = [Placement { at: 0, side: :home }] + replace(edit search.placements, [])
-    reach = found[found.size - 1].at
+    reach = search.options.partition_point(option => option.at < found[found.size - 1].at)
     best = found
     search.vacancies = vacancies
   }
@@ -103,19 +150,22 @@ pub fn pack(parties: [read Party], empty: Vacancies) -> List<Placement>? {
   best
 }
 
-// Fills the vacancies from parties[from..], or else leaves them as they were.
-fn Search.fill(edit self, parties: [read Party], from: Size) -> Bool {
+// Fills the vacancies from pieces[from..to], or else leaves them as they were.
+fn Search.fill(edit self, from: Size, to: Size) -> Bool {
   if @vacancies.seats() == 0 { return true }
-  if not @supply.is_enough(from, parties.size, @vacancies) { return false }
+  if not @supply.is_enough(from, to, @vacancies) { return false }
 
-  known_to_fail = min(@dead_ends.get(@vacancies) else parties.size, parties.size)
-  for at in from..known_to_fail {
+  known_to_fail = min(@dead_ends.get(@vacancies) else to, to)
+  for next in from..known_to_fail {
+    (party, option) = (@pieces[next].party, @options[next])
+    if option.previous_alike is some(alike) and alike >= from { continue }  // That one failed.
+    if not @supply.is_enough(next, to, @vacancies) { break }
     for side in Side.all {
-      if not @vacancies.seat(parties[at], side) { continue }
-      @placements.push(Placement { at, side })
-      if @fill(parties, at + 1) { return true }
+      if not @vacancies.seat(party, side) { continue }
+      @placements.push(Placement { at: option.at, side })
+      if @fill(next + 1, to) { return true }
       _ = @placements.pop()
-      @vacancies.unseat(parties[at], side)
+      @vacancies.unseat(party, side)
     }
   }
 

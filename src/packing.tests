@@ -1,9 +1,9 @@
 import ./samples { Format, Sample, party_of }
 
 fn pack_all(parties: [Party], lineup: [Role]) -> List<Placement>? {
-  var borrowed = List<read Party>()
-  for party in parties { borrowed.push(party) }
-  pack(borrowed, Vacancies(lineup))
+  var shapes = Shapes(), pieces = List<Piece>()
+  for party in parties { pieces.push(shapes.piece(party)) }
+  pack(pieces, Vacancies(lineup))
 }
 
 fn on_side(parties: [Party], placements: [Placement], side: Side) -> List<Party> {
@@ -40,5 +40,14 @@ test "finds a match whenever there is one, as early in the list as possible" (
   expect positions.max().map(last => last + 1) == fewest
   for side in Side.all {
     expect samples.is_team(on_side(parties, placements, side), format.lineup)
+  }
+}
+
+test "has_match says whether any party could be in a match" (drawn: [Sample; 7], format: Format) {
+  parties = drawn.map(sample => sample.party())
+  var shapes = Shapes(), pieces = List<Piece>()
+  for party in parties { pieces.push(shapes.piece(party)) }
+  expect has_match(pieces, Vacancies(format.lineup)) == any first in 0..parties.size {
+    samples.every_match(parties[first..], format.lineup).size > 0
   }
 }
