@@ -61,6 +61,13 @@ pub fn Lobby.join(edit self, take party: Party) -> SearchId {
     not (old @queue).has(result) and @queue.get(result) == old party
   }
 
+  claim if succeeds {
+    every other: SearchId {
+      other == result or @queue.get(other) == (old @queue).get(other)
+    }
+  }
+
+  claim identical(@matches, old @matches)
   claim if fails { identical(self, old self) }
 
   for member in party.members {
@@ -78,7 +85,7 @@ pub fn Lobby.join(edit self, take party: Party) -> SearchId {
 // Returns none if the search has already ended.
 pub fn Lobby.give_up(edit self, id: SearchId) -> Party? {
   // The whole party leaves, and nobody else does.
-  claim result == (old @queue).get(id)
+  claim result == (old @queue).get(id) and identical(@matches, old @matches)
   claim every other: SearchId {
     @queue.get(other) == if other == id { none } else { (old @queue).get(other) }
   }
@@ -94,6 +101,11 @@ pub fn Lobby.start(edit self, proposal: Proposal) -> MatchId {
   claim @matches.get(result) is some(game)
     and is_as_queued(game.home.parties, proposal.home, old @queue)
     and is_as_queued(game.away.parties, proposal.away, old @queue)
+  claim not (old @matches).has(result)
+  claim every other: MatchId {
+    other == result or @matches.get(other) == (old @matches).get(other)
+  }
+
   claim every id: SearchId {
     is_chosen = proposal.home.has(id) or proposal.away.has(id)
     @queue.get(id) == if is_chosen { none } else { (old @queue).get(id) }
@@ -109,7 +121,10 @@ pub fn Lobby.start(edit self, proposal: Proposal) -> MatchId {
 
 // Its players are offline afterward. Returns none if there's no such match.
 pub fn Lobby.finish(edit self, id: MatchId) -> Match? {
-  claim result == (old @matches).get(id) and not @matches.has(id)
+  claim result == (old @matches).get(id) and identical(@queue, old @queue)
+  claim every other: MatchId {
+    @matches.get(other) == if other == id { none } else { (old @matches).get(other) }
+  }
 
   game = try @matches.swap_remove(id)
   sign_out_all(edit @online, game.home.parties)
