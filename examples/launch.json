@@ -23,10 +23,10 @@
   "play_again_percent": { "after_win": 72, "after_loss": 64, "after_lopsided_loss": 45 },
   "policies": [
     { "name": "strict", "start_range": 50, "widen_per_minute": 10, "max_range": 200 },
-    { "name": "slow", "start_range": 50, "widen_per_minute": 30 },
+    { "name": "slow", "start_range": 50, "widen_per_minute": 20 },
     { "name": "fast", "start_range": 50, "widen_per_minute": 200 },
-    { "name": "night-aware", "start_range": 50, "widen_per_minute": 30,
-      "quiet": { "below_online": 250, "widen_per_minute": 120 } },
+    { "name": "night-aware", "start_range": 50, "widen_per_minute": 20,
+      "quiet": { "below_online": 250, "widen_per_minute": 60 } },
     { "name": "anyone", "start_range": 3000, "widen_per_minute": 0 }
   ]
 }
