@@ -28,7 +28,6 @@ fn audit(searches: [Search], roles: [TeamRole]) {
     }
   }
 
-  expect seats.size > 0
   for _, taken in seats {
     for role, wanted in roles {
       for side in Side.all {
@@ -40,7 +39,52 @@ fn audit(searches: [Search], roles: [TeamRole]) {
 
 test "under each policy, matches are full and nobody is in two places" {
   given = small_scenario()
-  audit(play(given, each(0..5), seed: each(1, 2)), given.roles)
+  searches = play(given, each(0..5), seed: each(1, 2))
+  expect searches.any(search => search.outcome is :played(_))
+  audit(searches, given.roles)
+}
+
+type Seats = Int where 1 <= it <= 3
+
+// The team and its parties are small so that a run is quick. All else can be anything that's
+// allowed.
+test "the rules hold for any teams, skills, patience and policy" (
+  seats: [Seats; 2],
+  party_weights: [Bool; 5],
+  skills: skill.Model,
+  ratings: rating.Rules,
+  patience: arrivals.Patience,
+  policy: Policy,
+  percents: [skill.Percent; 3],
+  seed: Int,
+) {
+  var party_sizes = List<arrivals.Weight>()
+  for is_used in party_weights[..seats.sum() - 1] {
+    party_sizes.push(if is_used { 1.0 } else { 0.0 })
+  }
+
+  party_sizes.push(1.0)
+
+  small = small_scenario()
+  given = Scenario {
+    ..small,
+    accounts: 1,
+    roles: [
+      TeamRole { name: "front", per_team: seats[0], popularity: 1.0 },
+      TeamRole { name: "back", per_team: seats[1], popularity: 2.0 },
+    ],
+    party_sizes,
+    newcomer_percent: percents[0],
+    flexible_percent: percents[1],
+    terms: scenario.Terms { top_percent: percents[2] },
+    skill: skills,
+    ratings,
+    patience,
+    search_every_seconds: 60,
+    policies: [policy],
+  }
+
+  audit(play(given, 0, seed, hours: 1), given.roles)
 }
 
 test "a seed gives the same run each time, and another seed doesn't" {
