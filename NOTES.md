@@ -6,6 +6,7 @@ SPEC.md is a short brief. These readings of it change the results, so the owner 
 - **Who is a top player?** One of the best 5% by hidden skill, and not by rating, so that every policy is judged on the same people.
 - **Is someone who queues alone a late-night party?** No, it takes two. Late night as a whole is reported too.
 - **Does a wait count if the player gave up?** Yes. Otherwise a policy would look quick by losing its slowest players.
+- **Which policy is best?** The report names the one under which the most searches end in a game that isn't lopsided. So a long wait only counts against a policy once it outlasts a player's patience.
 
 ## Rules that must always hold
 1. Every match has exactly the players and roles that it needs, and I play the role that I asked for.
@@ -15,3 +16,16 @@ SPEC.md is a short brief. These readings of it change the results, so the owner 
 5. A search never reaches further than the policy allows.
 6. The comparison is fair: every policy meets the same arrivals, and every search is counted once, even if it found no match.
 7. The same scenario and seed always give the same report.
+
+## Other rules
+- A range is measured from the party that's searching, so two others in its match can be up to twice that far apart.
+- When the number online crosses a policy's `below_online`, the other rate applies to the whole of each wait, so a range can jump either way.
+- Teams of up to seven are divided as evenly as possible. Larger ones get the best division found in 10,000 steps.
+- A party is drawn from a fixed circle of friends, and `accounts` is rounded up to whole circles. If nearly everyone is online, new accounts are opened, so that no arrival is turned away.
+- A newcomer replaces a player who is offline. Nobody else quits for good, however bad their games were.
+- Each player has one favorite role, or is flexible. If friends have taken all of its seats, the player offers to play any. Skill is the same in every role.
+- A party has one patience, which starts afresh with each search. It queues again as soon as its match ends, or leaves together. One that gives up goes offline.
+- The bar for a top player is set once, from the talent of the first accounts. A gifted newcomer passes it only when enough of the handicap has faded. If all are equally skilled, all are top players.
+- A search is reported if it ends after the warm-up, or is still waiting at the end, when it counts as having found no match. It belongs to the hour in which it began.
+- The margin is two standard errors, with each day as a sample. It includes the difference between weekdays and weekends, and leaves out the luck of which players a seed creates.
+- A scenario with an unknown field is refused. To keep arithmetic and recursion in bounds, a team has at most 1,000 players, there are at most 10,000,000 accounts at first and 10,000 weeks each of warm-up and measuring, and arrivals, weights, points and times are at most 1,000,000.
