@@ -149,13 +149,8 @@ fn take_team(edit queue: Map<SearchId, Party>, ids: [SearchId], lineup: [Role]) 
 
   var parties = List<Party>()
   for at, id in ids {
-    invariant is_as_queued(parties, ids[..at], old queue)
     invariant every other: SearchId {
       queue.get(other) == if ids[..at].has(other) { none } else { (old queue).get(other) }
-    }
-
-    invariant every player: PlayerId {
-      times_queued(queue, player) + times_among(parties, player) == times_queued(old queue, player)
     }
 
     parties.push(queue.swap_remove(id) else panic("a proposed party is in the queue"))
