@@ -1,5 +1,6 @@
 import ./rating
-import ./scenario { PlayAgain, TeamRole }
+import ./replay { Record }
+import ./scenario { MatchMinutes, PlayAgain, TeamRole }
 import ./skill
 
 // The example, with few enough accounts that the same players keep coming back.
@@ -84,7 +85,28 @@ test "the rules hold for any teams, skills, patience and policy" (
     policies: [policy],
   }
 
-  audit(play(given, 0, seed, hours: 1), given.roles)
+  record = record_of(given, 0, seed, hours: 1)
+  audit(record.searches, given.roles)
+  record.check_ratings()
+}
+
+fn record_of(given: Scenario, policy_at: Int, seed: Int, hours: Int) -> Record {
+  Record { scenario: given, searches: play(given, policy_at, seed, hours) }
+}
+
+// The example with matches of a minute or two, so that players have long careers in a short run.
+fn brisk_scenario() -> Scenario {
+  Scenario {
+    ..small_scenario(),
+    match_minutes: MatchMinutes { shortest: 1, longest: 2 },
+    play_again_percent: PlayAgain { after_win: 90.0, after_loss: 85.0, after_lopsided_loss: 80.0 },
+  }
+}
+
+test "every rating that the matchmaker sees follows from wins and losses alone" {
+  record = record_of(brisk_scenario(), policy_at: each(2, 4), seed: 1, hours: 6)
+  expect record.turns().count(turn => turn.games_played > 40) > 100
+  record.check_ratings()
 }
 
 test "a seed gives the same run each time, and another seed doesn't" {
