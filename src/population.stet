@@ -38,8 +38,20 @@ pub type Population {
   circles: List<Circle> = [],
   accounts_opened: Int = 0,
 }
+  claim every id, _ in @players { Int(id) <= @accounts_opened }
+  // Only a result changes a player, and a new account is unrated whatever its talent.
+  claim every method except [record_result, rate] {
+    @accounts_opened >= old @accounts_opened and every id, player in @players {
+      is_new = Int(id) > old @accounts_opened
+      if is_new { is_unrated(player) } else { identical((old @players).get(id), some(player)) }
+    }
+  }
+
+spec fn is_unrated(player: Player) -> Bool { player.rating == 1500 and player.games_played == 0 }
 
 pub fn Population.new(take settings: Settings, edit rng: random.Rng) -> Population {
+  claim every _, player in result.players { is_unrated(player) }
+
   var population = Population { settings }
   while population.players.size < population.settings.accounts { population.add_circle(edit rng) }
   population
@@ -108,6 +120,14 @@ fn Population.circle_with_offline(
 // What the matchmaker may know of a party. A player whose friends have taken every seat of their
 // favorite role offers to play any, so the party always fits on one team.
 pub fn Population.members(self, party: [PlayerId], lineup: [Role]) -> List<Member> {
+  // Talent has no say in any of it.
+  claim result.size == party.size and every at, member in result {
+    member.player == party[at]
+      and @players.get(party[at]) is some(player)
+      and member.rating == player.rating
+      and member.role == role_to_ask_for(player.favorite_role, result[..at], lineup)
+  }
+
   var members = List<Member>()
   for id in party {
     player = @players[id]
@@ -118,6 +138,11 @@ pub fn Population.members(self, party: [PlayerId], lineup: [Role]) -> List<Membe
   }
 
   members
+}
+
+spec fn role_to_ask_for(favorite: Role?, friends: [Member], lineup: [Role]) -> Role? {
+  taken = friends.count(friend => friend.role == favorite)
+  if taken < lineup.count(seat => seat == favorite) { favorite } else { none }
 }
 
 pub fn Population.skill(self, id: PlayerId) -> F64 {
@@ -141,6 +166,22 @@ fn Population.skills(self, side: Team) -> List<F64> {
 }
 
 pub fn Population.record_result(edit self, winners: Team, losers: Team) {
+  // A rating moves by the formula, which is given only ratings, games played and who won.
+  claim every id: PlayerId {
+    expected = rating.expected_score(
+      winners.members().map(member => member.rating),
+      losers.members().map(member => member.rating),
+    )
+
+    (was, now) = ((old @players).get(id), @players.get(id))
+    (wins, losses) = (seats_of(id, winners.members()), seats_of(id, losers.members()))
+    (if wins == 0 and losses == 0 { identical(now, was) })
+      and (if wins == 1 and losses == 0 { is_rated(was, now, @settings.ratings, expected, true) })
+      and if wins == 0 and losses == 1 {
+        is_rated(was, now, @settings.ratings, 1000 - expected, false)
+      }
+  }
+
   expected = rating.expected_score(
     winners.members().map(member => member.rating),
     losers.members().map(member => member.rating),
@@ -151,9 +192,44 @@ pub fn Population.record_result(edit self, winners: Team, losers: Team) {
 }
 
 fn Population.rate(edit self, side: Team, expected: rating.PerMille, won: Bool) {
-  for member in side.members() {
+  claim identical(@settings, old @settings)
+  claim every id: PlayerId {
+    (was, now, seats) = ((old @players).get(id), @players.get(id), seats_of(id, side.members()))
+    (if seats == 0 { identical(now, was) })
+      and if seats == 1 { is_rated(was, now, @settings.ratings, expected, won) }
+  }
+
+  members = side.members()
+  for at, member in members {
+    invariant every id: PlayerId {
+      (was, now, seats) = ((old @players).get(id), @players.get(id), seats_of(id, members[..at]))
+      (if seats == 0 { identical(now, was) })
+        and if seats == 1 { is_rated(was, now, @settings.ratings, expected, won) }
+    }
+
     edit player = @players[member.player]
     player.rating += rating.change(@settings.ratings.step_after(player.games_played), expected, won)
     player.games_played += 1
   }
+}
+
+// The lobby proves that this is never above 1 in a match.
+spec fn seats_of(id: PlayerId, members: [Member]) -> Int {
+  members.count(member => member.player == id)
+}
+
+// Whether one game, and nothing else, took a player from `was` to `now`.
+spec fn is_rated(
+  was: Player?,
+  now: Player?,
+  rules: rating.Rules,
+  expected: rating.PerMille,
+  won: Bool,
+) -> Bool {
+  (some(before), some(after)) = (was, now) else return false
+  step = if before.games_played < rules.placement_games { rules.placement_step } else { rules.step }
+  after.rating == before.rating + rating.change(step, expected, won)
+    and after.games_played == before.games_played + 1
+    and after.favorite_role == before.favorite_role
+    and identical(after.talent, before.talent)
 }

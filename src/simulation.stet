@@ -72,6 +72,8 @@ pub fn Simulation.new(scenario: Scenario, policy: Policy, seed: Int) -> Simulati
 
 // With no ports, nothing but the scenario and the seed can affect a run.
 pub fn Simulation.play_hour(edit self) -> Hour uses nothing {
+  claim never uses Lobby.join except [Simulation.queue_up]
+
   number = @now / seconds_per_hour
   arriving = arrivals.during(
     number,
@@ -139,6 +141,12 @@ fn Simulation.handle(edit self, event: Event) {
 }
 
 fn Simulation.queue_up(edit self, players: [PlayerId], patience: Int) {
+  // The queue gets these players with their real ratings, and nothing is added on the way.
+  claim before Lobby.join(_, party) {
+    party.members == (old @population).members(players, old @lobby.lineup)
+      and party.joined == old @now
+  }
+
   party = Party { members: @population.members(players, @lobby.lineup), joined: @now }
   id = @lobby.join(party) catch _ { panic("only players who are offline join the queue") }
   @patience[players[0]] = patience
