@@ -2,12 +2,15 @@
 // in it. It calls none of the code that it checks, so that one slip can't be in both.
 import ./lobby { MatchId }
 import ./packing { Side }
+import ./policy { Policy }
+import ./samples
 import ./scenario { Scenario }
 import ./simulation { Game, Search, Standing }
 import ./team { Member, Party, PlayerId }
 
-// A run from its first second. `searches` is in the order that they ended.
-pub data Record { scenario: Scenario, searches: List<Search> }
+// A run from its first second. `searches` is in the order that they ended, and `online` has the
+// average that the simulation gave for each hour.
+pub data Record { scenario: Scenario, policy: Policy, searches: List<Search>, online: List<F64> }
 
 // One player's part in a search, and how many games they had played before it.
 pub data Turn { member: Member, standing: Standing, games_played: Int, game: Game? }
@@ -62,4 +65,81 @@ pub fn Record.check_ratings(self) {
     points = (F64(step) * surprise / 1000.0).round().to_int() else panic("it's at most a step")
     ratings[turn.member.player] = turn.member.rating + if game.won { points } else { -points }
   }
+}
+
+// How many players were in the queue or in a match, in each second of the run.
+pub fn Record.online_by_second(self) -> List<Int> {
+  var online = List.filled(3600 * @online.size, 0), changes = Map<Int, Int>(), count = 0
+  for search in @searches {
+    left = if search.outcome is :played(game) { game.ends } else { search.ended }
+    changes.get_or_insert(search.party.joined, 0) += search.party.members.size
+    changes.get_or_insert(left, 0) -= search.party.members.size
+  }
+
+  for second in 0..online.size {
+    count += changes.get(second) else 0
+    online[second] = count
+  }
+
+  online
+}
+
+// The simulation counts who is online in the lobby, and not from the record. So the two disagree if
+// a search is left out of the record, or is there twice.
+pub fn Record.check_online(self) {
+  expect @online == @online_by_second().chunks(3600).map(hour => F64(hour.sum()) / 3600.0)
+}
+
+// Each match began at one of the matchmaker's looks, within the range of one of its parties.
+pub fn Record.check_ranges(self) {
+  online = @online_by_second()
+  for _, searches in @matches() {
+    (now, parties) = (searches[0].ended, searches.map(search => search.party))
+    expect now % @scenario.search_every_seconds == 0
+    expect parties.any(searcher => {
+      parties.all(other => samples.may_take(searcher, other, @policy, now, online[now]))
+    })
+  }
+}
+
+// After each look, nobody who was still waiting could have had a match. It's slow for large teams.
+pub fn Record.check_no_match_was_missed(self) {
+  (online, lineup) = (@online_by_second(), @scenario.lineup())
+  for now in 0..online.size by @scenario.search_every_seconds {
+    waiting = @searches.filter_map(search => {
+      if search.party.joined <= now < search.ended { some(search.party) } else { none }
+    })
+
+    for searcher in waiting {
+      others = waiting.filter(other => {
+        other != searcher and samples.may_take(searcher, other, @policy, now, online[now])
+      })
+
+      expect not samples.can_complete([searcher], [], others, lineup)
+    }
+  }
+}
+
+// No other division of a match's parties would have been more even.
+pub fn Record.check_teams(self) {
+  for _, searches in @matches() {
+    (home, away) = (parties_on(:home, searches), parties_on(:away, searches))
+    expect samples.gap(home, away) == samples.smallest_gap(home + away, @scenario.lineup())
+  }
+}
+
+// The searches that ended in each match.
+fn Record.matches(self) -> Map<MatchId, List<Search>> {
+  var matches = Map<MatchId, List<Search>>()
+  for search in @searches {
+    if search.outcome is :played(game) { matches.get_or_insert(game.id, []).push(search) }
+  }
+
+  matches
+}
+
+fn parties_on(side: Side, searches: [Search]) -> List<Party> {
+  searches
+    .filter(search => search.outcome is :played(game) and game.side == side)
+    .map(search => search.party)
 }

@@ -1,4 +1,5 @@
 // Parties for tests, and a slow, plain account of what makes a match.
+import ./policy { Policy }
 import ./team { Member, Party, PlayerId, Role }
 
 // Each player's rating is `rating`. Their ids count up from `first_id`.
@@ -53,4 +54,60 @@ pub fn every_match(parties: [Party], lineup: [Role]) -> List<(List<Party>, List<
   }
 
   found
+}
+
+// Whether some of the others can be added to these two teams to fill them.
+pub fn can_complete(home: [Party], away: [Party], others: [Party], lineup: [Role]) -> Bool {
+  if headcount(home) > lineup.size or headcount(away) > lineup.size { return false }
+  if headcount(home) + headcount(away) == 2 * lineup.size {
+    return is_team(home, lineup) and is_team(away, lineup)
+  }
+
+  if others.is_empty() { return false }
+  can_complete(home + others[..1], away, others[1..], lineup)
+    or can_complete(home, away + others[..1], others[1..], lineup)
+    or can_complete(home, away, others[1..], lineup)
+}
+
+fn headcount(parties: [Party]) -> Int { parties.sum(party => party.members.size) }
+fn points(party: Party) -> Int { party.members.sum(member => member.rating) }
+
+// How far apart two teams' ratings are, added up.
+pub fn gap(home: [Party], away: [Party]) -> Int { (home.sum(points) - away.sum(points)).abs() }
+
+// Tries every way to divide all of these parties into two teams.
+pub fn smallest_gap(parties: [Party], lineup: [Role]) -> Int? {
+  var gaps = List<Int>()
+  for way in 0..2.pow(parties.size - 1) {
+    var home = List<Party>(), away = List<Party>()
+    for at, party in parties {
+      if (way >> at) % 2 == 0 { home.push(party) } else { away.push(party) }
+    }
+
+    if is_team(home, lineup) and is_team(away, lineup) { gaps.push(gap(home, away)) }
+  }
+
+  gaps.min()
+}
+
+// Between the two parties' average ratings, each rounded down.
+pub fn distance(a: Party, b: Party) -> Int {
+  (points(a).floor_div(a.members.size) - points(b).floor_div(b.members.size)).abs()
+}
+
+// The README's rule for whom a party may take, at this time and with this many players online.
+pub fn may_take(searcher: Party, other: Party, policy: Policy, now: Int, online: Int) -> Bool {
+  reaches(searcher, other, policy, now, online)
+    and (not policy.mutual or reaches(other, searcher, policy, now, online))
+}
+
+fn reaches(from: Party, to: Party, policy: Policy, now: Int, online: Int) -> Bool {
+  per_minute = match policy.quiet {
+    some(quiet) if online < quiet.below_online => quiet.widen_per_minute
+    else => policy.widen_per_minute
+  }
+
+  apart = distance(from, to)
+  60 * (apart - policy.start_range) <= per_minute * (now - from.joined)
+    and (policy.max_range is not some(most) or apart <= most)
 }

@@ -1,3 +1,4 @@
+import ./policy { Quiet }
 import ./rating
 import ./replay { Record }
 import ./scenario { MatchMinutes, PlayAgain, TeamRole }
@@ -8,10 +9,20 @@ fn small_scenario() -> Scenario {
   Scenario { ..scenario.parse(scenario.example), accounts: 100 }
 }
 
+fn record_of(given: Scenario, policy_at: Int, seed: Int, hours: Int) -> Record {
+  policy = given.policies[policy_at]
+  var simulation = Simulation(given, policy, seed), searches = List<Search>(), online = List<F64>()
+  for _ in 0..hours {
+    hour = simulation.play_hour()
+    searches.extend(hour.searches)
+    online.push(hour.online)
+  }
+
+  Record { scenario: given, policy, searches: searches + simulation.unfinished(), online }
+}
+
 fn play(given: Scenario, policy_at: Int, seed: Int, hours: Int = 4) -> List<Search> {
-  var simulation = Simulation(given, given.policies[policy_at], seed), searches = List<Search>()
-  for _ in 0..hours { searches.append(simulation.play_hour().searches) }
-  searches + simulation.unfinished()
+  record_of(given, policy_at, seed, hours).searches
 }
 
 // Checks the record of a run against the rules, without the lobby's help.
@@ -38,11 +49,14 @@ fn audit(searches: [Search], roles: [TeamRole]) {
   }
 }
 
-test "under each policy, matches are full and nobody is in two places" {
+test "under each policy, matches are full, in range and even, and nobody is in two places" {
   given = small_scenario()
-  searches = play(given, each(0..5), seed: each(1, 2))
-  expect searches.any(search => search.outcome is :played(_))
-  audit(searches, given.roles)
+  record = record_of(given, each(0..5), seed: each(1, 2), hours: 4)
+  expect record.searches.any(search => search.outcome is :played(_))
+  audit(record.searches, given.roles)
+  record.check_online()
+  record.check_ranges()
+  record.check_teams()
 }
 
 type Seats = Int where 1 <= it <= 3
@@ -88,10 +102,9 @@ test "the rules hold for any teams, skills, patience and policy" (
   record = record_of(given, 0, seed, hours: 1)
   audit(record.searches, given.roles)
   record.check_ratings()
-}
-
-fn record_of(given: Scenario, policy_at: Int, seed: Int, hours: Int) -> Record {
-  Record { scenario: given, searches: play(given, policy_at, seed, hours) }
+  record.check_online()
+  record.check_ranges()
+  record.check_teams()
 }
 
 // The example with matches of a minute or two, so that players have long careers in a short run.
@@ -107,6 +120,34 @@ test "every rating that the matchmaker sees follows from wins and losses alone" 
   record = record_of(brisk_scenario(), policy_at: each(2, 4), seed: 1, hours: 6)
   expect record.turns().count(turn => turn.games_played > 40) > 100
   record.check_ratings()
+}
+
+test "the quiet rate applies exactly while fewer than its number of players are online" {
+  // Either rate may be the faster one.
+  (usual_rate, quiet_rate) = each((10, 300), (300, 10))
+  policy = Policy {
+    name: "night",
+    start_range: 20,
+    widen_per_minute: usual_rate,
+    mutual: each(false, true),
+    quiet: Quiet { below_online: 14, widen_per_minute: quiet_rate },
+  }
+
+  given = Scenario {
+    ..brisk_scenario(),
+    arrivals: [List.filled(24, 60.0)],
+    roles: [TeamRole { name: "any", per_team: 2, popularity: 1.0 }],
+    party_sizes: [2.0, 1.0],
+    search_every_seconds: 15,
+    policies: [policy],
+  }
+
+  record = record_of(given, 0, seed: 1, hours: 4)
+  online = record.online_by_second()
+  expect online.count(players => players < 14) > 3600
+  expect online.count(players => players >= 14) > 3600
+  record.check_ranges()
+  record.check_no_match_was_missed()
 }
 
 test "a seed gives the same run each time, and another seed doesn't" {
