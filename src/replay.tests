@@ -6,6 +6,7 @@ import ./policy { Policy }
 import ./samples
 import ./scenario { Scenario }
 import ./simulation { Game, Search, Standing }
+import ./skill
 import ./team { Member, Party, PlayerId }
 
 // A run from its first second. `searches` is in the order that they ended, and `online` has the
@@ -143,3 +144,43 @@ fn parties_on(side: Side, searches: [Search]) -> List<Party> {
     .filter(search => search.outcome is :played(game) and game.side == side)
     .map(search => search.party)
 }
+
+pub fn Record.check_newcomers(self) {
+  for turn in @turns() {
+    expect turn.standing.is_newcomer == (turn.games_played < @scenario.terms.newcomer_games)
+  }
+}
+
+// Each game's odds and skill gap, and who is a top player, follow from talent and games played.
+// `top_talent` is what it takes to be one.
+pub fn Record.check_skills(self, talent_of: fn(PlayerId) -> F64, top_talent: F64) {
+  (turns, model) = (@turns(), @scenario.skill)
+  teams = teams_in(turns)
+  for turn in turns {
+    own_skill = skill_in(turn, talent_of(turn.member.player), model)
+    expect turn.standing.is_top == (own_skill >= top_talent)
+    game = turn.game else continue
+
+    [ours, theirs] = [game.side, opposite(game.side)].map(side => {
+      teams[(game.id, side)].map(each => skill_in(each, talent_of(each.member.player), model))
+    }) else panic("there are two sides")
+
+    everyone = (ours + theirs).sorted_by(skill => skill)
+    expect is_near(game.skill_gap, everyone[everyone.size - 1] - everyone[0])
+    expect is_near(game.win_chance, chance_with(strength(ours, model) - strength(theirs, model)))
+    expect teams[(game.id, opposite(game.side))].all(rival => rival.game?.won == not game.won)
+  }
+}
+
+fn skill_in(turn: Turn, talent: F64, model: skill.Model) -> F64 {
+  games_to_go = max(model.learning_games - turn.games_played, 0)
+  talent - F64(model.newcomer_handicap * games_to_go) / F64(model.learning_games)
+}
+
+fn strength(skills: [F64], model: skill.Model) -> F64 {
+  best = skills.sorted_by(skill => -skill)[0]
+  (model.carry_percent * best + (100.0 - model.carry_percent) * average(skills)) / 100.0
+}
+
+// Allows for nothing but rounding.
+fn is_near(a: F64, b: F64) -> Bool { (a - b).abs() < 1e-9 }

@@ -1,7 +1,7 @@
 import ./policy { Quiet }
 import ./rating
 import ./replay { Record }
-import ./scenario { MatchMinutes, PlayAgain, TeamRole }
+import ./scenario { MatchMinutes, PlayAgain, TeamRole, Terms }
 import ./skill
 
 // The example, with few enough accounts that the same players keep coming back.
@@ -91,7 +91,7 @@ test "the rules hold for any teams, skills, patience and policy" (
     party_sizes,
     newcomer_percent: percents[0],
     flexible_percent: percents[1],
-    terms: scenario.Terms { top_percent: percents[2] },
+    terms: Terms { top_percent: percents[2] },
     skill: skills,
     ratings,
     patience,
@@ -102,6 +102,7 @@ test "the rules hold for any teams, skills, patience and policy" (
   record = record_of(given, 0, seed, hours: 1)
   audit(record.searches, given.roles)
   record.check_ratings()
+  record.check_newcomers()
   record.check_online()
   record.check_ranges()
   record.check_teams()
@@ -119,6 +120,40 @@ fn brisk_scenario() -> Scenario {
 test "every rating that the matchmaker sees follows from wins and losses alone" {
   record = record_of(brisk_scenario(), policy_at: each(2, 4), seed: 1, hours: 6)
   expect record.turns().count(turn => turn.games_played > 40) > 100
+  record.check_ratings()
+}
+
+test "games are decided by talent, less what's left of each player's handicap" {
+  given = Scenario {
+    ..brisk_scenario(),
+    accounts: 400,
+    newcomer_percent: 0.0,
+    terms: Terms { newcomer_games: 7, top_percent: 20.0 },
+  }
+
+  // With no handicap, a player's skill is their talent.
+  learned = Scenario { ..given, skill: skill.Model { ..given.skill, newcomer_handicap: 0 } }
+  twin = Simulation(learned, learned.policies[4], 1).population
+  best_first = twin.players.map((id, _) => twin.skill(id)).sorted_by(talent => -talent)
+
+  record = record_of(given, policy_at: 4, seed: 1, hours: 6)
+  expect record.turns().any(turn => turn.games_played > given.skill.learning_games)
+  record.check_skills(id => twin.skill(id), top_talent: best_first[80 - 1])
+  record.check_newcomers()
+}
+
+test "someone who joins later starts unrated, and with the whole handicap" {
+  brisk = brisk_scenario()
+  given = Scenario {
+    ..brisk,
+    newcomer_percent: 20.0,
+    skill: skill.Model { ..brisk.skill, spread: 0, friend_spread: 0, learning_games: 5 },
+  }
+
+  record = record_of(given, policy_at: 4, seed: 1, hours: 4)
+  expect record.turns().count(turn => turn.games_played == 0) > 200
+  record.check_skills(_ => 0.0, top_talent: 0.0)
+  record.check_newcomers()
   record.check_ratings()
 }
 
