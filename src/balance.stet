@@ -20,6 +20,8 @@ fn signed(total: Int, side: Side) -> Int {
 
 // `sides` is any division that makes two full teams. The result does too, and is no less even.
 pub fn even_out(pieces: [Piece], take sides: List<Side>, empty: Vacancies) -> List<Side> {
+  claim if (old sides).size == pieces.size { result.size == pieces.size }
+
   totals = pieces.map(piece => piece.party.members.sum(member => member.rating))
   var lead = 0
   for at, side in sides { lead += signed(totals[at], side) }
@@ -31,6 +33,8 @@ pub fn even_out(pieces: [Piece], take sides: List<Side>, empty: Vacancies) -> Li
 
 // `lead` is how far the home team is ahead so far.
 fn Search.place_next(edit self, pieces: [Piece], lead: Int) {
+  claim if old @best.size == pieces.size { @best.size == pieces.size }
+
   at = @sides.size
   if at == pieces.size {
     if lead.abs() < @best_gap { (@best, @best_gap) = (@sides, lead.abs()) }

@@ -10,6 +10,8 @@ pub data Match { home: Team, away: Team }
 pub data Proposal { home: List<SearchId>, away: List<SearchId> }
 pub data AlreadyOnline {}
 
+pub spec fn Proposal.has(self, id: SearchId) -> Bool { @home.has(id) or @away.has(id) }
+
 pub type Lobby {
   pub readonly lineup: List<Role>,
   pub readonly queue: Map<SearchId, Party> = Map(),

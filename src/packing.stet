@@ -136,6 +136,8 @@ pub fn has_match(pieces: [Piece], empty: Vacancies) -> Bool {
 // Returns two full teams that include the first piece, and reach as short a way down the list as
 // any could. Returns none only if there are no such teams.
 pub fn pack(pieces: [Piece], empty: Vacancies) -> List<Placement>? {
+  claim if result is some(placements) { placements.size > 0 and placements[0].at == 0 }
+
   var search = Search(pieces, empty)
   if not search.vacancies.seat((try pieces.first()).party, :home) { return none }
   vacancies = search.vacancies

@@ -30,10 +30,22 @@ pub fn Policy.at_rate(self, rate: Points) -> Policy {
   Policy { ..self, name, quiet: Quiet { ..quiet, widen_per_minute: rate } }
 }
 
+// The README's rule, which the matchmaker's claims are stated in.
+pub spec fn allowed_range(policy: Policy, waited: Int, online: Int) -> Int {
+  per_minute = match policy.quiet {
+    some(quiet) if online < quiet.below_online => quiet.widen_per_minute
+    else => policy.widen_per_minute
+  }
+
+  reach = policy.start_range + per_minute * waited / 60
+  if policy.max_range is some(most) and reach > most { most } else { reach }
+}
+
 // The range of a party that has waited this many seconds, while this many players are online.
 pub fn Policy.range(self, waited: Size, online: Size) -> Int {
   claim result >= @start_range and (@max_range is not some(most) or result <= most)
   claim if waited == 0 { result == @start_range }
+  claim result == allowed_range(self, waited, online)
 
   widened = @start_range + @rate(online) * waited / 60
   min(widened, @max_range else widened)

@@ -73,6 +73,7 @@ pub fn Simulation.new(scenario: Scenario, policy: Policy, seed: Int) -> Simulati
 // With no ports, nothing but the scenario and the seed can affect a run.
 pub fn Simulation.play_hour(edit self) -> Hour uses nothing {
   claim never uses Lobby.join except [Simulation.queue_up]
+  claim never uses Lobby.start except [Simulation.start_matches]
 
   number = @now / seconds_per_hour
   arriving = arrivals.during(
@@ -158,6 +159,17 @@ fn Simulation.take_patience(edit self, party: Party) -> Int {
 }
 
 fn Simulation.start_matches(edit self) {
+  // The range goes by the time now, and by the number of players who are really online.
+  claim before Lobby.start(_, proposal) {
+    matchmaker.is_in_range(
+      proposal,
+      old @lobby.queue,
+      old @policy,
+      old @now,
+      old @lobby.online.size,
+    )
+  }
+
   proposals = matchmaker.propose(@lobby.queue, @lobby.lineup, @policy, @now, @lobby.online.size)
   for proposal in proposals {
     id = @lobby.start(proposal)

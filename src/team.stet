@@ -16,7 +16,13 @@ pub data Team { parties: List<Party>, roles: List<Role> }
 
 // The average rating, rounded down.
 pub fn Party.rating(self) -> Int {
+  claim result == average_rating(self)
+
   @members.sum(member => member.rating).floor_div(@members.size)
+}
+
+pub spec fn average_rating(party: Party) -> Int {
+  party.members.sum(member => member.rating).floor_div(party.members.size)
 }
 
 pub fn Team.members(self) -> List<Member> { @parties.flat_map(party => party.members) }
