@@ -29,6 +29,7 @@ pub type Lobby {
   claim every _, game in @matches { is_full(game.home, @lineup) and is_full(game.away, @lineup) }
   claim every id, _ in @queue { Int(id) <= @searches_begun }
   claim every id, _ in @matches { Int(id) <= @matches_begun }
+  claim every method { @lineup == old @lineup }
 
 spec fn times_in(party: Party, player: PlayerId) -> Int {
   party.members.count(member => member.player == player)
@@ -51,7 +52,11 @@ spec fn is_full(side: Team, lineup: [Role]) -> Bool {
   team.fills(side.parties.flat_map(party => party.members), side.roles, lineup)
 }
 
-pub fn Lobby.new(take lineup: List<Role>) -> Lobby { Lobby { lineup } }
+pub fn Lobby.new(take lineup: List<Role>) -> Lobby {
+  claim result.lineup == old lineup and result.queue.size == 0 and result.matches.size == 0
+
+  Lobby { lineup }
+}
 
 pub fn Lobby.join(edit self, take party: Party) -> SearchId {
   // A party is let in whole, unless one of its players is already here or is listed twice.

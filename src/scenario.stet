@@ -78,6 +78,11 @@ fn are_different(names: [Text]) -> Bool { Set.of(names).size == names.size }
 pub fn parse(source: [u8]) -> Scenario { json.decode_strict<Scenario>(source) }
 
 pub fn Scenario.lineup(self) -> List<Role> {
+  // A team has just the seats that the designer asked for.
+  claim every role: Role {
+    result.count(seat => seat == role) == if role < @roles.size { @roles[role].per_team } else { 0 }
+  }
+
   var lineup = List<Role>()
   for role, wanted in @roles { lineup.grow_by(wanted.per_team, role) }
   lineup

@@ -55,6 +55,8 @@ pub type Simulation {
   now: Int = 0,
   ended: List<Search> = [],
 }
+  // The lobby keeps every match to its lineup, and that's the scenario's.
+  claim @lobby.lineup == @scenario.lineup()
 
 pub fn Simulation.new(scenario: Scenario, policy: Policy, seed: Int) -> Simulation {
   var population_rng = random.stream(seed, 0)
