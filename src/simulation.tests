@@ -191,19 +191,62 @@ test "a seed gives the same run each time, and another seed doesn't" {
   expect play(given, 1, seed: 7) != play(given, 1, seed: 8)
 }
 
-test "every policy meets the same arrivals, and records each search once" {
-  never_again = PlayAgain { after_win: 0.0, after_loss: 0.0, after_lopsided_loss: 0.0 }
-  given = Scenario { ..small_scenario(), play_again_percent: never_again }
-  var rng = random.stream(3, 1), arrived = List<Arrival>()
+test "another seed has other players" {
+  given = small_scenario()
+  expect Simulation(given, given.policies[0], 7).top_talent
+    != Simulation(given, given.policies[0], 8).top_talent
+}
+
+// Who arrives in the first four hours, with no policy in sight.
+fn arrivals_in(given: Scenario, seed: Int) -> List<Arrival> {
+  var rng = random.stream(seed, 1), arrived = List<Arrival>()
   for hour in 0..4 {
     arrived.append(
       arrivals.during(hour, given.arrivals, given.party_sizes, given.patience, edit rng)
     )
   }
 
+  arrived
+}
+
+test "every policy meets the same arrivals, and records each search once" {
+  never_again = PlayAgain { after_win: 0.0, after_loss: 0.0, after_lopsided_loss: 0.0 }
+  given = Scenario { ..small_scenario(), play_again_percent: never_again }
   searches = play(given, each(0..5), seed: 3)
   expect searches.map(search => (search.party.joined, search.party.members.size)).sorted()
-    == arrived.map(arrival => (arrival.at, Int(arrival.size))).sorted()
+    == arrivals_in(given, seed: 3).map(arrival => (arrival.at, Int(arrival.size))).sorted()
+}
+
+test "a party that queues again is whole and as patient as before, and changes no arrival" {
+  // With this many accounts, no arrival draws a party in the very second that its match ends.
+  given = Scenario { ..small_scenario(), accounts: 20_000 }
+  var to_come = arrivals_in(given, seed: 3), gave_up_later = 0
+
+  // The patience of each party that has had a match, by when that ends and who is in it.
+  var returning = Map<(Int, List<PlayerId>), List<Int>>()
+  arrived = to_come.group_by(arrival => (arrival.at, Int(arrival.size)))
+  for search in play(given, each(0..5), seed: 3) {
+    (joined, players) = (search.party.joined, players_of(search))
+    is_back = returning.has((joined, players))
+    if not is_back {
+      at = to_come.find_where(arrival => arrival.at == joined and arrival.size == players.size)
+      _ = to_come.remove(at else panic("a party that isn't back whole is an arrival"))
+    }
+
+    // The record doesn't tell apart two parties of one size that arrive in the same second.
+    patiences = returning.get((joined, players))
+      else arrived[(joined, players.size)].map(arrival => arrival.patience)
+    waited = search.ended - joined
+    if search.outcome is :played(game) { returning[(game.ends, players)] = patiences }
+    if search.outcome is :gave_up {
+      expect patiences.has(waited)
+      if is_back { gave_up_later += 1 }
+    } else {
+      expect patiences.any(patience => waited <= patience)
+    }
+  }
+
+  expect to_come.is_empty() and gave_up_later > 0
 }
 
 // Who was matched with whom, and when, leaving out all that hidden skill decides.
@@ -252,6 +295,22 @@ test "whether a party plays again depends on how its game went" {
     how_it_went = if game.won { 0 } else if game.win_chance > 0.25 { 1 } else { 2 }
     expect joins.has((game.ends, players_of(search))) == (how_it_went == kind)
   }
+}
+
+test "the given share of parties plays again, and a match lasts from its shortest to its longest" {
+  play_again_percent = PlayAgain { after_win: 60.0, after_loss: 60.0, after_lopsided_loss: 60.0 }
+  given = Scenario { ..brisk_scenario(), accounts: 5000, play_again_percent }
+  searches = play(given, 4, seed: 1, hours: 24)
+  joins = Set.of(searches.map(search => (search.party.joined, players_of(search))))
+  var lengths = List<Int>(), played_again = 0
+  for search in searches {
+    :played(game) = search.outcome else continue
+    lengths.push(game.ends - search.ended)
+    if joins.has((game.ends, players_of(search))) { played_again += 1 }
+  }
+
+  expect 58 * lengths.size < 100 * played_again < 62 * lengths.size
+  expect lengths.min() == 60 and lengths.max() == 120
 }
 
 fn players_of(search: Search) -> List<PlayerId> {
