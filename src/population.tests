@@ -54,3 +54,44 @@ test "the top talent is reached by the given share of players" {
   bar = population.top_talent(F64(percent))
   expect population.players.count((_, player) => player.talent >= bar) == 3 * percent
 }
+
+test "favorite roles and flexible players come in the given shares" {
+  settings = Settings {
+    ..trios,
+    accounts: 30_000,
+    flexible_percent: 20.0,
+    role_popularity: [1.0, 3.0],
+  }
+
+  var rng = random.new(1), population = Population(settings, edit rng)
+  (role, expected) = each((none, 6000), (some(0), 6000), (some(1), 18_000))
+  expect (population.players.count((_, player) => player.favorite_role == role) - expected).abs()
+    < 300
+}
+
+test "the given share of arriving players are newcomers, and nobody else opens an account" {
+  var rng = random.new(1), online = Set<PlayerId>(), newcomers = 0
+  var population =
+    Population(Settings { ..trios, accounts: 30_000, newcomer_percent: 10.0 }, edit rng)
+  for _ in 0..5000 {
+    party = population.gather(2, online, edit rng)
+    newcomers += party.count(id => Int(id) > 30_000)
+    online.extend(party)
+  }
+
+  expect 900 < newcomers < 1100 and population.players.size == 30_000
+}
+
+test "a party is made of friends, even if some are newcomers" {
+  // Friends differ only by the spread among friends, which is 0 here.
+  model = skill.Model { spread: 300, friend_spread: 0 }
+  settings = Settings { ..trios, accounts: 300, newcomer_percent: 50.0, skill: model }
+  var rng = random.new(1), population = Population(settings, edit rng), seen = Set<u64>()
+  for _ in 0..50 {
+    skills = population.gather(3, Set(), edit rng).map(id => population.skill(id))
+    expect skills == List.filled(3, skills[0])
+    seen.add(skills[0].bits())
+  }
+
+  expect seen.size > 25
+}
