@@ -1,3 +1,4 @@
+import random
 import ./packing { Shapes }
 import ./samples { Format, Sample, party_of }
 import ./team { Party, Role }
@@ -35,6 +36,15 @@ test "a match too large to try in full is still made even" {
   ratings = List.filled_by(64, at => 1000 + at * at)
   (home, away) = evened(solos(ratings[..32]), solos(ratings[32..]), List.filled(32, 0))
   expect home.size == 32 and (total(home) - total(away)).abs() < 32
+}
+
+test "teams of seven are as even as they can be, even if every division has to be tried" {
+  // With ratings this far apart, few divisions are good and a perfect one is rare.
+  var rng = random.new(each(0..10)), ratings = List<Int>()
+  for _ in 0..14 { ratings.push(rng.below(1_000_000)) }
+  lineup = List.filled(7, Role(0))
+  (home, away) = evened(solos(ratings[..7]), solos(ratings[7..]), lineup)
+  expect samples.gap(home, away) == samples.smallest_gap(solos(ratings), lineup)
 }
 
 test "no division is more even" (drawn: [Sample; 6], format: Format) {

@@ -1,5 +1,8 @@
+import random
 import ./lobby { Lobby }
-import ./samples { Format, Sample, party_of }
+import ./policy { Quiet }
+import ./samples { Format, Sample, Wish, party_of }
+import ./team { Member, PlayerId }
 
 const steady = Policy { name: "steady", start_range: 100, widen_per_minute: 60 }
 
@@ -29,6 +32,7 @@ test "under a mutual policy, both ranges have to reach" {
 test "the longest wait goes first, and takes the nearest rating" {
   expect duels([(1500, 0), (1590, 1), (1580, 2)], steady, 3) == [(1500, 1580)]
   expect duels([(1500, 0), (1510, 1), (1490, 2)], steady, 3) == [(1500, 1510)]
+  expect duels([(1590, 2), (1580, 1), (1500, 0)], steady, 3) == [(1500, 1580)]
   expect duels([], steady, 0) == []
 }
 
@@ -61,4 +65,63 @@ fn may_take(searcher: Party, other: Party, policy: Policy, now: Int) -> Bool {
   gap = (searcher.members[0].rating - other.members[0].rating).abs()
   joined = if policy.mutual { max(searcher.joined, other.joined) } else { searcher.joined }
   gap <= policy.start_range + 10 * (now - joined)
+}
+
+// Parties of one to three, whose members differ in rating, and who joined in the last minute.
+fn draw_queue(size: Int, edit rng: random.Rng) -> List<Party> {
+  var parties = List<Party>()
+  for number in 0..size {
+    var members = List<Member>()
+    for seat in 0..1 + rng.below(3) {
+      role = Wish.all[rng.below(Wish.all.size)].role
+      members.push(Member {
+        player: PlayerId(3 * number + seat),
+        rating: rng.between(-150, 150),
+        role,
+      })
+    }
+
+    parties.push(Party { members, joined: rng.below(60) })
+  }
+
+  parties
+}
+
+// The README's account of one look at the queue, followed a party at a time by brute force.
+test "the longest wait goes first, reaches no further than it must, and gets even teams" {
+  var rng = random.new(each(0..300)), lobby = Lobby([0, 1, 1])
+  (now, online) = (60, rng.between(99, 100))
+  policy = Policy {
+    name: "any",
+    start_range: rng.below(80),
+    widen_per_minute: rng.below(200),
+    max_range: if rng.chance(0.3) { 100 } else { none },
+    mutual: rng.chance(0.5),
+    quiet: Quiet { below_online: 100, widen_per_minute: rng.below(200) },
+  }
+
+  var waiting = draw_queue(14, edit rng)
+  for party in waiting { _ = lobby.join(party) }
+
+  var proposals = propose(lobby.queue, lobby.lineup, policy, now, online)
+  for searcher in waiting.sorted_by(party => party.joined) {
+    if not waiting.has(searcher) { continue }
+    nearest = waiting
+      .filter(other => other != searcher and samples.may_take(searcher, other, policy, now, online))
+      .sorted_by(other => samples.distance(searcher, other))
+    if not samples.can_complete([searcher], [], nearest, lobby.lineup) { continue }
+
+    expect not proposals.is_empty()
+    id = lobby.start(proposals.remove(0))
+    (home, away) = (lobby.matches[id].home.parties, lobby.matches[id].away.parties)
+    expect samples.gap(home, away) == samples.smallest_gap(home + away, lobby.lineup)
+
+    taken = home + away
+    expect taken.has(searcher) and taken.all(party => party == searcher or nearest.has(party))
+    farthest = nearest.find_last_where(party => taken.has(party)) else panic("it has a rival")
+    expect not samples.can_complete([searcher], [], nearest[..farthest], lobby.lineup)
+    waiting.retain(party => not taken.has(party))
+  }
+
+  expect proposals == []
 }
