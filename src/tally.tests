@@ -49,4 +49,8 @@ test "a lead is clear only if it's larger than the margins" {
   expect not tally_of([50, 52]).clearly_beats(tally_of([80, 82]))
   expect not tally_of([40, 80]).clearly_beats(tally_of([50, 52]))
   expect not tally_of([100]).clearly_beats(tally_of([0]))
+
+  // Margins of 6 and 8 combine to 10, since the two runs' luck is taken to be independent.
+  expect tally_of([58, 64]).clearly_beats(tally_of([46, 54]))
+  expect not tally_of([56, 62]).clearly_beats(tally_of([46, 54]))
 }

@@ -1,0 +1,91 @@
+// test/audit.py checks the figures themselves, as CSV. These check that the text shows the same
+// ones.
+import ./policy { Quiet }
+import ./scenario { Scenario, TeamRole }
+
+const one_week = Run { seed: 1, weeks: 1, warm_up: 0 }
+
+// The example on a smaller scale, which still has something to report for each group and hour.
+fn small_scenario() -> Scenario {
+  Scenario {
+    ..scenario.parse(scenario.example),
+    arrivals: [List.filled(24, 20.0)],
+    accounts: 60,
+    party_sizes: [2.0, 1.0],
+    roles: [TeamRole { name: "any", per_team: 2, popularity: 1.0 }],
+    search_every_seconds: 30,
+  }
+}
+
+// The lines under this title, without the names of the columns.
+fn section(report: Str, title: Str) -> List<Text> {
+  found = report.split_text("\n\n").first_where(part => part.starts_with(title))
+    else panic("the report has this title")
+  found.lines()[2..].map(line => line.words().list().join(" "))
+}
+
+fn minutes(wait: Int?) -> Text {
+  seconds = wait else panic("someone searched")
+  "{seconds / 60}:{seconds % 60 / 10}{seconds % 10}"
+}
+
+fn fixed(figure: F64?, places: Int) -> Text {
+  (figure else panic("someone played")).to_fixed(places)
+}
+
+test "each figure is in its own row and column, and each table draws its own conclusion" {
+  given = small_scenario()
+  compared = study.compare(given, given.policies, one_week)
+  report = text(compared, given.terms, one_week)
+
+  var winners = Set<Text>()
+  for group in Group.all {
+    lines = section(report, group.title)
+    for at, results in compared {
+      tally = results.of_group(group)
+      expect lines[at]
+        == "{results.policy.name} {tally.searches.with_commas()} "
+          + "{minutes(tally.wait(50))} {minutes(tally.wait(90))} "
+          + "{fixed(tally.no_match_percent(), 1)}% {fixed(tally.lopsided_percent(), 1)}% "
+          + "{fixed(tally.outmatched_percent(), 1)}% {fixed(tally.skill_gap(), 0)} "
+          + "{fixed(tally.fair_percent(), 1)}% ±{fixed(tally.fair_margin(), 1)}"
+    }
+
+    best = compared.first_where(results => compared.all(other => {
+      (ours, theirs) = (results.of_group(group), other.of_group(group))
+      ours.fair * theirs.searches >= theirs.fair * ours.searches
+    })) else panic("some share is the largest")
+
+    expect lines[compared.size].starts_with("Most fair games: {best.policy.name}.")
+    winners.add(best.policy.name)
+  }
+
+  expect winners.size > 1
+
+  for hour, line in section(report, "Hour by hour") {
+    online = compared.map(results => results.online[hour]).sum() / 5.0
+    cells = compared.map(results => {
+      "{minutes(results.by_hour[hour].wait(90))} {fixed(results.by_hour[hour].lopsided_percent(), 0)}%"
+    })
+
+    expect line == "{hour.zero_pad(2)}:00 {online.to_fixed(0)} {cells.join(" ")}"
+  }
+}
+
+test "no policy is called the best if none found a fair game" {
+  // Pairs can't make up a team of three.
+  given = Scenario {
+    ..small_scenario(),
+    party_sizes: [0.0, 1.0],
+    roles: [TeamRole { name: "any", per_team: 3, popularity: 1.0 }],
+  }
+
+  report = text(study.compare(given, given.policies[..2], one_week), given.terms, one_week)
+  expect section(report, "Everyone")[2] == "No policy found a fair game."
+}
+
+test "a sweep's heading says when its rates apply" {
+  quiet = Quiet { below_online: 1500, widen_per_minute: 60 }
+  expect sweep_heading(Policy { name: "night", start_range: 0, widen_per_minute: 20, quiet })
+    == "Policy night, widening at each rate while fewer than 1,500 are online.\n"
+}
