@@ -89,6 +89,13 @@ test "the CSV has the report's figures, and blanks where there are none" with sc
   })
 }
 
+test "--seed picks other weeks" with scenarios {
+  with_tool(() => {
+    expect run_command("log duels.json open --seed 2 {one_week}").stdout
+      != run_command("log duels.json open {one_week}").stdout
+  })
+}
+
 test "the log has a row for each search that the report counts" with scenarios {
   with_tool(() => {
     rows = run_command("log duels.json open {one_week}").stdout.lines()

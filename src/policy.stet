@@ -25,6 +25,14 @@ pub fn Policy.rate(self, online: Size) -> Points {
 
 // This policy with another rate for quiet hours, or for all hours if it has only one rate.
 pub fn Policy.at_rate(self, rate: Points) -> Policy {
+  // A sweep compares like with like: only the one rate differs.
+  claim result.start_range == @start_range and result.max_range == @max_range
+  claim result.mutual == @mutual and result.quiet?.below_online == @quiet?.below_online
+  claim every online: Size {
+    is_busy = @quiet is some(quiet) and online >= quiet.below_online
+    result.rate(online) == if is_busy { @widen_per_minute } else { rate }
+  }
+
   name = "{rate}/min"
   quiet = @quiet else return Policy { ..self, name, widen_per_minute: rate }
   Policy { ..self, name, quiet: Quiet { ..quiet, widen_per_minute: rate } }
@@ -55,5 +63,5 @@ pub fn Policy.range(self, waited: Size, online: Size) -> Int {
 pub proof fn waiting_never_narrows(policy: Policy, shorter: Size, longer: Size, online: Size) {
   require shorter <= longer
 
-  claim policy.range(shorter, online) <= policy.range(longer, online)
+  claim allowed_range(policy, shorter, online) <= allowed_range(policy, longer, online)
 }

@@ -23,3 +23,8 @@ code=0
 "$PROGRAM" compare missing.json 2> error || code=$?
 [ "$code" = 2 ]
 expect_text error 'no such file or folder'
+
+code=0
+"$PROGRAM" example > /dev/full 2> error || code=$?
+[ "$code" = 3 ]
+expect_text error 'output was lost'
