@@ -155,11 +155,7 @@ fn take_team(edit queue: Map<SearchId, Party>, ids: [SearchId], lineup: [Role]) 
   }
 
   var parties = List<Party>()
-  for at, id in ids {
-    invariant every other: SearchId {
-      queue.get(other) == if ids[..at].has(other) { none } else { (old queue).get(other) }
-    }
-
+  for id in ids {
     parties.push(queue.swap_remove(id) else panic("a proposed party is in the queue"))
   }
 

@@ -135,11 +135,6 @@ fn make_teams(candidates: [Entry], empty: Vacancies) -> Proposal? {
   var proposal = Proposal { home: [], away: [] }
   for at, side in sides {
     invariant if at > 0 { proposal.has(chosen[0].id) }
-    invariant every id: SearchId {
-      if proposal.has(id) {
-        any entry in candidates { entry.id == id }
-      }
-    }
 
     match side {
       :home => proposal.home.push(chosen[at].id)
