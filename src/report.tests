@@ -7,13 +7,17 @@ const one_week = Run { seed: 1, weeks: 1, warm_up: 0 }
 
 // The example on a smaller scale, which still has something to report for each group and hour.
 fn small_scenario() -> Scenario {
+  example = scenario.parse(scenario.example)
   Scenario {
-    ..scenario.parse(scenario.example),
-    arrivals: [List.filled(24, 20.0)],
+    ..example,
+    // Nights are so quiet that they call for another policy than days do.
+    arrivals: [List.filled_by(24, hour => if hour < 8 { 15.0 } else { 100.0 })],
     accounts: 60,
     party_sizes: [2.0, 1.0],
     roles: [TeamRole { name: "any", per_team: 2, popularity: 1.0 }],
     search_every_seconds: 30,
+    terms: Terms { lopsided_percent: 85.0 },
+    policies: example.policies.filter(policy => policy.name is "strict" | "anyone"),
   }
 }
 
@@ -63,7 +67,7 @@ test "each figure is in its own row and column, and each table draws its own con
   expect winners.size > 1
 
   for hour, line in section(report, "Hour by hour") {
-    online = compared.map(results => results.online[hour]).sum() / 5.0
+    online = compared.map(results => results.online[hour]).sum() / 2.0
     cells = compared.map(results => {
       "{minutes(results.by_hour[hour].wait(90))} {fixed(results.by_hour[hour].lopsided_percent(), 0)}%"
     })
@@ -80,7 +84,7 @@ test "no policy is called the best if none found a fair game" {
     roles: [TeamRole { name: "any", per_team: 3, popularity: 1.0 }],
   }
 
-  report = text(study.compare(given, given.policies[..2], one_week), given.terms, one_week)
+  report = text(study.compare(given, given.policies, one_week), given.terms, one_week)
   expect section(report, "Everyone")[2] == "No policy found a fair game."
 }
 

@@ -170,14 +170,15 @@ test "the quiet rate applies exactly while fewer than its number of players are 
 
   given = Scenario {
     ..brisk_scenario(),
-    arrivals: [List.filled(24, 60.0)],
+    // Quiet hours and busy ones take turns, so the number online keeps crossing the line.
+    arrivals: [List.filled_by(24, hour => if hour % 2 == 0 { 20.0 } else { 90.0 })],
     roles: [TeamRole { name: "any", per_team: 2, popularity: 1.0 }],
     party_sizes: [2.0, 1.0],
     search_every_seconds: 15,
     policies: [policy],
   }
 
-  record = record_of(given, 0, seed: 1, hours: 4)
+  record = record_of(given, 0, seed: each(1, 2), hours: 8)
   online = record.online_by_second()
   expect online.count(players => players < 14) > 3600
   expect online.count(players => players >= 14) > 3600
