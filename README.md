@@ -58,18 +58,31 @@ A policy has a `name`. Under it, a party looks for others within `start_range` o
 The longest-waiting party looks first, and takes the nearest parties that complete two teams. They're then divided as evenly as their ratings allow.
 
 ## What's proved, and what's tested
+The proofs are about runs that don't stop with a panic. That no scenario causes one is only tested.
+
 Proved, whatever the matchmaker proposes:
 - Nobody is in the queue twice, in two matches, or in the queue and a match at once.
-- Both teams of every match have exactly the required players and roles, and whoever asked for a role has it.
-- A party is never split: it joins the queue, gives up and goes onto one team whole.
+- Both teams of every match have exactly the players and roles that the scenario asks for, and whoever asked for a role has it.
+- A party is never split: it joins the queue, gives up and goes onto one team whole. That it queues again whole is only tested.
 
 The last two hold because each proposal is checked as its match starts, and a bad one would stop the program. The check of roles is proved to accept exactly the groups that can make a team. That the matchmaker never makes a bad proposal is only tested.
 
-Also proved:
-- A policy's range stays between its start and its limit, and doesn't shrink with waiting while the number online stays the same. That the matchmaker keeps to it is only tested.
-- The rating formula never takes points for a win, gives them for a loss, or moves more than a step.
-- In each row of a report, every search that was counted has one wait and one outcome.
+Proved about ranges:
+- In every match that starts, one party has all the others within its range, and under `mutual` it's within theirs. That's the range described above, at the quiet rate exactly when too few players are online. This only limits a search. That it goes as far as it may is only tested.
+- A range stays between its start and its limit, and doesn't shrink with waiting while the number online stays the same.
+- The policies of a sweep differ in nothing but their names and the one rate.
 
-Enforced by the compiler: the matchmaker is given only the queue, which has no hidden skill, and package.stet forbids it to call the modules that hold it. A test also shows that changing everyone's hidden skill changes no match while ratings and the chance of playing again are held fixed.
+Proved about ratings, so that hidden skill can't reach the matchmaker through them:
+- Every account starts at 1500, and only recording a result changes a rating.
+- A result moves just its own players' ratings, by a formula that's given only ratings, games played and who won. It never takes points for a win, gives them for a loss, or moves more than a step. That the formula is Elo's, and that each match's real winner is recorded once, are only tested.
+- A party joins the queue with its players' ratings as they stand, and with roles that depend only on their favorites.
 
-Only tested: that the matchmaker finds a match whenever one is in range, and makes the most even teams (both against brute force); arrivals, skills and results; that a seed repeats; and the report's figures, which test/audit.py recomputes from the log, apart from the skill gap and the number online.
+Also proved: in each row of a report, every search that was counted has one wait and one outcome. That every search is counted, and in the right rows, is only tested.
+
+Enforced by the compiler: the matchmaker is given only the queue, the lineup, the policy, the time and the number online, and package.stet forbids it to call the modules that hold hidden skill. That skill has no say in who arrives or in their favorite roles is only tested: changing everyone's skill changes no match while ratings and the chance of playing again are held fixed.
+
+Only tested:
+- **The matchmaker,** against brute force: it finds a match whenever one is in range, serves the longest wait first, reaches no further than it must and makes the most even teams.
+- **Whole runs.** src/replay.tests works out from a run's record, without the code that it checks, each rating, range, division of teams, win chance and skill gap, the number online, and who is a newcomer or a top player. Other tests show that every policy meets the same arrivals, that parties keep their patience and that a seed repeats.
+- **Random draws.** Arrivals, talent, roles, newcomers, wins and playing again come in about the right shares.
+- **The report.** test/audit.py recomputes every figure of the CSV from the built program's log, and src/report.tests checks that the text shows the same ones. The log has no skills, so the skill gap is recomputed in a scenario where only the handicap sets players apart.
