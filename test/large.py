@@ -36,3 +36,8 @@ assert one_hour(50_000, roles=roles((1000, 1))) < 20
 # pairs, which can't make up a team of five.
 assert one_hour(4000, roles=roles((1, 2), (2, 70), (2, 28)), flexible_percent=0) > 30
 assert one_hour(4000, party_sizes=[1, 100]) > 80
+
+# A search that tries each way to share out the roles takes minutes and gigabytes. These are eleven
+# positions with most players in pairs, and 32 a side in eight classes.
+assert one_hour(1000, roles=roles(*[(1, 1)] * 11), party_sizes=[1, 6]) < 20
+assert one_hour(4000, roles=roles(*[(4, 1)] * 8)) < 20
