@@ -23,7 +23,7 @@ pub fn Shapes.piece(edit self, party: Party) -> Piece {
 }
 
 // What one team still has room for. A flexible player takes a seat but no role, since whichever
-// role is left over will do.
+// role is left over will do. If `by_role` is empty, roles are ignored.
 type Room { seats: Int, by_role: List<Int> }
 
 pub type Vacancies { home: Room, away: Room }
@@ -44,8 +44,13 @@ fn Vacancies.room(self, side: Side) -> edit Room {
   if side == :home { @home } else { @away }
 }
 
+fn Room.free_for(self, role: Role) -> Int {
+  if @by_role.is_empty() { @seats } else { @by_role[role] }
+}
+
 fn Room.adjust(edit self, party: Party, step: Int) {
   @seats += step * party.members.size
+  if @by_role.is_empty() { return }
   for member in party.members {
     if member.role is some(role) { @by_role[role] += step }
   }
@@ -63,34 +68,71 @@ pub fn Vacancies.seat(edit self, party: Party, side: Side) -> Bool {
 
 pub fn Vacancies.unseat(edit self, party: Party, side: Side) { @room(side).adjust(party, 1) }
 
+// Easier vacancies, each of which can be filled if these can: the seats without their roles, each
+// team alone, and both as one large team. None of them has easier ones in its turn.
+fn Vacancies.easier(self) -> List<Vacancies> {
+  if @home.seats == 0 or @away.seats == 0 or @home.by_role.is_empty() { return [] }
+  roles = @home.by_role.size
+  full = Room { seats: 0, by_role: List.filled(roles, 0) }
+  both = Room {
+    seats: @seats(),
+    by_role: List.filled_by(roles, role => @home.by_role[role] + @away.by_role[role]),
+  }
+
+  [
+    Vacancies { home: Room { ..@home, by_role: [] }, away: Room { ..@away, by_role: [] } },
+    Vacancies { home: @home, away: full },
+    Vacancies { home: @away, away: full },
+    Vacancies { home: both, away: full },
+  ]
+}
+
 // Running totals of the roles that a list of parties asks for. Row n counts the first n parties,
 // and its last column is for flexible players.
-pub type Supply { columns: Size, totals: List<Int> }
+pub type Supply { columns: Size, totals: List<Int>, remainders: List<Remainders> }
+
+// Running totals of what's left when each party's size is divided by `divisor`. A team's parties
+// leave at least as much as its seats do: two teams of five need two parties of odd size.
+type Remainders { divisor: Int, totals: List<Int> }
+
+fn Remainders.new(pieces: [Piece], divisor: Int) -> Remainders {
+  var totals = List.filled(pieces.size + 1, 0)
+  for at, piece in pieces {
+    totals[at + 1] = totals[at] + piece.party.members.size % divisor
+  }
+
+  Remainders { divisor, totals }
+}
+
+fn Remainders.is_enough(self, from: Size, to: Size, vacancies: Vacancies) -> Bool {
+  @totals[to] - @totals[from] >= vacancies.home.seats % @divisor + vacancies.away.seats % @divisor
+}
 
 pub fn Supply.new(pieces: [Piece], vacancies: Vacancies) -> Supply {
   columns = vacancies.home.by_role.size + 1
-  var totals = List.filled((pieces.size + 1) * columns, 0)
+  var totals = List.filled((pieces.size + 1) * columns, 0), sizes = List<Int>()
   for at, piece in pieces {
+    if piece.party.members.size > 1 { _ = sizes.push_unique(piece.party.members.size) }
     row = (at + 1) * columns
     for column in row..row + columns { totals[column] = totals[column - columns] }
     for member in piece.party.members { totals[row + (member.role else columns - 1)] += 1 }
   }
 
-  Supply { columns, totals }
+  Supply { columns, totals, remainders: sizes.map(size => Remainders(pieces, size)) }
 }
 
-// Whether the parties in from..to could fill the vacancies if they could be split. If not, there's
-// no need to search.
+// Whether the parties in from..to have the roles and the sizes that the vacancies need. If not,
+// there's no need to search.
 pub fn Supply.is_enough(self, from: Size, to: Size, vacancies: Vacancies) -> Bool {
   first = @totals[from * @columns..]
   last = @totals[to * @columns..]
   var usable = last[@columns - 1] - first[@columns - 1]
   for role in 0..@columns - 1 {
-    room = vacancies.home.by_role[role] + vacancies.away.by_role[role]
+    room = vacancies.home.free_for(role) + vacancies.away.free_for(role)
     usable += min(last[role] - first[role], room)
   }
 
-  usable >= vacancies.seats()
+  usable >= vacancies.seats() and @remainders.all(left => left.is_enough(from, to, vacancies))
 }
 
 // A piece that's worth trying. `at` is its place in the caller's list, and `previous_alike` is the
@@ -158,6 +200,12 @@ fn Search.fill(edit self, from: Size, to: Size) -> Bool {
   if not @supply.is_enough(from, to, @vacancies) { return false }
 
   known_to_fail = min(@dead_ends.get(@vacancies) else to, to)
+  if from >= known_to_fail { return false }
+  if @is_hopeless(from, to) {
+    @dead_ends[@vacancies] = from
+    return false
+  }
+
   for next in from..known_to_fail {
     (party, option) = (@pieces[next].party, @options[next])
     if option.previous_alike is some(alike) and alike >= from { continue }  // That one failed.
@@ -171,6 +219,21 @@ fn Search.fill(edit self, from: Size, to: Size) -> Bool {
     }
   }
 
-  if from < known_to_fail { @dead_ends[@vacancies] = from }
+  @dead_ends[@vacancies] = from
+  false
+}
+
+// Two teams have about the square of one team's ways to be part full, so it's far quicker to find
+// that an easier search fails. But most searches meet no dead end, and for them it's a waste.
+fn Search.is_hopeless(edit self, from: Size, to: Size) -> Bool {
+  if @dead_ends.is_empty() { return false }
+  for easier in take @vacancies.easier() {
+    (real, placed) = (replace(edit @vacancies, easier), @placements.size)
+    is_filled = @fill(from, to)
+    @vacancies = real
+    @placements.truncate(placed)
+    if not is_filled { return true }
+  }
+
   false
 }

@@ -1,3 +1,4 @@
+import random
 import ./samples { Format, Sample, party_of }
 
 fn pack_all(parties: [Party], lineup: [Role]) -> List<Placement>? {
@@ -50,4 +51,33 @@ test "has_match says whether any party could be in a match" (drawn: [Sample; 7],
   expect has_match(pieces, Vacancies(format.lineup)) == any first in 0..parties.size {
     samples.every_match(parties[first..], format.lineup).size > 0
   }
+}
+
+// Large enough for a search to meet dead ends, and to take its short cuts past them.
+test "no short cut loses a match, whatever the roles and the sizes of the parties" {
+  var rng = random.new(each(0..300)), lineup = List<Role>(), parties = List<Party>()
+  for _ in 0..rng.between(3, 6) { lineup.push(rng.below(4)) }
+  smallest = rng.between(1, 2)
+  for _ in 0..9 {
+    var roles = List<Role?>()
+    for seat in rng.sample(lineup, rng.between(smallest, min(4, lineup.size))) {
+      roles.push(if rng.chance(0.2) { none } else { seat })
+    }
+
+    parties.push(party_of(roles))
+  }
+
+  placements = pack_all(parties, lineup) else {
+    expect not samples.can_complete(parties[..1], [], parties[1..], lineup)
+    return
+  }
+
+  for side in Side.all {
+    expect samples.is_team(on_side(parties, placements, side), lineup)
+  }
+
+  positions = Set.of(placements.map(placed => Int(placed.at)))
+  expect positions.size == placements.size
+  farthest = positions.keys().max() else panic("a match has parties")
+  expect not samples.can_complete(parties[..1], [], parties[1..farthest], lineup)
 }
