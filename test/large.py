@@ -8,13 +8,13 @@ import subprocess
 
 PROGRAM = os.environ["PROGRAM"]
 EXAMPLE = json.loads(subprocess.check_output([PROGRAM, "example"]))
+SLOW = EXAMPLE["policies"][1]
 
 
 def one_hour(players, **changes):
     """Everyone's figures, for a week in which all of the players arrive in the first hour."""
     arrivals = [[players] + [0] * 23] + [[0] * 24] * 6
-    scenario = {**EXAMPLE, "arrivals": arrivals, "accounts": 2 * players, **changes}
-    scenario["policies"] = EXAMPLE["policies"][1:2]
+    scenario = {**EXAMPLE, "arrivals": arrivals, "accounts": 2 * players, "policies": [SLOW], **changes}
     with open("large.json", "w") as file:
         json.dump(scenario, file)
 
@@ -41,3 +41,6 @@ assert one_hour(4000, party_sizes=[1, 100]) > 80
 # positions with most players in pairs, and 32 a side in eight classes.
 assert one_hour(1000, roles=roles(*[(1, 1)] * 11), party_sizes=[1, 6]) < 20
 assert one_hour(4000, roles=roles(*[(4, 1)] * 8)) < 20
+
+# A launch's traffic with too few tanks, so that thousands wait and most of their searches fail.
+assert one_hour(80_000, flexible_percent=0, policies=[{**SLOW, "mutual": True}]) > 5
