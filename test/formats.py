@@ -42,3 +42,9 @@ def draw_game(rng):
 # Most of these take a tenth of a second.
 for seed in range(100):
     finish_an_hour(800, seconds=20, **draw_game(random.Random(seed)))
+
+# Any role may be scarce, which leaves thousands in the queue. These take up to a second or so.
+for seed in range(12):
+    rng = random.Random(seed)
+    roles = [{**role, "popularity": role["per_team"] * rng.choice([3, 10, 10])} for role in EXAMPLE["roles"]]
+    finish_an_hour(20_000, seconds=12, roles=roles, flexible_percent=rng.choice([0, 5]), policies=[draw_policy(rng)])
