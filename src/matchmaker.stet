@@ -8,6 +8,10 @@ import ./team { Party, Role, average_rating }
 type Entry { id: SearchId, piece: Piece, rating: Int, range: Int }
 type Span { low: Int, high: Int }
 
+// All that decides whether a search finds a match: the searching party's shape, and how many of
+// each shape it may take, up to the most that it could use.
+type Prospects { shape: Size, counts: List<Int> }
+
 // Parties search one at a time, longest wait first. Each takes the nearest parties in its range
 // that make a match. No party is in two of the proposals.
 pub fn propose(
@@ -32,7 +36,10 @@ pub fn propose(
   turns = waiting.map(entry => (entry.piece.party.joined, entry.id, entry.rating)).sorted()
   empty = Vacancies(lineup)
   var supply = Supply(pieces_of(waiting), empty)
-  var barren = List<Span>()
+  most_by_shape = shapes.most_in_a_match(empty)
+
+  // In a clogged queue, most searches would fail just as an earlier one did.
+  var barren = List<Span>(), failed = Set<Prospects>()
   var proposals = List<Proposal>()
   for (_, id, rating) in turns {
     invariant is_by_rating(waiting)
@@ -45,9 +52,12 @@ pub fn propose(
     (from, to) = positions(waiting, rating, waiting[at].range)
     if not supply.is_enough(from, to, empty) { continue }
     if barren.any(span => span.covers(waiting[from..to])) { continue }
+    prospects = Prospects(waiting[from..to], waiting[at], policy.mutual, most_by_shape)
+    if failed.has(prospects) { continue }
 
     candidates = nearest_first(waiting[from..to], at - from, policy.mutual)
     proposal = make_teams(candidates, empty) else {
+      failed.add(prospects)
       if barren_span(waiting, waiting[at], empty) is some(span) { barren.push(span) }
       continue
     }
@@ -102,6 +112,16 @@ fn Span.covers(self, entries: [Entry]) -> Bool {
   @low <= entries[0].rating and entries[entries.size - 1].rating <= @high
 }
 
+fn Prospects.new(in_range: [Entry], searcher: Entry, is_mutual: Bool, most: [Int]) -> Prospects {
+  var counts = List.filled(most.size, 0)
+  for entry in in_range {
+    if entry.accepts(searcher, is_mutual) { counts[entry.piece.shape] += 1 }
+  }
+
+  for shape, edit count in counts { count = min(count, most[shape]) }
+  Prospects { shape: searcher.piece.shape, counts }
+}
+
 // Lists the searching party, and then those that it may take. A tie goes to the earlier search.
 fn nearest_first(in_range: [Entry], at: Size, is_mutual: Bool) -> List<Entry> {
   claim if in_range[at].range >= 0 { result.size > 0 and result[0].id == in_range[at].id }
@@ -111,13 +131,16 @@ fn nearest_first(in_range: [Entry], at: Size, is_mutual: Bool) -> List<Entry> {
   }
 
   searcher = in_range[at]
-  var candidates =
-    in_range.filter(entry => not is_mutual or entry.distance(searcher) <= entry.range)
+  var candidates = in_range.filter(entry => entry.accepts(searcher, is_mutual))
   candidates.sort_by(entry => (entry.id != searcher.id, entry.distance(searcher), entry.id))
   candidates
 }
 
 fn Entry.distance(self, other: Entry) -> Int { (@rating - other.rating).abs() }
+
+fn Entry.accepts(self, searcher: Entry, is_mutual: Bool) -> Bool {
+  not is_mutual or @distance(searcher) <= @range
+}
 
 fn make_teams(candidates: [Entry], empty: Vacancies) -> Proposal? {
   claim if result is some(made) {

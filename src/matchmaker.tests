@@ -125,3 +125,28 @@ test "the longest wait goes first, reaches no further than it must, and gets eve
 
   expect proposals == []
 }
+
+// With so few shapes, many searches look alike, and some of those fail while others mustn't.
+test "a search isn't skipped for resembling one that failed" {
+  var rng = random.new(each(0..300)), lobby = Lobby([0, 1, 1])
+  policy = Policy { name: "any", start_range: 20, widen_per_minute: 200, mutual: rng.chance(0.5) }
+  shapes: List<List<Role?>> = [[0], [1], [1, 1], [0, 1], [0, 1, 1]]
+  common = rng.sample(shapes, 3)
+  for number in 0..12 {
+    (rating, joined) = (rng.between(-150, 150), rng.below(60))
+    _ = lobby.join(party_of(common[rng.below(3)], rating, joined, first_id: 3 * number))
+  }
+
+  online = lobby.online.size
+  for proposal in propose(lobby.queue, lobby.lineup, policy, 60, online) {
+    _ = lobby.start(proposal)
+  }
+
+  left = lobby.queue.values()
+  for searcher in left {
+    others = left.filter(
+      other => other != searcher and samples.may_take(searcher, other, policy, 60, online)
+    )
+    expect not samples.can_complete([searcher], [], others, lobby.lineup)
+  }
+}

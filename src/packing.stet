@@ -8,7 +8,7 @@ pub type Side = home | away
 pub data Placement { at: Size, side: Side }
 
 // Parties have the same shape if they ask for the same roles, and then they fit in the same places.
-pub type Piece { pub readonly party: read Party, shape: Size }
+pub type Piece { pub readonly party: read Party, pub readonly shape: Size }
 
 // Numbers the shapes. Pieces that are packed together have to come from the same one.
 pub type Shapes { known: Map<List<Role?>, Size> = Map(), scratch: List<Role?> = [] }
@@ -20,6 +20,19 @@ pub fn Shapes.piece(edit self, party: Party) -> Piece {
   for member in party.members { @scratch.push(member.role) }
   @scratch.sort_by(role => (role is none, role else 0))
   Piece { party, shape: @known.get_or_insert(@scratch, @known.size) }
+}
+
+// For each shape, the most parties that one match could hold.
+pub fn Shapes.most_in_a_match(self, empty: Vacancies) -> List<Int> {
+  @known.map((roles, _) => {
+    var per_team = empty.home.seats / roles.size
+    for wish in roles {
+      role = wish else continue
+      per_team = min(per_team, empty.home.by_role[role] / roles.count(other => other == wish))
+    }
+
+    2 * per_team
+  })
 }
 
 // What one team still has room for. A flexible player takes a seat but no role, since whichever
