@@ -336,3 +336,11 @@ test "favorites win as often as their odds say, and the best players climb" {
   expect expected_wins / favored > 0.6 and (wins - expected_wins).abs() / favored < 0.02
   expect top_ratings.sum() / top_ratings.size > 1700
 }
+
+test "about one search in twenty is a top player's, however many accounts there were at first" {
+  // One account soon grows to hundreds. Of 20,000, most still have their handicap.
+  given = Scenario { ..small_scenario(), accounts: each(1, 20_000), party_sizes: [1.0] }
+  second_day = play(given, 4, seed: 1, hours: 48).filter(search => search.ended >= 24 * 3600)
+  by_top_players = second_day.count(search => search.standings[0].is_top)
+  expect 35 * second_day.size < 1000 * by_top_players < 70 * second_day.size
+}
