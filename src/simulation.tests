@@ -344,3 +344,39 @@ test "about one search in twenty is a top player's, however many accounts there 
   by_top_players = second_day.count(search => search.standings[0].is_top)
   expect 35 * second_day.size < 1000 * by_top_players < 70 * second_day.size
 }
+
+test "a top player ranks within the given share of everyone who had an account that morning" (
+  accounts: u8,
+  skills: skill.Model,
+  newcomer_percent: skill.Percent,
+  top_percent: skill.Percent,
+  seed: Int,
+) {
+  given = Scenario {
+    ..small_scenario(),
+    arrivals: [List.filled(24, 30.0)],
+    accounts: 1 + Int(accounts),
+    newcomer_percent,
+    party_sizes: [1.0],
+    roles: [TeamRole { name: "duelist", per_team: 1, popularity: 1.0 }],
+    skill: skills,
+    // A match outlasts the hour that it begins in, so its players' skill is then as it was.
+    match_minutes: MatchMinutes { shortest: 61, longest: 70 },
+    search_every_seconds: 300,
+    terms: Terms { top_percent },
+  }
+
+  var simulation = Simulation(given, given.policies[4], seed), at_midnight = List<F64>()
+  for hour in 0..50 {
+    if hour % 24 == 0 {
+      at_midnight = simulation.population.players.map((id, _) => simulation.population.skill(id))
+    }
+
+    places = (F64(at_midnight.size) * top_percent / 100.0).round()
+    for search in simulation.play_hour().searches {
+      if search.outcome is not :played(_) { continue }
+      own = simulation.population.skill(search.party.members[0].player)
+      expect search.standings[0].is_top == (F64(at_midnight.count(other => other > own)) < places)
+    }
+  }
+}
