@@ -3,7 +3,7 @@
 ## Open questions
 SPEC.md is a short brief. These readings of it change the results, so the owner should confirm them.
 - **What is a lopsided game?** One whose favorite, by hidden skill, had at least a 75% chance. It's judged before the game, so an upset still counts. A scenario can change the figure.
-- **Who is a top player?** One of the best 5% by hidden skill, and not by rating, so that every policy is judged on the same people.
+- **Who is a top player?** One of the best 5% by hidden skill, and not by rating, so that every policy is judged on nearly the same people.
 - **Is someone who queues alone a late-night party?** No, it takes two. Late night as a whole is reported too.
 - **Does a wait count if the player gave up?** Yes. Otherwise a policy would look quick by losing its slowest players.
 - **Which policy is best?** The report names the one under which the most searches end in a game that isn't lopsided. So a long wait only counts against a policy once it outlasts a player's patience.
@@ -25,7 +25,7 @@ SPEC.md is a short brief. These readings of it change the results, so the owner 
 - A newcomer replaces a player who is offline. Nobody else quits for good, however bad their games were.
 - Each player has one favorite role, or is flexible. If friends have taken all of its seats, the player offers to play any. Skill is the same in every role.
 - A party has one patience, which starts afresh with each search. It queues again as soon as its match ends, or leaves together. One that gives up goes offline.
-- The bar for a top player is set once, from the talent of the first accounts. A gifted newcomer passes it only when enough of the handicap has faded. If all are equally skilled, all are top players.
+- The bar for a top player is set each midnight, from the skill that every account has then, with what's left of its handicap. All who tie at the bar are top players.
 - A search is reported if it ends after the warm-up, or is still waiting at the end, when it counts as having found no match. It belongs to the hour in which it began.
 - The margin is two standard errors, with each day as a sample. It includes the difference between weekdays and weekends, and leaves out the luck of which players a seed creates.
 - A scenario with an unknown field is refused. To keep arithmetic and recursion in bounds, a team has at most 1,000 players, there are at most 10,000,000 accounts at first and 10,000 weeks each of warm-up and measuring, and arrivals, weights, points and times are at most 1,000,000.

@@ -1,6 +1,7 @@
 // Everyone who has an account. A player's talent is private to this module, and what it hands to
 // the lobby has only a rating and a role.
 import random
+import sorted
 import ./arrivals { Weight }
 import ./lobby { Match }
 import ./rating
@@ -150,11 +151,14 @@ pub fn Population.skill(self, id: PlayerId) -> F64 {
   @settings.skill.skill(player.talent, player.games_played)
 }
 
-// The talent that it takes to be in the best `percent` of players.
-pub fn Population.top_talent(self, percent: Percent) -> F64 {
-  best_first = @players.map((_, player) => player.talent).sorted_by(talent => -talent)
-  count = (F64(best_first.size) * percent / 100.0).round().to_int() else panic("it's a share")
-  if count == 0 { F64.infinity() } else { best_first[count - 1] }
+// The skill that it takes to be in the best `percent` of players, as they are now.
+pub fn Population.top_skill(self, percent: Percent) -> F64 {
+  var skills =
+    @players.map((_, player) => @settings.skill.skill(player.talent, player.games_played))
+  count = (F64(skills.size) * percent / 100.0).round().to_int() else panic("it's a share")
+  if count == 0 { return F64.infinity() }
+  sorted.select_nth(edit skills, count - 1, (a, b) => a > b)
+  skills[count - 1]
 }
 
 pub fn Population.odds(self, game: Match) -> Odds {

@@ -48,11 +48,11 @@ test "a result moves each rating by that player's own step" {
   expect [1, 2, 3, 4].map(id => population.players[PlayerId(id)].rating) == [1539, 1450, 1557, 1500]
 }
 
-test "the top talent is reached by the given share of players" {
+test "the top skill is reached by the given share of players" {
   var rng = random.new(1), population = Population(Settings { ..trios, accounts: 300 }, edit rng)
   percent = each(0, 5, 100)
-  bar = population.top_talent(F64(percent))
-  expect population.players.count((_, player) => player.talent >= bar) == 3 * percent
+  bar = population.top_skill(F64(percent))
+  expect population.players.count((id, _) => population.skill(id) >= bar) == 3 * percent
 }
 
 test "favorite roles and flexible players come in the given shares" {

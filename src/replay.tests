@@ -152,13 +152,13 @@ pub fn Record.check_newcomers(self) {
 }
 
 // Each game's odds and skill gap, and who is a top player, follow from talent and games played.
-// `top_talent` is what it takes to be one.
-pub fn Record.check_skills(self, talent_of: fn(PlayerId) -> F64, top_talent: F64) {
+// `top_skill` is what it takes to be one, so the run has to end within its first day.
+pub fn Record.check_skills(self, talent_of: fn(PlayerId) -> F64, top_skill: F64) {
   (turns, model) = (@turns(), @scenario.skill)
   teams = teams_in(turns)
   for turn in turns {
     own_skill = skill_in(turn, talent_of(turn.member.player), model)
-    expect turn.standing.is_top == (own_skill >= top_talent)
+    expect turn.standing.is_top == (own_skill >= top_skill)
     game = turn.game else continue
 
     [ours, theirs] = [game.side, opposite(game.side)].map(side => {

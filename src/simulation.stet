@@ -1,7 +1,7 @@
 // Plays one policy through a scenario, an hour at a time. Times are in seconds from the start of
 // the first Monday.
 import random
-import ./arrivals { Arrival, seconds_per_hour }
+import ./arrivals { Arrival, hours_per_day, seconds_per_hour }
 import ./lobby { Lobby, MatchId, SearchId }
 import ./matchmaker
 import ./packing { Side }
@@ -43,13 +43,14 @@ pub type Simulation {
   scenario: read Scenario,
   policy: read Policy,
   population: Population,
-  top_talent: F64,
   lobby: Lobby,
   // Arrivals have their own generator, so that nothing a policy does can change them.
   arrivals_rng: random.Rng,
   games_rng: random.Rng,
   // A party keeps its patience until it goes offline. It's filed under its first member.
   patience: Map<PlayerId, Int> = Map(),
+  // What it takes to be a top player. It's set each midnight, since players learn, come and go.
+  top_skill: F64 = 0.0,
   agenda: Heap<Planned> = Heap(),
   events_planned: Int = 0,
   now: Int = 0,
@@ -60,12 +61,10 @@ pub type Simulation {
 
 pub fn Simulation.new(scenario: Scenario, policy: Policy, seed: Int) -> Simulation {
   var population_rng = random.stream(seed, 0)
-  population = Population(scenario.population_settings(), edit population_rng)
   Simulation {
     scenario,
     policy,
-    top_talent: population.top_talent(scenario.terms.top_percent),
-    population,
+    population: Population(scenario.population_settings(), edit population_rng),
     lobby: Lobby(scenario.lineup()),
     arrivals_rng: random.stream(seed, 1),
     games_rng: random.stream(seed, 2),
@@ -78,6 +77,10 @@ pub fn Simulation.play_hour(edit self) -> Hour uses nothing {
   claim never uses Lobby.start except [Simulation.start_matches]
 
   number = @now / seconds_per_hour
+  if number % hours_per_day == 0 {
+    @top_skill = @population.top_skill(@scenario.terms.top_percent)
+  }
+
   arriving = arrivals.during(
     number,
     @scenario.arrivals,
@@ -218,7 +221,7 @@ fn Simulation.queue_again_or_leave(edit self, side: Team, win_chance: F64, won: 
 fn Simulation.search(self, party: Party, take outcome: Outcome) -> Search {
   standings = party.members.map(member => Standing {
     is_newcomer: @population.players[member.player].games_played < @scenario.terms.newcomer_games,
-    is_top: @population.skill(member.player) >= @top_talent,
+    is_top: @population.skill(member.player) >= @top_skill,
   })
 
   Search { party, standings, ended: @now, outcome }

@@ -138,7 +138,10 @@ test "games are decided by talent, less what's left of each player's handicap" {
 
   record = record_of(given, policy_at: 4, seed: 1, hours: 6)
   expect record.turns().any(turn => turn.games_played > given.skill.learning_games)
-  record.check_skills(id => twin.skill(id), top_talent: best_first[80 - 1])
+
+  // At the first midnight, everyone has the whole handicap.
+  top_skill = best_first[80 - 1] - F64(given.skill.newcomer_handicap)
+  record.check_skills(id => twin.skill(id), top_skill)
   record.check_newcomers()
 }
 
@@ -152,7 +155,7 @@ test "someone who joins later starts unrated, and with the whole handicap" {
 
   record = record_of(given, policy_at: 4, seed: 1, hours: 4)
   expect record.turns().count(turn => turn.games_played == 0) > 200
-  record.check_skills(_ => 0.0, top_talent: 0.0)
+  record.check_skills(_ => 0.0, top_skill: -F64(given.skill.newcomer_handicap))
   record.check_newcomers()
   record.check_ratings()
 }
@@ -194,8 +197,8 @@ test "a seed gives the same run each time, and another seed doesn't" {
 
 test "another seed has other players" {
   given = small_scenario()
-  expect Simulation(given, given.policies[0], 7).top_talent
-    != Simulation(given, given.policies[0], 8).top_talent
+  expect Simulation(given, given.policies[0], 7).population.top_skill(5.0)
+    != Simulation(given, given.policies[0], 8).population.top_skill(5.0)
 }
 
 // Who arrives in the first four hours, with no policy in sight.
