@@ -112,3 +112,17 @@ test "a reader that goes away ends the tool quietly" with scenarios {
     expect process.wait_for_exit(1m) == 141
   })
 }
+
+// Without the mark, Excel reads a CSV in the computer's own code page, such as CP949.
+test "a CSV begins with a byte-order mark just if it has a name that isn't ASCII" with scenarios {
+  with_tool(() => {
+    (policy, role) = (each("open", "느림"), each("duelist", "검객"))
+    write_file("named.json", duels.replace("open", policy).replace("duelist", role))
+    figures = run_command("compare named.json --csv {one_week}").stdout
+    log = run_command("log named.json {policy} {one_week}").stdout
+    expect figures.contains("\n{policy},") and log.contains(",{role},")
+    expect figures.starts_with(if policy == "open" { "policy," } else { "\u{feff}policy," })
+    expect log.starts_with(if role == "duelist" { "player," } else { "\u{feff}player," })
+    expect figures.count("\u{feff}") <= 1 and log.count("\u{feff}") <= 1
+  })
+}
