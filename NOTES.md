@@ -28,4 +28,5 @@ SPEC.md is a short brief. These readings of it change the results, so the owner 
 - The bar for a top player is set each midnight, from the skill that every account has then, with what's left of its handicap. All who tie at the bar are top players.
 - A search is reported if it ends after the warm-up, or is still waiting at the end, when it counts as having found no match. It belongs to the hour in which it began.
 - The margin is two standard errors, with each day as a sample. It includes the difference between weekdays and weekends, and leaves out the luck of which players a seed creates.
+- A CSV begins with a byte-order mark if a policy or role that it names isn't in ASCII, so that Excel shows the name correctly.
 - A scenario with an unknown field is refused. To keep arithmetic and recursion in bounds, a team has at most 1,000 players, there are at most 10,000,000 accounts at first and 10,000 weeks each of warm-up and measuring, and arrivals, weights, points and times are at most 1,000,000.

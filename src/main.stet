@@ -67,7 +67,7 @@ fn perform(options: Options) {
     :log(file, name) => {
       given = load(file)
       logged = find_policy(given, name)
-      print(sheets.log_header)
+      print(sheets.log_header(given.roles))
       study.play(given, logged, run, hour => print(sheets.log_rows(hour.searches, given.roles)))
     }
   }

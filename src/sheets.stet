@@ -8,6 +8,12 @@ import ./tally { Tally }
 // Names come from the scenario, so a spreadsheet mustn't run one as a formula.
 fn writer() -> csv.Writer { csv.Writer.for_people(',', line_ending: :lf) }
 
+// Excel garbles names that aren't ASCII unless the file begins with this mark. Other files go
+// without, since it trips up some scripts.
+fn byte_order_mark(names: [Text]) -> Text {
+  if names.all(name => name.is_ascii()) { "" } else { "\u{feff}" }
+}
+
 // A figure that has nothing to measure is left blank.
 fn decimal(number: F64?) -> Text { number.map(value => value.to_fixed(2)) else "" }
 fn seconds(wait: Int?) -> Text { wait.map(value => "{value}") else "" }
@@ -29,7 +35,7 @@ pub fn figures(compared: [Results]) -> Text {
     }
   }
 
-  figures_header + out.take_text()
+  byte_order_mark(compared.map(results => results.policy.name)) + figures_header + out.take_text()
 }
 
 fn write_figures(edit out: csv.Writer, labels: [Text], tally: Tally) {
@@ -48,8 +54,12 @@ fn write_figures(edit out: csv.Writer, labels: [Text], tally: Tally) {
   )
 }
 
-pub const log_header = "player,party_leader,party_size,rating,newcomer,top,asked_role,joined,"
+const log_columns = "player,party_leader,party_size,rating,newcomer,top,asked_role,joined,"
   + "left_queue,outcome,match,team,role,match_ends,win_chance\n"
+
+pub fn log_header(roles: [TeamRole]) -> Text {
+  byte_order_mark(roles.map(role => role.name)) + log_columns
+}
 
 // A row for each player in each search.
 pub fn log_rows(searches: [Search], roles: [TeamRole]) -> Text {
