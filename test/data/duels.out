@@ -55,4 +55,5 @@ outmatched  games that were lopsided against this player
 skill gap   from a game's best player to its worst, in rating points, on average
 fair game   searches that ended in a game that wasn't lopsided
 margin      how far luck may have moved that share, judging by how much the days differed
+            with these players. Another seed has other players, and can move it further
 online      players in the queue or in a match, on average over the days and the policies
