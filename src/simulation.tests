@@ -383,3 +383,9 @@ test "a top player ranks within the given share of everyone who had an account t
     }
   }
 }
+
+test "games and arrivals don't share their random numbers" {
+  given = small_scenario()
+  var simulation = Simulation(given, given.policies[0], each(0..3))
+  expect simulation.games_rng.next() != simulation.arrivals_rng.next()
+}
