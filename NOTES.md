@@ -7,6 +7,11 @@ SPEC.md is a short brief. These readings of it change the results, so the owner 
 - **Is someone who queues alone a late-night party?** No, it takes two. Late night as a whole is reported too.
 - **Does a wait count if the player gave up?** Yes. Otherwise a policy would look quick by losing its slowest players.
 - **Which policy is best?** The report names the one under which the most searches end in a game that isn't lopsided. So a long wait only counts against a policy once it outlasts a player's patience.
+- **Is the report about the first weeks after launch, or a settled game?** It measures weeks 5 to 8, when top players' ratings are still climbing. In the example under `slow`, 16% of their searches find no match, against 21% with `--warm-up 12`. A longer default would double the time of a run.
+- **Should the margin include the luck of which players a seed creates?** It doesn't. From seed to seed, everyone's share of fair games varies by about twice the margin in the example, and four times with 300 accounts, where seeds can name different policies as clearly best. The alternative is to play several seeds in each run.
+- **Should `lopsided_percent` change what players do?** It does, since it also decides which losses make them leave sooner. Lowering it from 75 to 60 takes 7% of the searches out of the example. The alternative is a second threshold.
+- **Must large teams be as even as they can be?** At 32 or 50 a side, their average ratings are 1 or 2 points apart on average, but now and then over 100 where swapping players would leave under 3.
+- **May the matchmaker miss a match to save time?** It never does, so some scenarios are slow, as README.md describes. The alternative is a limit on each search, as a real server would have. Long queues could also be made quicker with no limit, by rewriting the matchmaker to keep its queue sorted between looks.
 
 ## Rules that must always hold
 1. Every match has exactly the players and roles that it needs, and I play the role that I asked for.

@@ -24,14 +24,17 @@ policy   searches  median wait  90% wait  no match  lopsided  outmatched  skill 
 Most fair games: 40/min. Too close to call: 10/min, 20/min, 80/min, 160/min.
 ```
 
-`fair game` is the share of searches that found a match in time and weren't lopsided, so it falls at both extremes. If it's too close to call, play more weeks, and try other seeds.
+`fair game` is the share of searches that found a match in time and weren't lopsided, so it falls at both extremes. If it's too close to call, play more weeks. Try other seeds even if it isn't: each has other players, and with a few hundred accounts that can change which policy is best.
 
-- `--weeks` (4) are measured, after `--warm-up` (4) in which ratings settle. The same `--seed` (1) gives the same report, and every policy meets the same arrivals.
+- `--weeks` (4) are measured, after `--warm-up` (4) in which ratings move from their start. Top players' take longer to settle, 12 weeks or more in the example, and until then their waits look too short.
+- The same `--seed` (1) gives the same report. Every policy meets the same arrivals: parties of the same size and patience, at the same times. Who is in them can differ, since it depends on who is offline.
 - `sweep` varies a policy's quiet rate, or its only rate if it has no `quiet`.
 - `log` prints a CSV row for each player in each search. Its times are seconds from the first Monday.
 - The exit code is 2 for a bad option or scenario, and 3 if output was lost.
 
-The example takes about 5 seconds. Time grows in step with arrivals: 100 times its traffic takes about 40 seconds for each week of each policy. A long queue that's clogged by a missing role can take minutes a week, which a larger `search_every_seconds` cuts down.
+The example takes about 5 seconds. While queues are short, time grows in step with arrivals: 100 times its traffic takes about 45 seconds for each week of each policy. Two things are much slower:
+- **A long queue.** With no flexible players, that same week is clogged by a lack of tanks, and takes 8 minutes. A larger `search_every_seconds` helps little, and where there's no clog it's slower.
+- **Large teams with many roles, filled mostly by parties.** With eight roles or more, or now and then with fewer, one simulated hour can take many seconds, so that a run is out of reach.
 
 ## The scenario
 It's a JSON file like [examples/launch.json](examples/launch.json), whose numbers are invented. Fields with a default, in parentheses, can be left out. Skill and ratings are in Elo points: a team that's 400 ahead wins ten games for each loss.
@@ -50,15 +53,15 @@ It's a JSON file like [examples/launch.json](examples/launch.json), whose number
 | `play_again_percent` | The chance that a party queues again `after_win` (72), `after_loss` (64) or `after_lopsided_loss` (45) |
 | `ratings` | Everyone starts at 1500. A game moves a rating by up to `step` (40), or `placement_step` (120) in the first `placement_games` (10) |
 | `search_every_seconds` (5) | How often the matchmaker looks at the queue |
-| `terms` | What the report means by `lopsided_percent` (75), `newcomer_games` (20), `top_percent` (5), `late_night_from` (2) and `late_night_until` (7) |
+| `terms` | What the report means by `lopsided_percent` (75), `newcomer_games` (20), `top_percent` (5), `late_night_from` (2) and `late_night_until` (7). The first also changes the run, since `after_lopsided_loss` is for an underdog who lost such a game |
 | `policies` | See below |
 
 A policy has a `name`. Under it, a party looks for others within `start_range` of its average rating, plus `widen_per_minute` for each minute that it has waited, up to `max_range` if there is one. With `"quiet": { "below_online": 250, "widen_per_minute": 60 }`, that rate applies instead while fewer than 250 players are online. With `"mutual": true`, a party can only be picked by one that's within its own range too.
 
-The longest-waiting party looks first, and takes the nearest parties that complete two teams. They're then divided as evenly as their ratings allow.
+The longest-waiting party looks first, and takes the nearest parties that complete two teams. They're then divided as evenly as their ratings allow, or for teams of more than seven, as evenly as a short search finds.
 
 ## What's proved, and what's tested
-The proofs are about runs that don't stop with a panic. That no scenario causes one is only tested.
+The proofs are about runs that don't stop with a panic. That no scenario causes one is only tested, and so is that the log and the report show what really happened.
 
 Proved, whatever the matchmaker proposes:
 - Nobody is in the queue twice, in two matches, or in the queue and a match at once.
@@ -83,6 +86,7 @@ Enforced by the compiler: the matchmaker is given only the queue, the lineup, th
 
 Only tested:
 - **The matchmaker,** against brute force: it finds a match whenever one is in range, serves the longest wait first, reaches no further than it must and makes the most even teams.
-- **Whole runs.** src/replay.tests works out from a run's record, without the code that it checks, each rating, range, division of teams, win chance and skill gap, the number online, and who is a newcomer or a top player. Other tests show that every policy meets the same arrivals, that parties keep their patience and that a seed repeats.
+- **Speed.** test/formats.py and test/large.py run many kinds of game, and clogged queues, within time limits.
+- **Whole runs.** src/replay.tests works out from a run's record, without the code that it checks, each rating, range, division of teams, win chance and skill gap, the number online, and who is a newcomer or a top player. Other tests show that top players rank where the report says, that every policy meets the same arrivals, that parties keep their patience and that a seed repeats.
 - **Random draws.** Arrivals, talent, roles, newcomers, wins and playing again come in about the right shares.
 - **The report.** test/audit.py recomputes every figure of the CSV from the built program's log, and src/report.tests checks that the text shows the same ones. The log has no skills, so the skill gap is recomputed in a scenario where only the handicap sets players apart.
