@@ -2,15 +2,7 @@
 
 ## Open questions
 SPEC.md is a short brief. These readings of it change the results, so the owner should confirm them.
-- **What is a lopsided game?** One whose favorite, by hidden skill, had at least a 75% chance. It's judged before the game, so an upset still counts. A scenario can change the figure.
-- **Who is a top player?** One of the best 5% by hidden skill, and not by rating, so that every policy is judged on nearly the same people.
-- **Is someone who queues alone a late-night party?** No, it takes two. Late night as a whole is reported too.
-- **Does a wait count if the player gave up?** Yes. Otherwise a policy would look quick by losing its slowest players.
-- **Which policy is best?** The report names the one under which the most searches end in a game that isn't lopsided. So a long wait only counts against a policy once it outlasts a player's patience.
-- **Is the report about the first weeks after launch, or a settled game?** It measures weeks 5 to 8, when top players' ratings are still climbing. In the example under `slow`, 16% of their searches find no match, against 21% with `--warm-up 12`. A longer default would double the time of a run.
-- **Should the margin include the luck of which players a seed creates?** It doesn't. From seed to seed, everyone's share of fair games varies by about twice the margin in the example, and four times with 300 accounts, where seeds can name different policies as clearly best. The alternative is to play several seeds in each run.
 - **Should `lopsided_percent` change what players do?** It does, since it also decides which losses make them leave sooner. Lowering it from 75 to 60 takes 7% of the searches out of the example. The alternative is a second threshold.
-- **Must large teams be as even as they can be?** At 32 or 50 a side, their average ratings are 1 or 2 points apart on average, but now and then over 100 where swapping players would leave under 3.
 - **May the matchmaker miss a match to save time?** It never does, so some scenarios are slow, as README.md describes. The alternative is a limit on each search, as a real server would have. Long queues could also be made quicker with no limit, by rewriting the matchmaker to keep its queue sorted between looks.
 
 ## Rules that must always hold
@@ -23,15 +15,21 @@ SPEC.md is a short brief. These readings of it change the results, so the owner 
 7. The same scenario and seed always give the same report.
 
 ## Other rules
+- A game is lopsided if its favorite, by hidden skill, had at least the chance in `terms.lopsided_percent`. It's judged before the game, so an upset still counts.
+- A top player is one of the best `terms.top_percent` by hidden skill, and not by rating, so that every policy is judged on nearly the same people.
+- A late-night party has at least two players. Someone who queues alone counts only in late night as a whole.
+- A wait counts even if the player gave up, or a policy would look quick by losing its slowest players.
+- The best policy is the one under which the most searches end in a game that isn't lopsided. So a long wait only counts against a policy once it outlasts a player's patience.
+- By default a report measures weeks 5 to 8, although top players' ratings are still climbing then.
 - A range is measured from the party that's searching, so two others in its match can be up to twice that far apart.
 - When the number online crosses a policy's `below_online`, the other rate applies to the whole of each wait, so a range can jump either way.
-- Teams of up to seven are divided as evenly as possible. Larger ones get the best division found in 10,000 steps.
+- Teams of up to seven are divided as evenly as possible. Larger ones get the best division found in 10,000 steps, which at 32 or 50 a side now and then leaves their average ratings over 100 points apart.
 - A party is drawn from a fixed circle of friends, and `accounts` is rounded up to whole circles. If nearly everyone is online, new accounts are opened, so that no arrival is turned away.
 - A newcomer replaces a player who is offline. Nobody else quits for good, however bad their games were.
 - Each player has one favorite role, or is flexible. If friends have taken all of its seats, the player offers to play any. Skill is the same in every role.
 - A party has one patience, which starts afresh with each search. It queues again as soon as its match ends, or leaves together. One that gives up goes offline.
 - The bar for a top player is set each midnight, from the skill that every account has then, with what's left of its handicap. All who tie at the bar are top players.
 - A search is reported if it ends after the warm-up, or is still waiting at the end, when it counts as having found no match. It belongs to the hour in which it began.
-- The margin is two standard errors, with each day as a sample. It includes the difference between weekdays and weekends, and leaves out the luck of which players a seed creates.
+- The margin is two standard errors, with each day as a sample. It includes the difference between weekdays and weekends, and leaves out the luck of which players a seed creates, since a run plays only one seed.
 - A CSV begins with a byte-order mark if a policy or role that it names isn't in ASCII, so that Excel shows the name correctly.
 - A scenario with an unknown field is refused. To keep arithmetic and recursion in bounds, a team has at most 1,000 players, there are at most 10,000,000 accounts at first and 10,000 weeks each of warm-up and measuring, and arrivals, weights, points and times are at most 1,000,000.
