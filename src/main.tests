@@ -126,3 +126,18 @@ test "a CSV begins with a byte-order mark just if it has a name that isn't ASCII
     expect figures.count("\u{feff}") <= 1 and log.count("\u{feff}") <= 1
   })
 }
+
+// One night's duels, in which a loser always plays again unless the loss was lopsided.
+const rematches: Str = embed "../test/data/rematches.json"
+const log_from_75: Str = embed "../test/data/rematches-from-75.csv"
+const judged_at_60: Str = embed "../test/data/rematches-judged-at-60.csv"
+
+test "a stricter word for lopsided judges the same games" with scenarios {
+  with_tool(() => {
+    terms = `"terms": { "lopsided_percent": 60 }, "policies"`
+    write_file("strict.json", rematches.replace(`"policies"`, terms))
+    expect run_command("log strict.json open {one_week}") == CommandResult { stdout: log_from_75 }
+    expect run_command("compare strict.json --csv {one_week}")
+      == CommandResult { stdout: judged_at_60 }
+  })
+}
