@@ -389,3 +389,14 @@ test "games and arrivals don't share their random numbers" {
   var simulation = Simulation(given, given.policies[0], each(0..3))
   expect simulation.games_rng.next() != simulation.arrivals_rng.next()
 }
+
+// All that happened in a run, leaving out what the report calls each player.
+fn events(record: Record) -> (List<(Party, Int, Outcome)>, List<F64>) {
+  (record.searches.map(search => (search.party, search.ended, search.outcome)), record.online)
+}
+
+test "no choice of terms changes who plays whom, when, or who wins" (terms: Terms, seed: u8) {
+  usual = Scenario { ..brisk_scenario(), search_every_seconds: 30 }
+  expect events(record_of(Scenario { ..usual, terms }, 4, Int(seed), hours: 1))
+    == events(record_of(usual, 4, Int(seed), hours: 1))
+}
