@@ -2,7 +2,6 @@
 
 ## Open questions
 SPEC.md is a short brief. These readings of it change the results, so the owner should confirm them.
-- **Should `lopsided_percent` change what players do?** It does, since it also decides which losses make them leave sooner. Lowering it from 75 to 60 takes 7% of the searches out of the example. The alternative is a second threshold.
 - **May the matchmaker miss a match to save time?** It never does, so some scenarios are slow, as README.md describes. The alternative is a limit on each search, as a real server would have. Long queues could also be made quicker with no limit, by rewriting the matchmaker to keep its queue sorted between looks.
 
 ## Rules that must always hold
@@ -13,6 +12,7 @@ SPEC.md is a short brief. These readings of it change the results, so the owner 
 5. A search never reaches further than the policy allows.
 6. The comparison is fair: every policy meets the same arrivals, and every search is counted once, even if it found no match.
 7. The same scenario and seed always give the same report.
+8. Changing `terms` changes how the same searches and games are described, and never who plays whom, when, or who wins.
 
 ## Other rules
 - A game is lopsided if its favorite, by hidden skill, had at least the chance in `terms.lopsided_percent`. It's judged before the game, so an upset still counts.

@@ -50,10 +50,10 @@ It's a JSON file like [examples/launch.json](examples/launch.json), whose number
 | `skill` | `spread` and `friend_spread` are the standard deviations of hidden skill among everyone and among friends. A `newcomer_handicap` (0) fades over `learning_games` (30). `carry_percent` (0) of a team's strength is its best player's, and the rest is its average |
 | `patience` | Half of all parties give up by `typical_seconds`. Two thirds are within a factor of `spread` (1.5) of that |
 | `match_minutes` | From `shortest` (15) to `longest` (30) |
-| `play_again_percent` | The chance that a party queues again `after_win` (72), `after_loss` (64) or `after_lopsided_loss` (45) |
+| `play_again_percent` | The chance that a party queues again `after_win` (72), `after_loss` (64) or `after_lopsided_loss` (45). The last is for a losing team whose opponent's chance was at least `lopsided_from` (75) percent, which has to be above 50 and at most 100 |
 | `ratings` | Everyone starts at 1500. A game moves a rating by up to `step` (40), or `placement_step` (120) in the first `placement_games` (10) |
 | `search_every_seconds` (5) | How often the matchmaker looks at the queue |
-| `terms` | What the report means by `lopsided_percent` (75), `newcomer_games` (20), `top_percent` (5), `late_night_from` (2) and `late_night_until` (7). The first also changes the run, since `after_lopsided_loss` is for an underdog who lost such a game |
+| `terms` | What the report means by `lopsided_percent` (75), `newcomer_games` (20), `top_percent` (5), `late_night_from` (2) and `late_night_until` (7). None of them changes what happens in a run |
 | `policies` | See below |
 
 A policy has a `name`. Under it, a party looks for others within `start_range` of its average rating, plus `widen_per_minute` for each minute that it has waited, up to `max_range` if there is one. With `"quiet": { "below_online": 250, "widen_per_minute": 60 }`, that rate applies instead while fewer than 250 players are online. With `"mutual": true`, a party can only be picked by one that's within its own range too.
@@ -87,6 +87,6 @@ Enforced by the compiler: the matchmaker is given only the queue, the lineup, th
 Only tested:
 - **The matchmaker,** against brute force: it finds a match whenever one is in range, serves the longest wait first, reaches no further than it must and makes the most even teams.
 - **Speed.** test/formats.py and test/large.py run many kinds of game, and clogged queues, within time limits.
-- **Whole runs.** src/replay.tests works out from a run's record, without the code that it checks, each rating, range, division of teams, win chance and skill gap, the number online, and who is a newcomer or a top player. Other tests show that top players rank where the report says, that every policy meets the same arrivals, that parties keep their patience and that a seed repeats.
+- **Whole runs.** src/replay.tests works out from a run's record, without the code that it checks, each rating, range, division of teams, win chance and skill gap, the number online, and who is a newcomer or a top player. Other tests show that top players rank where the report says, that every policy meets the same arrivals, that parties keep their patience, that `terms` changes nothing that happens and that a seed repeats.
 - **Random draws.** Arrivals, talent, roles, newcomers, wins and playing again come in about the right shares.
 - **The report.** test/audit.py recomputes every figure of the CSV from the built program's log, and src/report.tests checks that the text shows the same ones. The log has no skills, so the skill gap is recomputed in a scenario where only the handicap sets players apart.

@@ -129,7 +129,9 @@ test "a CSV begins with a byte-order mark just if it has a name that isn't ASCII
 
 // One night's duels, in which a loser always plays again unless the loss was lopsided.
 const rematches: Str = embed "../test/data/rematches.json"
+const log_from_60: Str = embed "../test/data/rematches-from-60.csv"
 const log_from_75: Str = embed "../test/data/rematches-from-75.csv"
+const log_from_100: Str = embed "../test/data/rematches-from-100.csv"
 const judged_at_60: Str = embed "../test/data/rematches-judged-at-60.csv"
 
 test "a stricter word for lopsided judges the same games" with scenarios {
@@ -139,5 +141,22 @@ test "a stricter word for lopsided judges the same games" with scenarios {
     expect run_command("log strict.json open {one_week}") == CommandResult { stdout: log_from_75 }
     expect run_command("compare strict.json --csv {one_week}")
       == CommandResult { stdout: judged_at_60 }
+  })
+}
+
+fn log_with_lopsided_from(percent: Int) -> CommandResult {
+  write_file(
+    "from.json",
+    rematches.replace(`"after_win"`, "\"lopsided_from\": {percent}, \"after_win\""),
+  )
+  run_command("log from.json open {one_week}")
+}
+
+test "lopsided_from decides which losses drive players away" with scenarios {
+  with_tool(() => {
+    expect log_with_lopsided_from(60) == CommandResult { stdout: log_from_60 }
+    expect log_with_lopsided_from(100) == CommandResult { stdout: log_from_100 }
+    expect log_with_lopsided_from(50)
+      == refused(`from.json: "play_again_percent.lopsided_from": must be above 50, and at most 100`)
   })
 }

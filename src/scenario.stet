@@ -36,13 +36,20 @@ pub data PlayAgain {
   after_win: Percent = 72.0,
   after_loss: Percent = 64.0,
   after_lopsided_loss: Percent = 45.0,
+  lopsided_from: FavoritePercent = 75.0,
 }
 
-pub fn PlayAgain.after(self, won: Bool, was_underdog: Bool) -> Percent {
-  if won { @after_win } else if was_underdog { @after_lopsided_loss } else { @after_loss }
+pub fn PlayAgain.after(self, won: Bool, win_chance: F64) -> Percent {
+  if won { return @after_win }
+  if faces_favorite(win_chance, @lopsided_from) { @after_lopsided_loss } else { @after_loss }
 }
 
-// What the report means by its words.
+// Whether the opponent of a team with this chance of winning has at least this percentage.
+fn faces_favorite(win_chance: F64, percent: FavoritePercent) -> Bool {
+  100.0 * win_chance <= 100.0 - percent
+}
+
+// What the report means by its words. None of them may change what happens in a run.
 pub data Terms {
   lopsided_percent: FavoritePercent = 75.0,
   newcomer_games: Size = 20,
@@ -102,7 +109,7 @@ pub fn Scenario.population_settings(self) -> population.Settings {
 
 // Whether a team with this chance of winning is hopelessly outmatched.
 pub fn Terms.is_underdog(self, win_chance: F64) -> Bool {
-  100.0 * win_chance <= 100.0 - @lopsided_percent
+  faces_favorite(win_chance, @lopsided_percent)
 }
 
 pub fn Terms.is_late_night(self, hour: Int) -> Bool {

@@ -35,6 +35,14 @@ test "late night may run past midnight" {
 }
 
 expect Terms {}.is_underdog(0.25) and not Terms {}.is_underdog(0.2501)
+expect PlayAgain {}.after(false, 0.25) == 45.0 and PlayAgain {}.after(false, 0.2501) == 64.0
+
+test "lopsided_from is above 50, and at most 100" {
+  field = `"after_lopsided_loss": 45`
+  expect refusal(field, `"lopsided_from": ` + each("50.01", "100")) == "accepted"
+  expect refusal(field, `"lopsided_from": ` + each("-75", "50", "100.01"))
+    == `"play_again_percent.lopsided_from": must be above 50, and at most 100`
+}
 
 test "a damaged scenario is read or refused, and never panics" (position: u16, new_byte: u8?) {
   var source = copy example

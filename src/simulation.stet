@@ -209,7 +209,7 @@ fn Simulation.start_matches(edit self) {
 }
 
 fn Simulation.queue_again_or_leave(edit self, side: Team, win_chance: F64, won: Bool) {
-  percent_again = @scenario.play_again_percent.after(won, @scenario.terms.is_underdog(win_chance))
+  percent_again = @scenario.play_again_percent.after(won, win_chance)
   for party in side.parties {
     patience = @take_patience(party)
     if @games_rng.chance(percent_again / 100.0) {

@@ -284,11 +284,12 @@ test "a party that can't be matched waits as long as its patience, and no longer
 }
 
 test "whether a party plays again depends on how its game went" {
-  kind = each(0..3)
+  (kind, lopsided_from) = (each(0..3), each(60.0, 75.0))
   play_again_percent = PlayAgain {
     after_win: if kind == 0 { 100.0 } else { 0.0 },
     after_loss: if kind == 1 { 100.0 } else { 0.0 },
     after_lopsided_loss: if kind == 2 { 100.0 } else { 0.0 },
+    lopsided_from,
   }
 
   searches = play(Scenario { ..small_scenario(), accounts: 5000, play_again_percent }, 4, seed: 1)
@@ -296,7 +297,8 @@ test "whether a party plays again depends on how its game went" {
   for search in searches {
     :played(game) = search.outcome else continue
     if game.ends >= 4 * 3600 { continue }
-    how_it_went = if game.won { 0 } else if game.win_chance > 0.25 { 1 } else { 2 }
+    rivals_chance = 1.0 - game.win_chance
+    how_it_went = if game.won { 0 } else if rivals_chance < lopsided_from / 100.0 { 1 } else { 2 }
     expect joins.has((game.ends, players_of(search))) == (how_it_went == kind)
   }
 }
