@@ -150,3 +150,54 @@ test "a search isn't skipped for resembling one that failed" {
     expect not samples.can_complete([searcher], [], others, lobby.lineup)
   }
 }
+
+// One look at the queue with no short cuts: each party in turn sorts all whom it may take.
+fn plain_look(lobby: Lobby, policy: Policy, now: Int) -> List<Proposal> {
+  (queue, empty) = (lobby.queue, Vacancies(lobby.lineup))
+  var left = queue.keys().sorted(), shapes = Shapes(), proposals = List<Proposal>()
+  for searcher in left.sorted_by(id => queue[id].joined) {
+    if not left.has(searcher) { continue }
+    nearest = left
+      .filter(id => samples.may_take(queue[searcher], queue[id], policy, now, lobby.online.size))
+      .sorted_by(id => (id != searcher, samples.distance(queue[searcher], queue[id])))
+    var pieces = List<Piece>()
+    for id in nearest { pieces.push(shapes.piece(queue[id])) }
+
+    placements = packing.pack(pieces, empty) else continue
+    chosen = placements.map(placed => pieces[placed.at])
+    var proposal = Proposal { home: [], away: [] }
+    for at, side in balance.even_out(chosen, placements.map(placed => placed.side), empty) {
+      id = nearest[placements[at].at]
+      if side == :home { proposal.home.push(id) } else { proposal.away.push(id) }
+      left.retain(other => other != id)
+    }
+
+    proposals.push(proposal)
+  }
+
+  proposals
+}
+
+// This queue is too long for brute force. It has far more parties of a shape than a match could
+// hold, and many share a rating or a time.
+test "a long queue with a scarce role gets just the matches that a plain look would make" {
+  var rng = random.new(each(0..150)), lobby = Lobby([0, 1, 1, 2])
+  policy = Policy {
+    name: "any",
+    start_range: rng.below(30),
+    widen_per_minute: rng.below(200),
+    mutual: rng.chance(0.5),
+  }
+
+  var wishes: List<Role?> = [0, 1, 2, none]
+  for role in rng.sample([0, 1, 2], 2) { wishes.grow_by(rng.between(2, 8), role) }
+  (rating_step, smallest) = (rng.between(1, 20), rng.between(1, 2))
+  for number in 0..80 {
+    roles = rng.sample(wishes, rng.between(smallest, 3))
+    (rating, joined) = (rating_step * rng.between(-8, 8), rng.below(60))
+    _ = lobby.join(party_of(roles, rating, joined, first_id: 3 * number))
+  }
+
+  expect propose(lobby.queue, lobby.lineup, policy, 60, lobby.online.size)
+    == plain_look(lobby, policy, 60)
+}
