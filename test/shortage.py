@@ -1,0 +1,35 @@
+#!/usr/bin/env python3
+"""Checks that a scarce role doesn't make a launch's traffic many times slower to simulate."""
+import json
+import os
+import resource
+import subprocess
+
+PROGRAM = os.environ["PROGRAM"]
+EXAMPLE = json.loads(subprocess.check_output([PROGRAM, "example"]))
+SLOW = EXAMPLE["policies"][1]
+
+
+def cpu_seconds(**changes):
+    """For the example's busiest Monday hour, with 100 times the arrivals and accounts."""
+    arrivals = [[86_000] + [0] * 23] + [[0] * 24] * 6
+    with open("shortage.json", "w") as file:
+        json.dump({**EXAMPLE, "arrivals": arrivals, "accounts": 600_000, "policies": [SLOW], **changes}, file)
+
+    before = resource.getrusage(resource.RUSAGE_CHILDREN).ru_utime
+    command = [PROGRAM, "compare", "shortage.json", "--weeks", "1", "--warm-up", "0"]
+    subprocess.run(command, check=True, stdout=subprocess.DEVNULL)
+    return resource.getrusage(resource.RUSAGE_CHILDREN).ru_utime - before
+
+
+# The limits are multiples of the time with no shortage, so that they suit any machine.
+USUAL = max(cpu_seconds() for _ in range(3))
+
+
+def check(most, **changes):
+    times = cpu_seconds(flexible_percent=0, **changes) / USUAL
+    assert times <= most, f"an hour took {times:.0f} times as long as usual, and not at most {most}, with {changes}"
+
+
+# The example has too few tanks. This takes a little over twice as long.
+check(4.5)
