@@ -2,6 +2,7 @@
 """Checks that a scarce role doesn't make a launch's traffic many times slower to simulate."""
 import json
 import os
+import random
 import resource
 import subprocess
 
@@ -33,3 +34,11 @@ def check(most, **changes):
 
 # The example has too few tanks. This takes a little over twice as long.
 check(4.5)
+
+# Any role may be the scarce one, under any policy. These take two to five times as long.
+for seed in range(8):
+    rng = random.Random(seed)
+    scarce = rng.randrange(len(EXAMPLE["roles"]))
+    roles = [{**role, "popularity": role["per_team"] * (rng.choice([3, 5, 7]) if number == scarce else 10)}
+             for number, role in enumerate(EXAMPLE["roles"])]
+    check(9, roles=roles, policies=[{**rng.choice(EXAMPLE["policies"]), "mutual": rng.random() < 0.5}])
