@@ -52,6 +52,9 @@ pub fn Vacancies.new(lineup: [Role]) -> Vacancies {
 }
 
 pub fn Vacancies.seats(self) -> Int { @home.seats + @away.seats }
+pub fn Vacancies.roles(self) -> Size { @home.by_role.size }
+
+pub fn Vacancies.seats_for(self, role: Role) -> Int { @home.free_for(role) + @away.free_for(role) }
 
 fn Vacancies.room(self, side: Side) -> edit Room {
   if side == :home { @home } else { @away }
@@ -102,7 +105,7 @@ fn Vacancies.easier(self) -> List<Vacancies> {
 
 // Running totals of the roles that a list of parties asks for. Row n counts the first n parties,
 // and its last column is for flexible players.
-pub type Supply { columns: Size, totals: List<Int>, remainders: List<Remainders> }
+type Supply { columns: Size, totals: List<Int>, remainders: List<Remainders> }
 
 // Running totals of what's left when each party's size is divided by `divisor`. A team's parties
 // leave at least as much as its seats do: two teams of five need two parties of odd size.
@@ -121,7 +124,7 @@ fn Remainders.is_enough(self, from: Size, to: Size, vacancies: Vacancies) -> Boo
   @totals[to] - @totals[from] >= vacancies.home.seats % @divisor + vacancies.away.seats % @divisor
 }
 
-pub fn Supply.new(pieces: [Piece], vacancies: Vacancies) -> Supply {
+fn Supply.new(pieces: [Piece], vacancies: Vacancies) -> Supply {
   columns = vacancies.home.by_role.size + 1
   var totals = List.filled((pieces.size + 1) * columns, 0), sizes = List<Int>()
   for at, piece in pieces {
@@ -136,13 +139,12 @@ pub fn Supply.new(pieces: [Piece], vacancies: Vacancies) -> Supply {
 
 // Whether the parties in from..to have the roles and the sizes that the vacancies need. If not,
 // there's no need to search.
-pub fn Supply.is_enough(self, from: Size, to: Size, vacancies: Vacancies) -> Bool {
+fn Supply.is_enough(self, from: Size, to: Size, vacancies: Vacancies) -> Bool {
   first = @totals[from * @columns..]
   last = @totals[to * @columns..]
   var usable = last[@columns - 1] - first[@columns - 1]
   for role in 0..@columns - 1 {
-    room = vacancies.home.free_for(role) + vacancies.away.free_for(role)
-    usable += min(last[role] - first[role], room)
+    usable += min(last[role] - first[role], vacancies.seats_for(role))
   }
 
   usable >= vacancies.seats() and @remainders.all(left => left.is_enough(from, to, vacancies))
