@@ -154,7 +154,11 @@ fn Supply.is_enough(self, from: Size, to: Size, vacancies: Vacancies) -> Bool {
 // last option before it that has the same shape.
 type Option { at: Size, previous_alike: Size? }
 
+// How a search spends its time. Only tests use other figures, to get there with a few parties.
+pub data Effort { dead_ends_before_short_cuts: Size = 100 }
+
 type Search {
+  effort: Effort,
   pieces: List<Piece>,
   options: List<Option>,  // one for each piece
   supply: Supply,
@@ -166,7 +170,7 @@ type Search {
 
 // Keeps no more pieces of each shape than a match could hold, so a long queue is no harder to
 // search than a short one.
-fn Search.new(offered: [Piece], empty: Vacancies) -> Search {
+fn Search.new(offered: [Piece], empty: Vacancies, effort: Effort) -> Search {
   var pieces = List<Piece>(), options = List<Option>()
   var players_by_shape = List<Int>(), latest_by_shape = List<Size?>()
   for at, piece in offered {
@@ -180,22 +184,22 @@ fn Search.new(offered: [Piece], empty: Vacancies) -> Search {
     pieces.push(piece)
   }
 
-  Search { supply: Supply(pieces, empty), pieces, options, vacancies: empty }
+  Search { effort, supply: Supply(pieces, empty), pieces, options, vacancies: empty }
 }
 
 // Whether any of these pieces make two full teams.
-pub fn has_match(pieces: [Piece], empty: Vacancies) -> Bool {
+pub fn has_match(pieces: [Piece], empty: Vacancies, effort: Effort = Effort {}) -> Bool {
   // Large parties are the hardest to fit, so starting with them reaches dead ends soonest.
-  var search = Search(pieces.sorted_by(piece => -piece.party.members.size), empty)
+  var search = Search(pieces.sorted_by(piece => -piece.party.members.size), empty, effort)
   search.fill(0, search.pieces.size)
 }
 
 // Returns two full teams that include the first piece, and reach as short a way down the list as
 // any could. Returns none only if there are no such teams.
-pub fn pack(pieces: [Piece], empty: Vacancies) -> List<Placement>? {
+pub fn pack(pieces: [Piece], empty: Vacancies, effort: Effort = Effort {}) -> List<Placement>? {
   claim if result is some(placements) { placements.size > 0 and placements[0].at == 0 }
 
-  var search = Search(pieces, empty)
+  var search = Search(pieces, empty, effort)
   if not search.vacancies.seat((try pieces.first()).party, :home) { return none }
   vacancies = search.vacancies
   var best: List<Placement>? = none, reach = search.pieces.size
@@ -239,9 +243,9 @@ fn Search.fill(edit self, from: Size, to: Size) -> Bool {
 }
 
 // Two teams have about the square of one team's ways to be part full, so it's far quicker to find
-// that an easier search fails. But most searches meet no dead end, and for them it's a waste.
+// that an easier search fails. But most searches meet few dead ends, and for them it's a waste.
 fn Search.is_hopeless(edit self, from: Size, to: Size) -> Bool {
-  if @dead_ends.is_empty() { return false }
+  if @dead_ends.size < @effort.dead_ends_before_short_cuts { return false }
   for easier in take @vacancies.easier() {
     (real, placed) = (replace(edit @vacancies, easier), @placements.size)
     is_filled = @fill(from, to)

@@ -1,11 +1,13 @@
 import random
 import ./samples { Format, Sample, party_of }
 
-fn pack_all(parties: [Party], lineup: [Role]) -> List<Placement>? {
+fn pack_all(parties: [Party], lineup: [Role], effort: Effort = Effort {}) -> List<Placement>? {
   var shapes = Shapes(), pieces = List<Piece>()
   for party in parties { pieces.push(shapes.piece(party)) }
-  pack(pieces, Vacancies(lineup))
+  pack(pieces, Vacancies(lineup), effort)
 }
+
+const early_short_cuts = Effort { dead_ends_before_short_cuts: 1 }
 
 fn on_side(parties: [Party], placements: [Placement], side: Side) -> List<Party> {
   placements.filter(placed => placed.side == side).map(placed => parties[placed.at])
@@ -31,7 +33,7 @@ test "finds a match whenever there is one, as early in the list as possible" (
     not samples.every_match(parties[..count], format.lineup).is_empty()
   })
 
-  placements = pack_all(parties, format.lineup) else {
+  placements = pack_all(parties, format.lineup, each(Effort {}, early_short_cuts)) else {
     expect fewest is none
     return
   }
@@ -48,7 +50,8 @@ test "has_match says whether any party could be in a match" (drawn: [Sample; 7],
   parties = drawn.map(sample => sample.party())
   var shapes = Shapes(), pieces = List<Piece>()
   for party in parties { pieces.push(shapes.piece(party)) }
-  expect has_match(pieces, Vacancies(format.lineup)) == any first in 0..parties.size {
+  effort = each(Effort {}, early_short_cuts)
+  expect has_match(pieces, Vacancies(format.lineup), effort) == any first in 0..parties.size {
     samples.every_match(parties[first..], format.lineup).size > 0
   }
 }
@@ -67,7 +70,7 @@ test "no short cut loses a match, whatever the roles and the sizes of the partie
     parties.push(party_of(roles))
   }
 
-  placements = pack_all(parties, lineup) else {
+  placements = pack_all(parties, lineup, each(Effort {}, early_short_cuts)) else {
     expect not samples.can_complete(parties[..1], [], parties[1..], lineup)
     return
   }
