@@ -2,6 +2,7 @@
 """Runs games whose teams are very hard to fill. Each has to end soon, with a report or a refusal."""
 import json
 import os
+import random
 import re
 import subprocess
 import time
@@ -49,3 +50,15 @@ def check_monday(roles, per_team, **changes):
 check_monday(12, 4)
 check_monday(12, 2)
 check_monday(10, 5)
+
+# A search's memory grows with the number of roles, so these go up to the most that a team can have.
+for seed, roles in enumerate([3, 5, 8, 12, 20, 50, 200, 1000] * 2):
+    rng = random.Random(seed)
+    per_team = rng.randint(1, min(1000 // roles, 1 + 100 // roles))
+    check_monday(
+        roles,
+        per_team,
+        arrivals=[[max(800, 20 * roles * per_team)] + [0] * 23] + [[0] * 24] * 6,
+        party_sizes=[rng.choice([0, 1, 10, 100]) for _ in range(rng.randint(1, min(roles, 6) - 1))] + [10],
+        flexible_percent=rng.choice([0, 5, 25]),
+    )
