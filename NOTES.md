@@ -1,8 +1,7 @@
 # Notes
 
 ## Open questions
-SPEC.md is a short brief. These readings of it change the results, so the owner should confirm them.
-- **May the matchmaker miss a match to save time?** It never does, so some scenarios are slow, as README.md describes. The alternative is a limit on each search, as a real server would have. Long queues could also be made quicker with no limit, by rewriting the matchmaker to keep its queue sorted between looks.
+None.
 
 ## Rules that must always hold
 1. Every match has exactly the players and roles that it needs, and I play the role that I asked for.
@@ -13,6 +12,7 @@ SPEC.md is a short brief. These readings of it change the results, so the owner 
 6. The comparison is fair: every policy meets the same arrivals, and every search is counted once, even if it found no match.
 7. The same scenario and seed always give the same report.
 8. Changing `terms` changes how the same searches and games are described, and never who plays whom, when, or who wins.
+9. If I get a report, the matchmaker passed over no match that its policy allowed. A search that's too hard stops the run, by a limit on work and never by the clock.
 
 ## Other rules
 - A game is lopsided if its favorite, by hidden skill, had at least the chance in `terms.lopsided_percent`. It's judged before the game, so an upset still counts.
@@ -24,6 +24,7 @@ SPEC.md is a short brief. These readings of it change the results, so the owner 
 - A range is measured from the party that's searching, so two others in its match can be up to twice that far apart.
 - When the number online crosses a policy's `below_online`, the other rate applies to the whole of each wait, so a range can jump either way.
 - Teams of up to seven are divided as evenly as possible. Larger ones get the best division found in 10,000 steps, which at 32 or 50 a side now and then leaves their average ratings over 100 points apart.
+- The limit on work also covers a search of a wider range than any party has, which the matchmaker makes after a failed one to rule out many others at once.
 - A party is drawn from a fixed circle of friends, and `accounts` is rounded up to whole circles. If nearly everyone is online, new accounts are opened, so that no arrival is turned away.
 - A newcomer replaces a player who is offline. Nobody else quits for good, however bad their games were.
 - Each player has one favorite role, or is flexible. If friends have taken all of its seats, the player offers to play any. Skill is the same in every role.

@@ -30,11 +30,23 @@ Most fair games: 40/min. Too close to call: 10/min, 20/min, 80/min, 160/min.
 - The same `--seed` (1) gives the same report. Every policy meets the same arrivals: parties of the same size and patience, at the same times. Who is in them can differ, since it depends on who is offline.
 - `sweep` varies a policy's quiet rate, or its only rate if it has no `quiet`.
 - `log` prints a CSV row for each player in each search. Its times are seconds from the first Monday.
-- The exit code is 2 for a bad option or scenario, and 3 if output was lost.
+- The exit code is 2 for a bad option or scenario, or a search that's too hard, and 3 if output was lost.
 
-The example takes about 5 seconds. While queues are short, time grows in step with arrivals: 100 times its traffic takes about 45 seconds for each week of each policy. Two things are much slower:
-- **A long queue.** With no flexible players, that same week is clogged by a lack of tanks, and takes 8 minutes. A larger `search_every_seconds` helps little, and where there's no clog it's slower.
-- **Large teams with many roles, filled mostly by parties.** With eight roles or more, or now and then with fewer, one simulated hour can take many seconds, so that a run is out of reach.
+The example takes about 4 seconds. Time grows about in step with arrivals, and a scarce role makes it three times as long. These are for one policy, `slow`, with 100 times the example's arrivals and accounts:
+
+| | Monday | A week |
+|-|-|-|
+| 25% flexible players | 4.5 seconds | 45 seconds |
+| None, so that tanks are scarce | 14 seconds | 2 minutes |
+
+## When a search is too hard
+Fitting parties into teams with many roles can take more time and memory than a machine has. The matchmaker never skips a match to save time, so it stops the run instead:
+
+    quiet-hours: policy slow: a search for teams was too hard in week 1, on Monday at 19:08:55. Try fewer roles or more flexible players
+
+**The limit is 60,000,000 tries, divided by the number of roles, for any one search.** A try is looking at one party for a place in the match. That's a few seconds at most, and up to about 700 MB for each policy that's being played at the time. The limit isn't on a whole run, which can still be slow if many of its searches come close.
+
+The same scenario and seed are always refused at the same point, and the week counts the warm-up. `compare` and `sweep` print no report, and name the first such policy in their order. `log` keeps the rows that it has printed. With the example's traffic and no flexible players, four roles of 8 get through the default eight weeks, but six roles of 3 don't.
 
 ## The scenario
 It's a JSON file like [examples/launch.json](examples/launch.json), whose numbers are invented. Fields with a default, in parentheses, can be left out. Skill and ratings are in Elo points: a team that's 400 ahead wins ten games for each loss.
@@ -85,8 +97,9 @@ Also proved: in each row of a report, every search that was counted has one wait
 Enforced by the compiler: the matchmaker is given only the queue, the lineup, the policy, the time and the number online, and package.stet forbids it to call the modules that hold hidden skill. That skill has no say in who arrives or in their favorite roles is only tested: changing everyone's skill changes no match while ratings and the chance of playing again are held fixed.
 
 Only tested:
-- **The matchmaker,** against brute force: it finds a match whenever one is in range, serves the longest wait first, reaches no further than it must and makes the most even teams.
-- **Speed.** test/formats.py and test/large.py run many kinds of game, and clogged queues, within time limits.
+- **The matchmaker,** against brute force: it finds a match whenever one is in range, serves the longest wait first, reaches no further than it must and makes the most even teams. In queues too long for that, it's compared with a version that takes no short cuts through the queue.
+- **The limit on a search.** One that runs out of work fails, and never gives another answer. test/refusal.py checks what each command then does.
+- **Speed.** test/formats.py and test/large.py run many kinds of game, and clogged queues, within time limits. test/shortage.py compares a scarce role's time with the usual, and test/hard.py keeps games of up to 1,000 roles within two minutes and 1 GB.
 - **Whole runs.** src/replay.tests works out from a run's record, without the code that it checks, each rating, range, division of teams, win chance and skill gap, the number online, and who is a newcomer or a top player. Other tests show that top players rank where the report says, that every policy meets the same arrivals, that parties keep their patience, that `terms` changes nothing that happens and that a seed repeats.
 - **Random draws.** Arrivals, talent, roles, newcomers, wins and playing again come in about the right shares.
 - **The report.** test/audit.py recomputes every figure of the CSV from the built program's log, and src/report.tests checks that the text shows the same ones. The log has no skills, so the skill gap is recomputed in a scenario where only the handicap sets players apart.

@@ -6,6 +6,7 @@ import ./policy { Points, Policy }
 import ./report
 import ./scenario { Scenario }
 import ./sheets
+import ./simulation { Refusal }
 import ./study { Run, WarmUpWeeks, Weeks }
 
 // Simulates weeks of matchmaking, to show how quickly a search should widen when few are online.
@@ -60,7 +61,10 @@ fn perform(options: Options) {
       given = load(file)
       swept = find_policy(given, name)
       tried = Set.of(if rates.is_empty() { usual_rates } else { rates })
-      compared = study.compare(given, tried.map(rate => swept.at_rate(rate)), run)
+      compared = study.compare(given, tried.map(rate => swept.at_rate(rate)), run) catch refused {
+        fail Refusal { ..refused, policy: "{name} at {refused.policy}" }
+      }
+
       if options.csv { return print(sheets.figures(compared)) }
       print(report.sweep_heading(swept) + report.text(compared, given.terms, run))
     }
@@ -81,8 +85,9 @@ fn main() -> u8 {
   options = cli.read<Options>("quiet-hours") catch e { return cli.report(e) }
   perform(options) catch failure {
     return match failure {
-      :bad_input(message) => report_error(2, message)
-      :output_lost(message) => report_error(3, message)
+      Failure(:bad_input(message)) => report_error(2, message)
+      Failure(:output_lost(message)) => report_error(3, message)
+      Refusal(refused) => report_error(2, report.refusal(refused.policy, refused.at))
     }
   }
 

@@ -11,7 +11,8 @@ import ./team { Party, Role, average_rating }
 type Prospects { shape: Size, shapes: List<Size> }
 
 // Parties search one at a time, longest wait first. Each takes the nearest parties in its range
-// that make a match. No party is in two of the proposals.
+// that make a match. No party is in two of the proposals. It fails if a search is too hard, since
+// to go on could pass over a match.
 pub fn propose(
   queue: Map<SearchId, Party>,
   lineup: [Role],
@@ -19,7 +20,9 @@ pub fn propose(
   now: Int,
   online: Size,
 ) -> List<Proposal> uses nothing {
-  claim every proposal in result { is_in_range(proposal, queue, policy, now, online) }
+  claim if succeeds {
+    every proposal in result { is_in_range(proposal, queue, policy, now, online) }
+  }
 
   // At night there often aren't enough players for any match.
   if queue.map((_, party) => party.members.size).sum() < 2 * lineup.size { return [] }
@@ -125,7 +128,7 @@ fn can_take(searcher: Entry, other: Entry, is_mutual: Bool) -> Bool {
 }
 
 fn make_teams(candidates: [Entry], empty: Vacancies) -> Proposal? {
-  claim if result is some(made) {
+  claim if succeeds and result is some(made) {
     candidates.size > 0 and made.has(candidates[0].id) and every id: SearchId {
       if made.has(id) {
         any entry in candidates { entry.id == id }

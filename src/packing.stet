@@ -155,10 +155,19 @@ fn Supply.is_enough(self, from: Size, to: Size, vacancies: Vacancies) -> Bool {
 type Option { at: Size, previous_alike: Size? }
 
 // How a search spends its time. Only tests use other figures, to get there with a few parties.
-pub data Effort { dead_ends_before_short_cuts: Size = 100 }
+pub data Effort {
+  // Each party that's tried costs one for each role, since its time and memory grow with those.
+  most_work: Size = 60_000_000,
+  dead_ends_before_short_cuts: Size = 100,
+}
+
+// A search ran out of work, so nobody knows whether it had a match, or which.
+pub data TooHard {}
 
 type Search {
   effort: Effort,
+  roles: Size,
+  work: Int = 0,
   pieces: List<Piece>,
   options: List<Option>,  // one for each piece
   supply: Supply,
@@ -184,7 +193,14 @@ fn Search.new(offered: [Piece], empty: Vacancies, effort: Effort) -> Search {
     pieces.push(piece)
   }
 
-  Search { effort, supply: Supply(pieces, empty), pieces, options, vacancies: empty }
+  Search {
+    effort,
+    roles: empty.roles(),
+    supply: Supply(pieces, empty),
+    pieces,
+    options,
+    vacancies: empty,
+  }
 }
 
 // Whether any of these pieces make two full teams.
@@ -197,7 +213,7 @@ pub fn has_match(pieces: [Piece], empty: Vacancies, effort: Effort = Effort {}) 
 // Returns two full teams that include the first piece, and reach as short a way down the list as
 // any could. Returns none only if there are no such teams.
 pub fn pack(pieces: [Piece], empty: Vacancies, effort: Effort = Effort {}) -> List<Placement>? {
-  claim if result is some(placements) { placements.size > 0 and placements[0].at == 0 }
+  claim if succeeds and result is some(placements) { placements.size > 0 and placements[0].at == 0 }
 
   var search = Search(pieces, empty, effort)
   if not search.vacancies.seat((try pieces.first()).party, :home) { return none }
@@ -226,6 +242,9 @@ fn Search.fill(edit self, from: Size, to: Size) -> Bool {
   }
 
   for next in from..known_to_fail {
+    @work += @roles
+    if @work > @effort.most_work { fail TooHard {} }
+
     (party, option) = (@pieces[next].party, @options[next])
     if option.previous_alike is some(alike) and alike >= from { continue }  // That one failed.
     if not @supply.is_enough(next, to, @vacancies) { break }

@@ -57,8 +57,8 @@ test "has_match says whether any party could be in a match" (drawn: [Sample; 7],
 }
 
 // Large enough for a search to meet dead ends, and to take its short cuts past them.
-test "no short cut loses a match, whatever the roles and the sizes of the parties" {
-  var rng = random.new(each(0..300)), lineup = List<Role>(), parties = List<Party>()
+fn draw_game(edit rng: random.Rng) -> (List<Role>, List<Party>) {
+  var lineup = List<Role>(), parties = List<Party>()
   for _ in 0..rng.between(3, 6) { lineup.push(rng.below(4)) }
   smallest = rng.between(1, 2)
   for _ in 0..9 {
@@ -70,6 +70,12 @@ test "no short cut loses a match, whatever the roles and the sizes of the partie
     parties.push(party_of(roles))
   }
 
+  (lineup, parties)
+}
+
+test "no short cut loses a match, whatever the roles and the sizes of the parties" {
+  var rng = random.new(each(0..300))
+  (lineup, parties) = draw_game(edit rng)
   placements = pack_all(parties, lineup, each(Effort {}, early_short_cuts)) else {
     expect not samples.can_complete(parties[..1], [], parties[1..], lineup)
     return
@@ -83,4 +89,26 @@ test "no short cut loses a match, whatever the roles and the sizes of the partie
   expect positions.size == placements.size
   farthest = positions.keys().max() else panic("a match has parties")
   expect not samples.can_complete(parties[..1], [], parties[1..farthest], lineup)
+}
+
+// The harm would be to answer "no match", or with the best so far, when the work runs out.
+test "a search that runs out of work fails, and never gives another answer" {
+  var rng = random.new(each(0..300)), shapes = Shapes(), pieces = List<Piece>()
+  (lineup, parties) = draw_game(edit rng)
+  for party in parties { pieces.push(shapes.piece(party)) }
+
+  (empty, limit) = (Vacancies(lineup), Effort { ..early_short_cuts, most_work: rng.below(200) })
+  if each(true, false) {
+    expect (pack(pieces, empty, limit) catch _ { return }) == pack(pieces, empty)
+  } else {
+    expect (has_match(pieces, empty, limit) catch _ { return }) == has_match(pieces, empty)
+  }
+}
+
+test "each party that's tried costs one for each role" {
+  // The first party is seated for nothing, and the other five are each tried once.
+  lineup: List<Role> = [0, 1, 2]
+  parties = (lineup + lineup).map(role => party_of([role]))
+  expect pack_all(parties, lineup, Effort { most_work: 15 }) is not none
+  expect pack_all(parties, lineup, Effort { most_work: 14 }) fails TooHard {}
 }

@@ -1,7 +1,7 @@
 // The comparison, as text for a terminal.
 import printf
 import unicode
-import ./arrivals { hours_per_day }
+import ./arrivals { hours_per_day, hours_per_week, seconds_per_hour }
 import ./policy { Policy }
 import ./scenario { Terms }
 import ./study { Group, Results, Run }
@@ -36,6 +36,17 @@ pub fn sweep_heading(swept: Policy) -> Text {
   }
 
   printf.replace_control_chars("Policy {swept.name}, widening at each rate {when}.") + "\n"
+}
+
+const weekdays = ["Monday", "Tuesday", "Wednesday", "Thursday", "Friday", "Saturday", "Sunday"]
+
+// Goes in place of the report, when a search for teams was too hard at this second of the run.
+pub fn refusal(policy: Str, at: Int) -> Text {
+  (hours, seconds) = (at / seconds_per_hour, at % seconds_per_hour)
+  (week, day) = (1 + hours / hours_per_week, weekdays[hours % hours_per_week / hours_per_day])
+  time = [hours % hours_per_day, seconds / 60, seconds % 60].map(part => part.zero_pad(2)).join(":")
+  "policy {policy}: a search for teams was too hard in week {week}, on {day} at {time}. "
+    + "Try fewer roles or more flexible players"
 }
 
 fn heading(terms: Terms, run: Run) -> Text {

@@ -93,3 +93,15 @@ test "a sweep's heading says when its rates apply" {
   expect sweep_heading(Policy { name: "night", start_range: 0, widen_per_minute: 20, quiet })
     == "Policy night, widening at each rate while fewer than 1,500 are online.\n"
 }
+
+test "a refusal gives the week, counting from 1, the day and the time" {
+  (at, when) = each(
+    (0, "week 1, on Monday at 00:00:00"),
+    (7 * 86_400 - 1, "week 1, on Sunday at 23:59:59"),
+    (30 * 86_400 + 20 * 3600 + 65, "week 5, on Wednesday at 20:01:05"),
+  )
+
+  expect refusal("slow", at)
+    == "policy slow: a search for teams was too hard in {when}. "
+      + "Try fewer roles or more flexible players"
+}

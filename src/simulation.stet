@@ -29,6 +29,9 @@ pub data Game {
 // The searches that ended in an hour, and how many players were online on average.
 pub data Hour { number: Size, searches: List<Search>, online: F64 }
 
+// The run can't go on, because a search for teams at this time was too hard.
+pub data Refusal { policy: Text, at: Int }
+
 type Event =
   | arrive(Arrival)
   | lose_patience(SearchId)
@@ -175,7 +178,12 @@ fn Simulation.start_matches(edit self) {
     )
   }
 
-  proposals = matchmaker.propose(@lobby.queue, @lobby.lineup, @policy, @now, @lobby.online.size)
+  proposals = matchmaker.propose(
+    @lobby.queue, @lobby.lineup, @policy, @now, @lobby.online.size,
+  ) catch _ {
+    fail Refusal { policy: @policy.name, at: @now }
+  }
+
   for proposal in proposals {
     id = @lobby.start(proposal)
     teams = @lobby.matches[id]

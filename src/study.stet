@@ -31,6 +31,7 @@ pub type Results {
 
 pub fn Results.of_group(self, group: Group) -> read Tally { @by_group[Int(group)] }
 
+// If several policies are refused, it fails with the first in their order.
 pub fn compare(scenario: Scenario, policies: [Policy], run: Run) -> List<Results> {
   parallel.map(policies, policy => measure(scenario, policy, run))
 }

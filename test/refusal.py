@@ -1,0 +1,62 @@
+#!/usr/bin/env python3
+"""Checks what each command does when a search for teams is too hard."""
+import csv
+import json
+import os
+import re
+import subprocess
+from pathlib import Path
+
+PROGRAM = os.environ["PROGRAM"]
+EXAMPLE = json.loads(subprocess.check_output([PROGRAM, "example"]))
+REFUSAL = (r"quiet-hours: policy (.+): a search for teams was too hard in week 1, on Monday at (\d\d):(\d\d):(\d\d)\. "
+           r"Try fewer roles or more flexible players\n")
+SLOW = EXAMPLE["policies"][1]
+EXACT = {"name": "exact", "start_range": 0, "widen_per_minute": 0}
+
+
+def run(command, policies, *arguments, **changes):
+    Path("refused.json").write_text(json.dumps({
+        **EXAMPLE,
+        "arrivals": EXAMPLE["arrivals"][:1] + [[0] * 24] * 6,
+        "roles": [{"name": f"role {number}", "per_team": 2, "popularity": 1} for number in range(12)],
+        "flexible_percent": 0,
+        "policies": policies,
+        **changes,
+    }))
+
+    options = ["--weeks", "1"] + ([] if "--warm-up" in arguments else ["--warm-up", "0"])
+    return subprocess.run([PROGRAM, command, "refused.json", *arguments, *options], capture_output=True, text=True)
+
+
+def refusal(*arguments, **changes):
+    """The policy and the second that the message names, and what was printed."""
+    result = run(*arguments, **changes)
+    found = re.fullmatch(REFUSAL, result.stderr)
+    assert result.returncode == 2 and found, result
+    return found[1], 3600 * int(found[2]) + 60 * int(found[3]) + int(found[4]), result.stdout
+
+
+_, slow_at, _ = refusal("compare", [SLOW])
+_, exact_at, _ = refusal("compare", [EXACT])
+assert slow_at < exact_at
+
+# The first in order is named, whichever is refused sooner, and there's no report.
+assert refusal("compare", [SLOW, EXACT]) == ("slow", slow_at, "")
+assert refusal("compare", [EXACT, SLOW], "--csv") == ("exact", exact_at, "")
+assert refusal("sweep", [EXACT], "exact", "0", "200") == ("exact at 0/min", exact_at, "")
+assert refusal("sweep", [EXACT], "exact", "200", "0", "--csv") == ("exact at 200/min", slow_at, "")
+
+# Nor is there one if an earlier policy gets through.
+until_eight = [EXAMPLE["arrivals"][0][:20] + [0] * 4] + [[0] * 24] * 6
+assert run("compare", [EXACT], arrivals=until_eight).returncode == 0
+assert refusal("compare", [EXACT, SLOW], arrivals=until_eight) == ("slow", slow_at, "")
+
+# The point depends neither on the terms nor on whether that week is measured.
+assert refusal("compare", [SLOW], terms={"lopsided_percent": 55}) == ("slow", slow_at, "")
+assert refusal("compare", [SLOW], "--warm-up", "1") == ("slow", slow_at, "")
+
+# The log has the hours before it.
+name, at, log = refusal("log", [SLOW], "slow")
+last = max(int(row["left_queue"]) for row in csv.DictReader(log.splitlines()))
+assert (name, at) == ("slow", slow_at) and last // 3600 == at // 3600 - 1, (name, at, last)
