@@ -1,7 +1,7 @@
 # Notes
 
 ## Open questions
-None.
+1. Should a seed in which a policy has no searches in a group be skipped when asking whether the one-seed rule holds "in every seed alone"? The ticket skips such seeds for wins and losses. For now they aren't skipped here: the rule doesn't hold in that seed, so only the record can make the lead clear.
 
 ## Rules that must always hold
 1. Every match has exactly the players and roles that it needs, and I play the role that I asked for.
@@ -10,16 +10,23 @@ None.
 4. The matchmaker knows my visible rating, and never my hidden skill.
 5. A search never reaches further than the policy allows.
 6. The comparison is fair: every policy meets the same arrivals, and every search is counted once, even if it found no match.
-7. The same scenario and seed always give the same report.
+7. The same scenario and seeds always give the same report, on any number of cores.
 8. Changing `terms` changes how the same searches and games are described, and never who plays whom, when, or who wins.
 9. If I get a report, the matchmaker passed over no match that its policy allowed. A search that's too hard stops the run, by a limit on work and never by the clock.
+10. Several seeds are exactly their single runs put together.
+11. Targets never change a run.
+12. The chosen policy meets every target, by the figures that `compare` or `sweep` prints with the same options. None that meets them all has a larger share of fair games.
 
 ## Other rules
 - A game is lopsided if its favorite, by hidden skill, had at least the chance in `terms.lopsided_percent`. It's judged before the game, so an upset still counts.
 - A top player is one of the best `terms.top_percent` by hidden skill, and not by rating, so that every policy is judged on nearly the same people.
 - A late-night party has at least two players. Someone who queues alone counts only in late night as a whole.
 - A wait counts even if the player gave up, or a policy would look quick by losing its slowest players.
-- The best policy is the one under which the most searches end in a game that isn't lopsided. So a long wait only counts against a policy once it outlasts a player's patience.
+- The best policy is the one under which the most searches end in a game that isn't lopsided. So a long wait only counts against a policy once it outlasts a player's patience. Shares are compared exactly, over all the seeds together, and the first policy wins a tie.
+- With one seed, the best clearly beats another if its lead is more than the root of the sum of their squared margins. With several, it does if that's so in every seed alone, or if wins − losses > 2√(wins + losses). Ties, and seeds where either has no searches, are neither won nor lost.
+- A policy with no searches in a group is left out of that group's verdict and record. "No policy found a fair game" names no best, so no record follows it. `choose` still names the first that meets every target, even if none of them found a fair game.
+- A target is judged on the figure as the CSV prints it, over all the seeds. Equal counts as met, and a figure with nothing to measure is missed.
+- An empty list of `targets` is the same as none. A target may be repeated or contradict another, and a limit of `null` is refused.
 - By default a report measures weeks 5 to 8, although top players' ratings are still climbing then.
 - A range is measured from the party that's searching, so two others in its match can be up to twice that far apart.
 - When the number online crosses a policy's `below_online`, the other rate applies to the whole of each wait, so a range can jump either way.
@@ -31,6 +38,7 @@ None.
 - A party has one patience, which starts afresh with each search. It queues again as soon as its match ends, or leaves together. One that gives up goes offline.
 - The bar for a top player is set each midnight, from the skill that every account has then, with what's left of its handicap. All who tie at the bar are top players.
 - A search is reported if it ends after the warm-up, or is still waiting at the end, when it counts as having found no match. It belongs to the hour in which it began.
-- The margin is two standard errors, with each day as a sample. It includes the difference between weekdays and weekends, and leaves out the luck of which players a seed creates, since a run plays only one seed.
+- The margin is two standard errors. With one seed, each day is a sample, so it includes the difference between weekdays and weekends, and leaves out the luck of which players a seed creates. With several, each seed that has searches in the row is a sample, and a row with fewer than two has no margin.
+- `--seeds` is refused if the last seed would be above 9,223,372,036,854,775,807, the largest that `--seed` takes.
 - A CSV begins with a byte-order mark if a policy or role that it names isn't in ASCII, so that Excel shows the name correctly.
 - A scenario with an unknown field is refused. To keep arithmetic and recursion in bounds, a team has at most 1,000 players, there are at most 10,000,000 accounts at first and 10,000 weeks each of warm-up and measuring, and arrivals, weights, points and times are at most 1,000,000.
