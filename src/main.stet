@@ -7,16 +7,19 @@ import ./report
 import ./scenario { Scenario }
 import ./sheets
 import ./simulation { Refusal }
-import ./study { Run, WarmUpWeeks, Weeks }
+import ./study { Run, SeedCount, WarmUpWeeks, Weeks }
 
 // Simulates weeks of matchmaking, to show how quickly a search should widen when few are online.
 data Options {
   seed: Int = 1,             // the same seed gives the same weeks
+  seeds: SeedCount = 1,      // how many seeds to play, counting up from --seed
   weeks: Weeks = 4,          // how many weeks to measure
   warm_up: WarmUpWeeks = 4,  // how many weeks to play first, so that ratings settle
   csv: Bool,                 // print the figures of compare or sweep as CSV
   command: Command,
 }
+  where seed <= Int.max_value() - (seeds - 1), "--seeds goes past the largest --seed",
+    seeds == 1 or command is not :log(_, _), "log plays one seed, so --seeds must be 1"
 
 type Command =
   | example  // print a scenario to start from
@@ -48,7 +51,13 @@ fn find_policy(given: Scenario, name: Str) -> Policy {
 }
 
 fn perform(options: Options) {
-  run = Run { seed: options.seed, weeks: options.weeks, warm_up: options.warm_up }
+  run = Run {
+    seed: options.seed,
+    seeds: options.seeds,
+    weeks: options.weeks,
+    warm_up: options.warm_up,
+  }
+
   match options.command {
     :example => print(scenario.example)
     :compare(file) => {
@@ -87,7 +96,7 @@ fn main() -> u8 {
     return match failure {
       Failure(:bad_input(message)) => report_error(2, message)
       Failure(:output_lost(message)) => report_error(3, message)
-      Refusal(refused) => report_error(2, report.refusal(refused.policy, refused.at))
+      Refusal(refused) => report_error(2, report.refusal(refused, options.seeds))
     }
   }
 

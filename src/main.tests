@@ -160,3 +160,43 @@ test "lopsided_from decides which losses drive players away" with scenarios {
       == refused(`from.json: "play_again_percent.lopsided_from": must be above 50, and at most 100`)
   })
 }
+
+// So few duels that some hours have searches in only one seed.
+const evenings: Str = embed "../test/data/evenings.json"
+const evenings_5_to_7: Str = embed "../test/data/evenings-seeds-5-to-7.csv"
+
+test "the figures cover all of the seeds together" with scenarios {
+  with_tool(() => {
+    write_file("s.json", evenings)
+    expect run_command("compare s.json --csv --seed 5 --seeds 3 {one_week}")
+      == CommandResult { stdout: evenings_5_to_7 }
+  })
+}
+
+test "the heading and the key say that there are several seeds" with scenarios {
+  with_tool(() => {
+    report = run_command("compare duels.json --seed -1 --seeds 3 {one_week}").stdout
+    expect report.starts_with("1 week after 0 of warm-up, with seeds -1 to 1. A game")
+    expect report.contains("how much the seeds differed") and not report.contains("days differed")
+    expect run_command("compare duels.json --seeds 1 {one_week}").stdout == duels_report
+  })
+}
+
+test "--seeds is from 1 to 1,000, and log takes only one" with scenarios {
+  with_tool(() => {
+    largest = Int.max_value()
+    for command in [
+      "compare duels.json --seeds 0",
+      "compare duels.json --seeds 1001",
+      "compare duels.json --seeds 2 --seed {largest}",
+      "log duels.json open --seeds 2",
+    ] {
+      result = run_command(command)
+      expect result.exit_code == 2 and result.stdout == "" and result.stderr.contains("--seeds")
+    }
+
+    expect run_command("log duels.json open --seeds 1 {one_week}").exit_code == 0
+    expect run_command("compare duels.json --seeds 2 --seed {largest - 1} {one_week}").stdout
+      .contains(" to {largest}. ")
+  })
+}

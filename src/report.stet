@@ -4,7 +4,8 @@ import unicode
 import ./arrivals { hours_per_day, hours_per_week, seconds_per_hour }
 import ./policy { Policy }
 import ./scenario { Terms }
-import ./study { Group, Results, Run }
+import ./simulation { Refusal }
+import ./study { Group, Results, Run, SeedCount }
 import ./tally { Tally }
 
 const legend = """
@@ -15,16 +16,24 @@ const legend = """
   outmatched  games that were lopsided against this player
   skill gap   from a game's best player to its worst, in rating points, on average
   fair game   searches that ended in a game that wasn't lopsided
+  """
+
+const legend_for_one_seed = """
   margin      how far luck may have moved that share, judging by how much the days differed
               with these players. Another seed has other players, and can move it further
   online      players in the queue or in a match, on average over the days and the policies
+  """
+
+const legend_for_seeds = """
+  margin      how far luck may have moved that share, judging by how much the seeds differed
+  online      players in the queue or in a match, on average over the days, seeds and policies
   """
 
 pub fn text(compared: [Results], terms: Terms, run: Run) -> Text {
   var sections: List<Text> = [heading(terms, run)]
   for group in Group.all { sections.push(group_table(compared, group, terms)) }
   sections.push(hourly_table(compared))
-  sections.push("{legend}\n")
+  sections.push("{legend}\n{if run.seeds == 1 { legend_for_one_seed } else { legend_for_seeds }}\n")
   sections.join("\n")
 }
 
@@ -40,17 +49,19 @@ pub fn sweep_heading(swept: Policy) -> Text {
 
 const weekdays = ["Monday", "Tuesday", "Wednesday", "Thursday", "Friday", "Saturday", "Sunday"]
 
-// Goes in place of the report, when a search for teams was too hard at this second of the run.
-pub fn refusal(policy: Str, at: Int) -> Text {
-  (hours, seconds) = (at / seconds_per_hour, at % seconds_per_hour)
+// Goes in place of the report, when a search for teams was too hard.
+pub fn refusal(refused: Refusal, seeds: SeedCount) -> Text {
+  (hours, seconds) = (refused.at / seconds_per_hour, refused.at % seconds_per_hour)
   (week, day) = (1 + hours / hours_per_week, weekdays[hours % hours_per_week / hours_per_day])
   time = [hours % hours_per_day, seconds / 60, seconds % 60].map(part => part.zero_pad(2)).join(":")
-  "policy {policy}: a search for teams was too hard in week {week}, on {day} at {time}. "
-    + "Try fewer roles or more flexible players"
+  seed = if seeds == 1 { "" } else { "with seed {refused.seed}, " }
+  "policy {refused.policy}: {seed}a search for teams was too hard in week {week}, "
+    + "on {day} at {time}. Try fewer roles or more flexible players"
 }
 
 fn heading(terms: Terms, run: Run) -> Text {
-  "{run.weeks.with_noun("week", "weeks")} after {run.warm_up} of warm-up, with seed {run.seed}. "
+  seeds = if run.seeds == 1 { "seed {run.seed}" } else { "seeds {run.seed} to {run.last_seed()}" }
+  "{run.weeks.with_noun("week", "weeks")} after {run.warm_up} of warm-up, with {seeds}. "
     + "A game is lopsided from a {terms.lopsided_percent}% chance.\n"
 }
 

@@ -101,7 +101,13 @@ test "a refusal gives the week, counting from 1, the day and the time" {
     (30 * 86_400 + 20 * 3600 + 65, "week 5, on Wednesday at 20:01:05"),
   )
 
-  expect refusal("slow", at)
+  expect refusal(Refusal { policy: "slow", seed: 7, at }, seeds: 1)
     == "policy slow: a search for teams was too hard in {when}. "
       + "Try fewer roles or more flexible players"
+}
+
+test "with several seeds, a refusal says which" {
+  expect refusal(Refusal { policy: "slow", seed: 7, at: 0 }, seeds: 2)
+    == "policy slow: with seed 7, a search for teams was too hard in week 1, "
+      + "on Monday at 00:00:00. Try fewer roles or more flexible players"
 }

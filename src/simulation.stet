@@ -30,7 +30,7 @@ pub data Game {
 pub data Hour { number: Size, searches: List<Search>, online: F64 }
 
 // The run can't go on, because a search for teams at this time was too hard.
-pub data Refusal { policy: Text, at: Int }
+pub data Refusal { policy: Text, seed: Int, at: Int }
 
 type Event =
   | arrive(Arrival)
@@ -45,6 +45,7 @@ fn is_sooner(a: Planned, b: Planned) -> Bool { (a.at, a.order) < (b.at, b.order)
 pub type Simulation {
   scenario: read Scenario,
   policy: read Policy,
+  seed: Int,
   population: Population,
   lobby: Lobby,
   // Arrivals have their own generator, so that nothing a policy does can change them.
@@ -67,6 +68,7 @@ pub fn Simulation.new(scenario: Scenario, policy: Policy, seed: Int) -> Simulati
   Simulation {
     scenario,
     policy,
+    seed,
     population: Population(scenario.population_settings(), edit population_rng),
     lobby: Lobby(scenario.lineup()),
     arrivals_rng: random.stream(seed, 1),
@@ -181,7 +183,7 @@ fn Simulation.start_matches(edit self) {
   proposals = matchmaker.propose(
     @lobby.queue, @lobby.lineup, @policy, @now, @lobby.online.size,
   ) catch _ {
-    fail Refusal { policy: @policy.name, at: @now }
+    fail Refusal { policy: @policy.name, seed: @seed, at: @now }
   }
 
   for proposal in proposals {

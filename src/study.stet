@@ -1,5 +1,5 @@
 // Plays whole weeks under each policy, and sorts what happened by who it happened to.
-import parallel
+import cores
 import ./arrivals { hours_per_day, hours_per_week, seconds_per_hour }
 import ./policy { Policy }
 import ./scenario { Scenario, Terms }
@@ -8,9 +8,12 @@ import ./tally { Tally, Verdict }
 
 pub type Weeks = Int where 1 <= it <= 10_000
 pub type WarmUpWeeks = Int where 0 <= it <= 10_000
+pub type SeedCount = Int where 1 <= it <= 1000
 
 // Everyone starts unrated, so the first weeks are played only to let ratings settle.
-pub data Run { seed: Int, weeks: Weeks, warm_up: WarmUpWeeks }
+pub data Run { seed: Int, seeds: SeedCount = 1, weeks: Weeks, warm_up: WarmUpWeeks }
+
+pub fn Run.last_seed(self) -> Int { @seed + (@seeds - 1) }
 
 pub table Group      | title: Str {
   everyone           | "Everyone"
@@ -31,9 +34,38 @@ pub type Results {
 
 pub fn Results.of_group(self, group: Group) -> read Tally { @by_group[Int(group)] }
 
-// If several policies are refused, it fails with the first in their order.
-pub fn compare(scenario: Scenario, policies: [Policy], run: Run) -> List<Results> {
-  parallel.map(policies, policy => measure(scenario, policy, run))
+// One policy, by its position, with one seed.
+type Trial { policy: Size, seed: Int }
+
+// Each policy's results cover all of the seeds. If several trials are refused, it fails with the
+// first such policy's lowest seed.
+pub fn compare(scenario: Scenario, policies: [Policy], run: Run) -> List<Results> uses tasks {
+  var trials = List<Trial>()
+  for policy in 0..policies.size {
+    for seed in run.seed..=run.last_seed() { trials.push(Trial { policy, seed }) }
+  }
+
+  // A fold holds only a few trials' results at a time. It adds them in order, so that sums of
+  // floats don't depend on which core finishes first.
+  var compared = cores.fold(
+    trials,
+    :in_order,
+    List<Results>(),
+    trial => {
+      alone = Run { ..run, seed: trial.seed, seeds: 1 }
+      (trial.policy, measure(scenario, policies[trial.policy], alone))
+    },
+    (edit totals, take trial) => {
+      (at, alone) = take trial
+      if at == totals.size { totals.push(alone) } else { totals[at].add_seed(alone) }
+    },
+  )
+
+  for edit results in compared {
+    for edit online in results.online { online /= F64(run.seeds) }
+  }
+
+  compared
 }
 
 fn measure(scenario: Scenario, policy: Policy, run: Run) -> Results {
@@ -46,8 +78,11 @@ fn measure(scenario: Scenario, policy: Policy, run: Run) -> Results {
   results
 }
 
-// Passes on each hour after the warm-up. The last also has the searches that haven't ended.
+// Passes on each hour after the warm-up, for one seed. The last also has the searches that haven't
+// ended.
 pub fn play<E>(scenario: Scenario, policy: Policy, run: Run, handle: fn(Hour) fails E) {
+  require run.seeds == 1
+
   var simulation = Simulation(scenario, policy, run.seed)
   for _ in 0..run.warm_up * hours_per_week { _ = simulation.play_hour() }
   for _ in 1..run.weeks * hours_per_week { handle(simulation.play_hour()) }
@@ -80,6 +115,13 @@ fn Results.add(edit self, search: Search, terms: Terms) {
       @by_group[Int(group)].add(day, waited, verdict, skill_gap)
     }
   }
+}
+
+// This leaves `online` as a sum, for `compare` to divide.
+fn Results.add_seed(edit self, later: Results) {
+  for at, tally in later.by_group { @by_group[at].add_seed(tally) }
+  for hour, tally in later.by_hour { @by_hour[hour].add_seed(tally) }
+  for hour, online in later.online { @online[hour] += online }
 }
 
 fn Group.has(self, player: Standing, is_late: Bool, party_size: Size) -> Bool {

@@ -3,7 +3,11 @@
 // How a search turned out for the player. A lopsided game is `outmatched` for the weaker team.
 pub type Verdict = no_match | fair | favored | outmatched
 
-type Day { searches: Int = 0, fair: Int = 0 }
+// The searches of one day or one seed, and how many of them ended in a fair game.
+type Sample { searches: Int = 0, fair: Int = 0 }
+
+// How one seed went by itself. Its margin is by days.
+pub data Score { searches: Int, fair: Int, margin: F64? }
 
 pub type Tally {
   pub readonly searches: Int = 0,
@@ -14,7 +18,9 @@ pub type Tally {
   // How many searches took each number of seconds.
   waits: Map<Int, Int> = Map(),
   skill_gaps: F64 = 0.0,
-  days: Map<Int, Day> = Map(),
+  // A tally of one seed has `days`, and a tally of several has `seeds` instead.
+  days: Map<Int, Sample> = Map(),
+  seeds: List<Score> = [],
 }
   // Every search has one verdict and one wait, even if it found no match.
   claim @searches == @no_match + @fair + @favored + @outmatched
@@ -36,9 +42,36 @@ pub fn Tally.add(edit self, day: Int, waited: Int, verdict: Verdict, skill_gap: 
     :outmatched => @outmatched += 1
   }
 
-  edit today = @days.get_or_insert(day, Day {})
+  edit today = @days.get_or_insert(day, Sample {})
   today.searches += 1
   if verdict == :fair { today.fair += 1 }
+}
+
+// Adds the searches of a later seed, once both have been played to the end.
+pub fn Tally.add_seed(edit self, later: Tally) {
+  claim @searches == old @searches + later.searches and @no_match == old @no_match + later.no_match
+  claim @fair == old @fair + later.fair and @favored == old @favored + later.favored
+  claim every seconds: Int {
+    (@waits.get(seconds) else 0)
+      == ((old @waits).get(seconds) else 0) + (later.waits.get(seconds) else 0)
+  }
+
+  if @seeds.is_empty() { @seeds = @scores() }
+  @seeds.append(later.scores())
+  @days.clear()
+  @searches += later.searches
+  @no_match += later.no_match
+  @fair += later.fair
+  @favored += later.favored
+  @outmatched += later.outmatched
+  @skill_gaps += later.skill_gaps
+  for seconds, count in later.waits { @waits.get_or_insert(seconds, 0) += count }
+}
+
+// One for each seed, in order.
+pub fn Tally.scores(self) -> List<Score> {
+  if not @seeds.is_empty() { return @seeds }
+  [Score { searches: @searches, fair: @fair, margin: @fair_margin() }]
 }
 
 // The shortest time within which this percentage of searches ended. These figures are all none if
@@ -71,12 +104,21 @@ pub fn Tally.outmatched_percent(self) -> F64? { percent_of(@outmatched, @games()
 pub fn Tally.skill_gap(self) -> F64? { ratio(@skill_gaps, @games()) }
 
 // Two standard errors of `fair_percent`. The players in a match share its verdict, so this treats
-// days as the independent samples, and not searches. It takes two days to tell.
+// days as the independent samples, and not searches, or seeds if there are several. It takes two
+// samples to tell.
 pub fn Tally.fair_margin(self) -> F64? {
-  if @days.size < 2 { return none }
+  samples = @samples()
+  if samples.size < 2 { return none }
   share = F64(@fair) / F64(@searches)
-  squares = @days.values().sum(day => (F64(day.fair) - share * F64(day.searches)).powi(2))
-  200.0 * (squares * F64(@days.size) / F64(@days.size - 1)).sqrt() / F64(@searches)
+  squares = samples.sum(sample => (F64(sample.fair) - share * F64(sample.searches)).powi(2))
+  200.0 * (squares * F64(samples.size) / F64(samples.size - 1)).sqrt() / F64(@searches)
+}
+
+fn Tally.samples(self) -> List<Sample> {
+  if @seeds.is_empty() { return @days.values() }
+  @seeds
+    .filter(seed => seed.searches > 0)
+    .map(seed => Sample { searches: seed.searches, fair: seed.fair })
 }
 
 // Whether this has a larger share of fair games than `other`, by more than luck would explain.

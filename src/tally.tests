@@ -44,6 +44,47 @@ test "the margin comes from how much the days differ" {
   expect tally_of([50]).fair_margin() is none
 }
 
+fn together(seeds: [Tally]) -> Tally {
+  var total = seeds[0]
+  for seed in seeds[1..] { total.add_seed(seed) }
+  total
+}
+
+test "with several seeds, it comes from how much those that have searches differ" {
+  expect together([tally_of([0, 80]), tally_of([60, 60])]).fair_margin() == 20.0
+  expect together([Tally(), tally_of([40]), Tally(), tally_of([60])]).fair_margin() == 20.0
+  expect together([tally_of([40, 60]), tally_of([60, 40])]).fair_margin() == 0.0
+  expect together([tally_of([40, 60]), Tally()]).fair_margin() is none
+  expect together([Tally(), Tally()]).fair_margin() is none
+}
+
+test "each seed keeps its own score, with its margin by days" {
+  expect together([tally_of([40, 60]), Tally(), tally_of([70])]).scores() == [
+    Score { searches: 200, fair: 100, margin: 20.0 },
+    Score { searches: 0, fair: 0, margin: none },
+    Score { searches: 100, fair: 70, margin: none },
+  ]
+}
+
+data Drawn { waited: u8, verdict: Verdict, skill_gap: u8 }
+
+fn tally_of_drawn(searches: [Drawn]) -> Tally {
+  var tally = Tally()
+  for search in searches {
+    tally.add(0, search.waited, search.verdict, F64(search.skill_gap))
+  }
+
+  tally
+}
+
+test "seeds add up to all of their searches" (first: List<Drawn>, later: List<List<Drawn>>) {
+  seeds = [first] + later
+  total = together(seeds.map(tally_of_drawn))
+
+  // Only the margin's samples differ.
+  expect total == Tally { ..tally_of_drawn(seeds.flatten()), days: total.days, seeds: total.seeds }
+}
+
 test "a lead is clear only if it's larger than the margins" {
   expect tally_of([80, 82]).clearly_beats(tally_of([50, 52]))
   expect not tally_of([50, 52]).clearly_beats(tally_of([80, 82]))
