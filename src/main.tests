@@ -200,3 +200,19 @@ test "--seeds is from 1 to 1,000, and log takes only one" with scenarios {
       .contains(" to {largest}. ")
   })
 }
+
+test "with several seeds, a verdict is followed by the best's record" with scenarios {
+  with_tool(() => {
+    twin = `{ "name": "twin", "start_range": 1000, "widen_per_minute": 0 }`
+    write_file("s.json", evenings.replace(`"policies": [`, `"policies": [` + "{twin},"))
+    report = run_command("compare s.json --seeds 6 {one_week}").stdout
+    expect report.lines()[7..10] == [
+      "Most fair games: twin. Too close to call: far.",
+      "Seeds won and lost against near: 6-0, far: 0-0.",
+      "",
+    ]
+
+    expect not run_command("compare s.json {one_week}").stdout.contains("Seeds won")
+    expect not run_command("compare duels.json --seeds 2 {one_week}").stdout.contains("Seeds won")
+  })
+}

@@ -3,10 +3,10 @@ import printf
 import unicode
 import ./arrivals { hours_per_day, hours_per_week, seconds_per_hour }
 import ./policy { Policy }
+import ./ranking { Entrant }
 import ./scenario { Terms }
 import ./simulation { Refusal }
 import ./study { Group, Results, Run, SeedCount }
-import ./tally { Tally }
 
 const legend = """
   searches    one for each player, each time that they join the queue
@@ -31,7 +31,7 @@ const legend_for_seeds = """
 
 pub fn text(compared: [Results], terms: Terms, run: Run) -> Text {
   var sections: List<Text> = [heading(terms, run)]
-  for group in Group.all { sections.push(group_table(compared, group, terms)) }
+  for group in Group.all { sections.push(group_table(compared, group, terms, run)) }
   sections.push(hourly_table(compared))
   sections.push("{legend}\n{if run.seeds == 1 { legend_for_one_seed } else { legend_for_seeds }}\n")
   sections.join("\n")
@@ -44,7 +44,7 @@ pub fn sweep_heading(swept: Policy) -> Text {
     none => "at all hours"
   }
 
-  printf.replace_control_chars("Policy {swept.name}, widening at each rate {when}.") + "\n"
+  safe_line("Policy {swept.name}, widening at each rate {when}.")
 }
 
 const weekdays = ["Monday", "Tuesday", "Wednesday", "Thursday", "Friday", "Saturday", "Sunday"]
@@ -65,7 +65,7 @@ fn heading(terms: Terms, run: Run) -> Text {
     + "A game is lopsided from a {terms.lopsided_percent}% chance.\n"
 }
 
-fn group_table(compared: [Results], group: Group, terms: Terms) -> Text {
+fn group_table(compared: [Results], group: Group, terms: Terms, run: Run) -> Text {
   var rows: List<List<Text>> = [
     [
       "policy", "searches", "median wait", "90% wait", "no match", "lopsided", "outmatched",
@@ -89,28 +89,40 @@ fn group_table(compared: [Results], group: Group, terms: Terms) -> Text {
     ])
   }
 
-  "{group.title}{definition(group, terms)}\n{aligned(rows)}{conclusion(compared, group)}"
+  "{group.title}{definition(group, terms)}\n{aligned(rows)}{conclusion(compared, group, run)}"
 }
 
-type Share { name: Text, tally: Tally, percent: F64 }
-
-// A policy can only win by both finding matches in time and keeping them even.
-fn conclusion(compared: [Results], group: Group) -> Text {
+fn conclusion(compared: [Results], group: Group, run: Run) -> Text {
   if compared.size < 2 { return "" }
-  shares = compared.filter_map(results => {
+  entrants = compared.filter_map(results => {
     tally = results.of_group(group)
-    Share { name: results.policy.name, tally, percent: try tally.fair_percent() }
+    if tally.searches == 0 { none } else { Entrant { name: results.policy.name, tally } }
   })
 
-  best = shares.max_by(share => share.percent) else return ""
+  best = ranking.best(entrants) else return ""
   if best.tally.fair == 0 { return "No policy found a fair game.\n" }
-
-  close = shares
-    .filter(share => share.name != best.name and not best.tally.clearly_beats(share.tally))
-    .map(share => share.name)
-  doubt = if close.is_empty() { "" } else { " Too close to call: {close.join(", ")}." }
-  printf.replace_control_chars("Most fair games: {best.name}.{doubt}") + "\n"
+  verdict("Most fair games", best, entrants, run)
 }
+
+// Names the best of the entrants, and says how sure that is.
+fn verdict(label: Str, best: Entrant, entrants: [Entrant], run: Run) -> Text {
+  rivals = entrants.filter(entrant => entrant.name != best.name)
+  close = rivals.filter(rival => not ranking.clearly_beats(best.tally, rival.tally))
+  names = close.map(rival => rival.name).join(", ")
+  doubt = if close.is_empty() { "" } else { " Too close to call: {names}." }
+  named = safe_line("{label}: {best.name}.{doubt}")
+  if run.seeds == 1 or rivals.is_empty() { return named }
+
+  records = rivals.map(rival => {
+    record = ranking.record(best.tally, rival.tally)
+    "{rival.name}: {record.wins}-{record.losses}"
+  })
+
+  named + safe_line("Seeds won and lost against {records.join(", ")}.")
+}
+
+// Names come from the scenario, so they mustn't be able to control the terminal.
+fn safe_line(sentence: Str) -> Text { printf.replace_control_chars(sentence) + "\n" }
 
 fn definition(group: Group, terms: Terms) -> Text {
   hours = "queuing from {clock(terms.late_night_from)} to {clock(terms.late_night_until)}"

@@ -2,6 +2,7 @@
 // ones.
 import ./policy { Quiet }
 import ./scenario { Scenario, TeamRole }
+import ./tally { Tally }
 
 const one_week = Run { seed: 1, weeks: 1, warm_up: 0 }
 
@@ -110,4 +111,9 @@ test "with several seeds, a refusal says which" {
   expect refusal(Refusal { policy: "slow", seed: 7, at: 0 }, seeds: 2)
     == "policy slow: with seed 7, a search for teams was too hard in week 1, "
       + "on Monday at 00:00:00. Try fewer roles or more flexible players"
+}
+
+test "a best with nobody to compare it with has no record" {
+  alone = Entrant { name: "alone", tally: Tally() }
+  expect verdict("Best", alone, [alone], Run { ..one_week, seeds: 3 }) == "Best: alone.\n"
 }

@@ -121,9 +121,10 @@ fn Tally.samples(self) -> List<Sample> {
     .map(seed => Sample { searches: seed.searches, fair: seed.fair })
 }
 
-// Whether this has a larger share of fair games than `other`, by more than luck would explain.
-pub fn Tally.clearly_beats(self, other: Tally) -> Bool {
-  (some(share), some(other_share)) = (@fair_percent(), other.fair_percent()) else return false
-  (some(margin), some(other_margin)) = (@fair_margin(), other.fair_margin()) else return false
+// Whether this has a larger share of fair games than `other`, by more than their margins.
+pub fn Score.clearly_beats(self, other: Score) -> Bool {
+  share = percent_of(@fair, @searches) else return false
+  other_share = percent_of(other.fair, other.searches) else return false
+  (some(margin), some(other_margin)) = (@margin, other.margin) else return false
   share - other_share > margin.hypot(other_margin)
 }

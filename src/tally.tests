@@ -85,13 +85,15 @@ test "seeds add up to all of their searches" (first: List<Drawn>, later: List<Li
   expect total == Tally { ..tally_of_drawn(seeds.flatten()), days: total.days, seeds: total.seeds }
 }
 
+fn score_of(fair_by_day: [Int]) -> Score { tally_of(fair_by_day).scores()[0] }
+
 test "a lead is clear only if it's larger than the margins" {
-  expect tally_of([80, 82]).clearly_beats(tally_of([50, 52]))
-  expect not tally_of([50, 52]).clearly_beats(tally_of([80, 82]))
-  expect not tally_of([40, 80]).clearly_beats(tally_of([50, 52]))
-  expect not tally_of([100]).clearly_beats(tally_of([0]))
+  expect score_of([80, 82]).clearly_beats(score_of([50, 52]))
+  expect not score_of([50, 52]).clearly_beats(score_of([80, 82]))
+  expect not score_of([40, 80]).clearly_beats(score_of([50, 52]))
+  expect not score_of([100]).clearly_beats(score_of([0]))
 
   // Margins of 6 and 8 combine to 10, since the two runs' luck is taken to be independent.
-  expect tally_of([58, 64]).clearly_beats(tally_of([46, 54]))
-  expect not tally_of([56, 62]).clearly_beats(tally_of([46, 54]))
+  expect score_of([58, 64]).clearly_beats(score_of([46, 54]))
+  expect not score_of([56, 62]).clearly_beats(score_of([46, 54]))
 }
