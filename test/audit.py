@@ -70,7 +70,11 @@ def hour(row):
     return int(row["joined"]) // 3600 % 24
 
 
-def figures(rows, terms):
+def day(row):
+    return int(row["joined"]) // 86400
+
+
+def figures(rows, terms, sample_of=day):
     favorite = terms["lopsided_percent"] / 100
 
     def is_fair(row):
@@ -79,8 +83,8 @@ def figures(rows, terms):
     waits = sorted(map(wait, rows))
     games = [row for row in rows if row["match"]]
     share = sum(map(is_fair, rows)) / len(rows)
-    days = grouped(rows, lambda row: int(row["joined"]) // 86400).values()
-    squares = sum((sum(map(is_fair, day)) - share * len(day)) ** 2 for day in days)
+    samples = grouped(rows, sample_of).values()
+    squares = sum((sum(map(is_fair, sample)) - share * len(sample)) ** 2 for sample in samples)
     return {
         "searches": len(rows),
         "median_wait_seconds": waits[math.ceil(len(waits) / 2) - 1],
@@ -89,7 +93,7 @@ def figures(rows, terms):
         "lopsided_percent": 100 * sum(not is_fair(row) for row in games) / len(games),
         "outmatched_percent": 100 * sum(float(row["win_chance"]) <= 1 - favorite for row in games) / len(games),
         "fair_percent": 100 * share,
-        "fair_margin": 200 * math.sqrt(squares * len(days) / (len(days) - 1)) / len(rows),
+        "fair_margin": 200 * math.sqrt(squares * len(samples) / (len(samples) - 1)) / len(rows),
     }
 
 
@@ -109,13 +113,13 @@ def check_figure(line, name, expected):
     assert abs(float(line[name]) - expected) < 0.00501, (line, name, expected)
 
 
-def check_report(lines, log, terms):
+def check_report(lines, log, terms, sample_of=day):
     """Returns each line with the rows of the log that it's about."""
     groups, by_hour = groups_of(log, terms), grouped(log, hour)
     assert len(lines) == len(groups) + 24
     covered = [(line, by_hour[int(line["hour"])] if line["hour"] else groups[line["group"]]) for line in lines]
     for line, rows in covered:
-        for name, expected in figures(rows, terms).items():
+        for name, expected in figures(rows, terms, sample_of).items():
             check_figure(line, name, expected)
     return covered
 

@@ -52,6 +52,15 @@ until_eight = [EXAMPLE["arrivals"][0][:20] + [0] * 4] + [[0] * 24] * 6
 assert run("compare", [EXACT], arrivals=until_eight).returncode == 0
 assert refusal("compare", [EXACT, SLOW], arrivals=until_eight) == ("slow", slow_at, "")
 
+# With several seeds, it's the first such policy's lowest, though a later policy has a lower one.
+assert run("compare", [EXACT], "--seeds", "2", arrivals=until_eight).returncode == 0
+alone = run("compare", [EXACT], "--seed", "3", arrivals=until_eight).stderr
+assert re.fullmatch(REFUSAL, alone), alone
+for arguments, name in [(["compare", [EXACT, SLOW]], "exact"), (["sweep", [EXACT], "exact", "0", "200"], "exact at 0/min")]:
+    several = run(*arguments, "--seeds", "4", arrivals=until_eight)
+    message = alone.replace("policy exact: ", f"policy {name}: with seed 3, ")
+    assert (several.returncode, several.stdout, several.stderr) == (2, "", message), several
+
 # The point depends neither on the terms nor on whether that week is measured.
 assert refusal("compare", [SLOW], terms={"lopsided_percent": 55}) == ("slow", slow_at, "")
 assert refusal("compare", [SLOW], "--warm-up", "1") == ("slow", slow_at, "")

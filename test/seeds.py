@@ -1,0 +1,117 @@
+#!/usr/bin/env python3
+"""Recomputes a report on several seeds from the logs of its single runs."""
+import json
+import math
+import os
+from fractions import Fraction
+from statistics import fmean
+
+from audit import USUAL_TERMS, check_report, figures, grouped, groups_of, run, save, table
+
+ONE_WEEK = ["--weeks", "1", "--warm-up", "1"]
+SEEDS = range(3, 10)
+
+# A log rounds chances to six places, so it can't tell which side of 25% a 0.250000 is on. This
+# threshold is just where that rounding turns.
+TERMS = {**USUAL_TERMS, "lopsided_percent": 75.00005}
+
+
+def options(seeds):
+    return ["--seed", str(seeds[0]), "--seeds", str(len(seeds)), *ONE_WEEK]
+
+
+def small_scenario():
+    return {
+        **json.loads(run("example")),
+        "arrivals": [[25] * 8 + [50] * 16],
+        "accounts": 100,
+        "newcomer_percent": 3,
+        "party_sizes": [2, 1],
+        "roles": [{"name": "any", "per_team": 2, "popularity": 1}],
+        "search_every_seconds": 30,
+        "terms": TERMS,
+    }
+
+
+def check_figures(logs):
+    pooled = grouped(table("compare", "scenario.json", "--csv", *options(SEEDS)), lambda line: line["policy"])
+    alone = [grouped(table("compare", "scenario.json", "--csv", *options([seed])), lambda line: line["policy"])
+             for seed in SEEDS]
+    for policy, by_seed in logs.items():
+        log = [row for rows in by_seed.values() for row in rows]
+        covered = check_report(pooled[policy], log, TERMS, lambda row: row["seed"])
+
+        # A log doesn't have these two, so they come from each seed's CSV. That's rounded as well.
+        for at, (line, rows) in enumerate(covered):
+            singles = {seed: lines[policy][at] for seed, lines in zip(SEEDS, alone)}
+            gap = fmean(float(singles[row["seed"]]["skill_gap"]) for row in rows if row["match"])
+            assert abs(float(line["skill_gap"]) - gap) < 0.01001, (line, gap)
+            if line["hour"]:
+                online = fmean(float(single["online"]) for single in singles.values())
+                assert abs(float(line["online"]) - online) < 0.01001, (line, online)
+
+
+def share(rows):
+    return Fraction(sum(bool(row["match"]) and 0.25 <= float(row["win_chance"]) <= 0.75 for row in rows), len(rows))
+
+
+def is_clear_alone(ours, theirs):
+    ours, theirs = figures(ours, TERMS), figures(theirs, TERMS)
+    return ours["fair_percent"] - theirs["fair_percent"] > math.hypot(ours["fair_margin"], theirs["fair_margin"])
+
+
+def verdict(label, searches):
+    """`searches` has each policy's rows of the log, in a list for each seed."""
+    best = max(searches, key=lambda policy: share(sum(searches[policy], [])))
+    close, records = [], []
+    for rival in searches:
+        if rival == best:
+            continue
+        pairs = list(zip(searches[best], searches[rival]))
+        wins = sum(share(ours) > share(theirs) for ours, theirs in pairs)
+        losses = sum(share(ours) < share(theirs) for ours, theirs in pairs)
+        records.append(f"{rival}: {wins}-{losses}")
+        if not (wins - losses > 2 * math.sqrt(wins + losses) or all(is_clear_alone(*pair) for pair in pairs)):
+            close.append(rival)
+
+    doubt = f" Too close to call: {', '.join(close)}." if close else ""
+    return [f"{label}: {best}.{doubt}"] + ([f"Seeds won and lost against {', '.join(records)}."] if records else [])
+
+
+def check_verdicts(logs, seeds):
+    sections = run("compare", "scenario.json", *options(seeds)).split("\n\n")[1:]
+    for group, section in zip(groups_of([], TERMS), sections):
+        searches = {policy: [groups_of(by_seed[seed], TERMS)[group] for seed in seeds]
+                    for policy, by_seed in logs.items()}
+        assert section.splitlines()[-2:] == verdict("Most fair games", searches), section
+
+
+def check_any_cores(*arguments):
+    outputs = set()
+    for cores in ["1", "3", "8"]:
+        os.environ["STET_CORES"] = cores
+        outputs.add(run(*arguments, *options(SEEDS)))
+    del os.environ["STET_CORES"]
+    assert len(outputs) == 1, outputs
+
+
+def main():
+    scenario = small_scenario()
+    save(scenario)
+    logs = {
+        policy["name"]: {
+            seed: [{**row, "seed": seed} for row in table("log", "scenario.json", policy["name"], *options([seed]))]
+            for seed in SEEDS
+        }
+        for policy in scenario["policies"]
+    }
+
+    check_figures(logs)
+    check_verdicts(logs, SEEDS)
+    check_verdicts(logs, SEEDS[:2])  # Too few for a record to decide.
+    check_any_cores("compare", "scenario.json")
+    check_any_cores("sweep", "scenario.json", "slow", "30", "--csv")
+
+
+if __name__ == "__main__":
+    main()
