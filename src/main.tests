@@ -167,7 +167,7 @@ const evenings_5_to_7: Str = embed "../test/data/evenings-seeds-5-to-7.csv"
 
 test "the figures cover all of the seeds together" with scenarios {
   with_tool(() => {
-    write_file("s.json", evenings)
+    write_file("s.json", with_targets(evenings, ["everyone no_match_percent at_most 30"]))
     expect run_command("compare s.json --csv --seed 5 --seeds 3 {one_week}")
       == CommandResult { stdout: evenings_5_to_7 }
   })
@@ -214,5 +214,36 @@ test "with several seeds, a verdict is followed by the best's record" with scena
 
     expect not run_command("compare s.json {one_week}").stdout.contains("Seeds won")
     expect not run_command("compare duels.json --seeds 2 {one_week}").stdout.contains("Seeds won")
+  })
+}
+
+// The scenario with these targets, each written as its group, figure, kind of limit and limit.
+fn with_targets(source: Str, targets: [Str]) -> Text {
+  objects = targets.map(target => {
+    [group, figure, kind, limit] = target.words().list() else panic("a target has four words")
+    "\{ \"group\": \"{group}\", \"figure\": \"{figure}\", \"{kind}\": {limit} }"
+  })
+
+  source.replace(`"policies"`, "\"targets\": [{objects.join(", ")}], \"policies\"")
+}
+
+test "targets change nothing that compare, sweep or log prints" with scenarios {
+  with_tool(() => {
+    command = each("compare s.json --seeds 2", "sweep s.json near 5 50 --csv", "log s.json near")
+    write_file("s.json", evenings)
+    without = run_command("{command} {one_week}")
+    targets = ["everyone no_match_percent at_most 30", "top_players skill_gap at_least 1000000"]
+    write_file("s.json", with_targets(evenings, targets))
+    expect without.exit_code == 0 and run_command("{command} {one_week}") == without
+  })
+}
+
+test "every command refuses a bad target" with scenarios {
+  with_tool(() => {
+    both = with_targets(evenings, ["everyone fair_percent at_least 40"])
+      .replace(`"at_least"`, `"at_most": 90, "at_least"`)
+    write_file("s.json", both)
+    expect run_command(each("compare s.json", "sweep s.json near", "log s.json near"))
+      == refused(`s.json: "targets[0]": needs exactly one of at_most and at_least`)
   })
 }

@@ -5,6 +5,7 @@ import ./policy { Policy }
 import ./population { Headcount }
 import ./rating
 import ./skill { Percent }
+import ./target { Target }
 import ./team { Role }
 
 pub const example: [u8] = embed "../examples/launch.json"
@@ -73,6 +74,8 @@ pub data Scenario {
   search_every_seconds: Seconds = 5,
   terms: Terms = Terms {},
   policies: Policies,
+  // These only judge a run, and mustn't change it.
+  targets: List<Target> = [],
 }
   where party_sizes.size <= roles.sum(role => Int(role.per_team)),
     "party_sizes lists a party that's larger than a team"

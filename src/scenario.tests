@@ -44,6 +44,41 @@ test "lopsided_from is above 50, and at most 100" {
     == `"play_again_percent.lopsided_from": must be above 50, and at most 100`
 }
 
+fn refusal_of_targets(targets: Str) -> Text {
+  refusal(`"policies"`, "\"targets\": {targets}, \"policies\"")
+}
+
+const good_target = `[{ "group": "top_players", "figure": "skill_gap", "at_most": 300 }]`
+
+test "a target has one limit, from 0 to 1,000,000" {
+  limit = each(`"at_most": `, `"at_least": `) + each("0", "12.5", "1000000")
+  expect refusal_of_targets(good_target.replace(`"at_most": 300`, limit)) == "accepted"
+  expect refusal_of_targets("[]") == "accepted"
+}
+
+test "anything else is refused, naming targets" {
+  (from, to) = each(
+    ("top_players", "Top players"),
+    ("skill_gap", "searches"),
+    ("skill_gap", "fair_margin"),
+    (`"group": "top_players",`, ""),
+    (`"figure": "skill_gap",`, ""),
+    (`, "at_most": 300`, ""),
+    ("300", "-0.01"),
+    ("300", "1000000.01"),
+    ("300", `"300"`),
+    ("300", `300, "at_least": 1`),
+    ("300", `300, "at_least": null`),
+    ("300", `300, "at_most": 1`),
+    ("300", `300, "hour": 3`),
+    (good_target, "null"),
+    (good_target, "[300]"),
+    (good_target, good_target.trim_chars(ascii_set("[]"))),
+  )
+
+  expect refusal_of_targets(good_target.replace(from, to)).starts_with(`"targets`)
+}
+
 test "a damaged scenario is read or refused, and never panics" (position: u16, new_byte: u8?) {
   var source = copy example
   at = Int(position) % source.size

@@ -1,5 +1,6 @@
 // The CSV outputs: the comparison's figures, and a log of every search.
 import csv
+import ./figure { Figure, decimal }
 import ./scenario { TeamRole }
 import ./simulation { Search }
 import ./study { Group, Results }
@@ -14,10 +15,6 @@ fn byte_order_mark(names: [Text]) -> Text {
   if names.all(name => name.is_ascii()) { "" } else { "\u{feff}" }
 }
 
-// A figure that has nothing to measure is left blank.
-fn decimal(number: F64?) -> Text { number.map(value => value.to_fixed(2)) else "" }
-fn seconds(wait: Int?) -> Text { wait.map(value => "{value}") else "" }
-
 const figures_header = "policy,group,hour,online,searches,median_wait_seconds,p90_wait_seconds,"
   + "no_match_percent,lopsided_percent,outmatched_percent,skill_gap,fair_percent,fair_margin\n"
 
@@ -30,7 +27,7 @@ pub fn figures(compared: [Results]) -> Text {
     }
 
     for hour, tally in results.by_hour {
-      online = decimal(results.online[hour])
+      online = decimal(results.online[hour]) else ""
       write_figures(edit out, [results.policy.name, Group.everyone.name, "{hour}", online], tally)
     }
   }
@@ -38,20 +35,12 @@ pub fn figures(compared: [Results]) -> Text {
   byte_order_mark(compared.map(results => results.policy.name)) + figures_header + out.take_text()
 }
 
+// A figure that has nothing to measure is left blank.
 fn write_figures(edit out: csv.Writer, labels: [Text], tally: Tally) {
-  out.write_row(
-    labels + [
-      "{tally.searches}",
-      seconds(tally.wait(50)),
-      seconds(tally.wait(90)),
-      decimal(tally.no_match_percent()),
-      decimal(tally.lopsided_percent()),
-      decimal(tally.outmatched_percent()),
-      decimal(tally.skill_gap()),
-      decimal(tally.fair_percent()),
-      decimal(tally.fair_margin()),
-    ]
-  )
+  var row = labels + ["{tally.searches}"]
+  for column in Figure.all { row.push(column.printed(tally) else "") }
+  row.push(decimal(tally.fair_margin()) else "")
+  out.write_row(row)
 }
 
 const log_columns = "player,party_leader,party_size,rating,newcomer,top,asked_role,joined,"

@@ -1,0 +1,20 @@
+// What the designers promise their players, such as a limit on how long top players wait.
+import json { Json }
+import ./figure { Figure }
+import ./study { Group }
+import ./tally { Tally }
+
+type Limit = F64 where 0.0 <= it <= 1_000_000.0
+
+pub data Target { group: Group, figure: Figure, at_most: Limit? = none, at_least: Limit? = none }
+  where (at_most is none) != (at_least is none), "needs exactly one of at_most and at_least"
+
+Target is Json { null_is_none = false }
+
+// `tally` has the searches of this target's group. It's judged on the figure after rounding, so
+// that the result never contradicts the value that's printed beside it.
+pub fn Target.is_met(self, tally: Tally) -> Bool {
+  printed = @figure.printed(tally) else return false
+  value = printed.to_float() else panic("a figure is printed as a number")
+  (@at_most is not some(most) or value <= most) and (@at_least is not some(least) or value >= least)
+}

@@ -1,0 +1,38 @@
+// Three searches, of which one is fair. That's printed as 33.33%, and the rest as 66.67%.
+fn one_in_three() -> Tally {
+  var tally = Tally()
+  tally.add(0, 10, :fair, 100.0)
+  tally.add(0, 20, :no_match, 0.0)
+  tally.add(0, 30, :no_match, 0.0)
+  tally
+}
+
+fn at_most(figure: Figure, limit: Limit) -> Target {
+  Target { group: :everyone, figure, at_most: limit }
+}
+
+fn at_least(figure: Figure, limit: Limit) -> Target {
+  Target { group: :everyone, figure, at_least: limit }
+}
+
+test "a target is judged on the printed figure, and equal counts as met" {
+  tally = one_in_three()
+  expect at_most(:fair_percent, 33.33).is_met(tally)
+  expect not at_most(:fair_percent, 33.329).is_met(tally)
+  expect not at_least(:fair_percent, 33.331).is_met(tally)
+  expect at_least(:no_match_percent, 66.67).is_met(tally)
+  expect not at_most(:no_match_percent, 66.669).is_met(tally)
+  expect at_most(:median_wait_seconds, 20.0).is_met(tally)
+  expect not at_most(:p90_wait_seconds, 29.9).is_met(tally)
+}
+
+test "a figure with nothing to measure is missed" {
+  figure = each(Figure.all)
+  expect not at_most(figure, 1_000_000.0).is_met(Tally())
+  expect not at_least(figure, 0.0).is_met(Tally())
+
+  var no_games = Tally()
+  no_games.add(0, 10, :no_match, 0.0)
+  expect at_least(figure, 0.0).is_met(no_games)
+    == (figure is not :lopsided_percent | :outmatched_percent | :skill_gap)
+}
