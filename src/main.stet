@@ -7,7 +7,7 @@ import ./report
 import ./scenario { Scenario }
 import ./sheets
 import ./simulation { Refusal }
-import ./study { Run, SeedCount, WarmUpWeeks, Weeks }
+import ./study { Results, Run, SeedCount, WarmUpWeeks, Weeks }
 
 // Simulates weeks of matchmaking, to show how quickly a search should widen when few are online.
 data Options {
@@ -25,6 +25,7 @@ type Command =
   | example  // print a scenario to start from
   | compare(scenario: cli.File)  // compare the scenario's policies
   | sweep(scenario: cli.File, policy: Text, rates: List<Points>)  // try a policy at several rates
+  | choose(scenario: cli.File, policy: Text?, rates: List<Points>)  // pick one by the targets
   | log(scenario: cli.File, policy: Text)  // print every search under one policy, as CSV
 
 Options is cli.Cli { command as "COMMAND" }
@@ -50,6 +51,13 @@ fn find_policy(given: Scenario, name: Str) -> Policy {
   }
 }
 
+fn sweep(given: Scenario, swept: Policy, rates: [Points], run: Run) -> List<Results> {
+  tried = Set.of(if rates.is_empty() { usual_rates } else { rates })
+  study.compare(given, tried.map(rate => swept.at_rate(rate)), run) catch refused {
+    fail Refusal { ..refused, policy: "{swept.name} at {refused.policy}" }
+  }
+}
+
 fn perform(options: Options) {
   run = Run {
     seed: options.seed,
@@ -69,13 +77,24 @@ fn perform(options: Options) {
     :sweep(file, name, rates) => {
       given = load(file)
       swept = find_policy(given, name)
-      tried = Set.of(if rates.is_empty() { usual_rates } else { rates })
-      compared = study.compare(given, tried.map(rate => swept.at_rate(rate)), run) catch refused {
-        fail Refusal { ..refused, policy: "{name} at {refused.policy}" }
-      }
-
+      compared = sweep(given, swept, rates, run)
       if options.csv { return print(sheets.figures(compared)) }
       print(report.sweep_heading(swept) + report.text(compared, given.terms, run))
+    }
+    :choose(file, name, rates) => {
+      given = load(file)
+      if given.targets.is_empty() {
+        fail Failure.bad_input("{file.text()}: choose needs a scenario with targets")
+      }
+
+      (heading, compared) = if name is some(wanted) {
+        swept = find_policy(given, wanted)
+        (report.sweep_heading(swept), sweep(given, swept, rates, run))
+      } else {
+        ("", study.compare(given, given.policies, run))
+      }
+
+      print(heading + report.decision(compared, given, run))
     }
     :log(file, name) => {
       given = load(file)

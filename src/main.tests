@@ -243,7 +243,152 @@ test "every command refuses a bad target" with scenarios {
     both = with_targets(evenings, ["everyone fair_percent at_least 40"])
       .replace(`"at_least"`, `"at_most": 90, "at_least"`)
     write_file("s.json", both)
-    expect run_command(each("compare s.json", "sweep s.json near", "log s.json near"))
+    command = each("compare s.json", "sweep s.json near", "choose s.json", "log s.json near")
+    expect run_command(command)
       == refused(`s.json: "targets[0]": needs exactly one of at_most and at_least`)
+  })
+}
+
+const nights: Str = embed "../test/data/nights.json"
+
+fn choose(source: Str, targets: [Str], arguments: Str) -> Text {
+  write_file("s.json", with_targets(source, targets))
+  result = run_command("choose s.json {arguments}")
+  expect result.exit_code == 0 and result.stderr == ""
+  result.stdout
+}
+
+test "choose picks the best of the policies that meet every target" with scenarios {
+  with_tool(() => {
+    targets = [
+      "late_night_parties median_wait_seconds at_most 60",
+      "everyone no_match_percent at_most 12.5",
+    ]
+
+    expect choose(nights, targets, "--seeds 8 --weeks 1 --warm-up 1") == """
+      1 week after 1 of warm-up, with seeds 1 to 8. A game is lopsided from a 75% chance.
+
+      late_night_parties median_wait_seconds at most 60
+      policy  value  result  seeds met
+      slow      237  missed          0
+      middle     93  missed          1
+      quiet      51     met          6
+      anyone      4     met          7
+
+      everyone no_match_percent at most 12.5
+      policy  value  result  seeds met
+      slow    26.72  missed          0
+      middle  10.42     met          8
+      quiet   10.77     met          8
+      anyone   8.81     met          8
+
+      Choose: quiet.
+      Seeds won and lost against anyone: 8-0.
+
+      """
+  })
+}
+
+test "choose plays a sweep, and goes by everyone's share of fair games" with scenarios {
+  with_tool(() => {
+    arguments = "slow 0 30 60 2000 --seed 1 --seeds 3 --weeks 1 --warm-up 1"
+    expect choose(nights, ["newcomers fair_percent at_least 20"], arguments) == """
+      Policy slow, widening at each rate at all hours.
+      1 week after 1 of warm-up, with seeds 1 to 3. A game is lopsided from a 75% chance.
+
+      newcomers fair_percent at least 20
+      policy    value  result  seeds met
+      0/min     25.37     met          3
+      30/min    50.00     met          3
+      60/min    50.53     met          3
+      2000/min  43.82     met          3
+
+      Choose: 30/min. Too close to call: 60/min, 2000/min.
+      Seeds won and lost against 0/min: 3-0, 60/min: 2-1, 2000/min: 3-0.
+
+      """
+  })
+}
+
+// The evenings, with one more player at night and skills that are further apart.
+fn uneven_evenings() -> Text {
+  evenings.replace("[[0, 0, 0, 1,", "[[0, 0, 0, 2,").replace(`"spread": 150`, `"spread": 200`)
+}
+
+test "choose says so if no policy meets every target" with scenarios {
+  with_tool(() => {
+    targets = [
+      "everyone no_match_percent at_most 100",
+      "late_night_parties p90_wait_seconds at_most 600",
+    ]
+
+    expect choose(uneven_evenings(), targets, one_week) == """
+      1 week after 0 of warm-up, with seed 1. A game is lopsided from a 75% chance.
+
+      everyone no_match_percent at most 100
+      policy  value  result  seeds met
+      near    35.07     met          1
+      far     13.09     met          1
+
+      late_night_parties p90_wait_seconds at most 600
+      policy  value  result  seeds met
+      near        -  missed          0
+      far         -  missed          0
+
+      No policy meets every target.
+
+      """
+  })
+}
+
+test "the first wins a tie, and is compared only with those that meet the targets" with scenarios {
+  with_tool(() => {
+    source = uneven_evenings()
+      .replace(`"far"`, `"twin"`)
+      .replace(
+        `"policies": [`,
+        `"policies": [{ "name": "far", "start_range": 1000, "widen_per_minute": 0 },`,
+      )
+    targets = ["everyone median_wait_seconds at_most 120"]
+    expect choose(source, targets, "--seeds 6 {one_week}") == """
+      1 week after 0 of warm-up, with seeds 1 to 6. A game is lopsided from a 75% chance.
+
+      everyone median_wait_seconds at most 120
+      policy  value  result  seeds met
+      far         4     met          6
+      near      235  missed          0
+      twin        4     met          6
+
+      Choose: far. Too close to call: twin.
+      Seeds won and lost against twin: 0-0.
+
+      """
+  })
+}
+
+test "a policy that meets the targets is chosen even with no fair games" with scenarios {
+  with_tool(() => {
+    never_filled = evenings.replace(`"per_team": 1`, `"per_team": 1000`)
+    targets = ["everyone fair_percent at_most 0"]
+    expect choose(never_filled, targets, one_week)
+      .ends_with("\n\nChoose: near. Too close to call: far.\n")
+    expect choose(never_filled, targets, "far 5 --seeds 2 {one_week}")
+      .ends_with("\n\nChoose: 5/min.\n")
+  })
+}
+
+test "choose sweeps the usual rates if it's given none" with scenarios {
+  with_tool(() => {
+    expect choose(duels, ["everyone skill_gap at_most 0"], "open {one_week}").contains("\n320/min ")
+    expect run_command("choose s.json shut")
+      == refused("there's no policy called shut. The scenario has: open")
+  })
+}
+
+test "choose refuses a scenario without targets" with scenarios {
+  with_tool(() => {
+    write_file("s.json", each(uneven_evenings(), with_targets(evenings, [])))
+    expect run_command("choose s.json {each("", "near")} {one_week}")
+      == refused("s.json: choose needs a scenario with targets")
   })
 }

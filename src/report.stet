@@ -2,9 +2,10 @@
 import printf
 import unicode
 import ./arrivals { hours_per_day, hours_per_week, seconds_per_hour }
+import ./choice
 import ./policy { Policy }
 import ./ranking { Entrant }
-import ./scenario { Terms }
+import ./scenario { Scenario, Terms }
 import ./simulation { Refusal }
 import ./study { Group, Results, Run, SeedCount }
 
@@ -34,6 +35,31 @@ pub fn text(compared: [Results], terms: Terms, run: Run) -> Text {
   for group in Group.all { sections.push(group_table(compared, group, terms, run)) }
   sections.push(hourly_table(compared))
   sections.push("{legend}\n{if run.seeds == 1 { legend_for_one_seed } else { legend_for_seeds }}\n")
+  sections.join("\n")
+}
+
+// How each policy did against each of the scenario's targets, and which to choose.
+pub fn decision(compared: [Results], given: Scenario, run: Run) -> Text {
+  var sections: List<Text> = [heading(given.terms, run)]
+  for at, target in given.targets {
+    var rows: List<List<Text>> = [["policy", "value", "result", "seeds met"]]
+    for results in compared {
+      rows.push([
+        results.policy.name,
+        target.figure.printed(results.of_group(target.group)) else "-",
+        if results.meets(target) { "met" } else { "missed" },
+        "{results.seeds_met[at]}",
+      ])
+    }
+
+    sections.push("{target.title()}\n{aligned(rows)}")
+  }
+
+  sections.push(match choice.chosen(compared, given.targets) {
+    some(chosen) => verdict("Choose", chosen, choice.finalists(compared, given.targets), run)
+    none => "No policy meets every target.\n"
+  })
+
   sections.join("\n")
 }
 

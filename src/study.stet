@@ -5,6 +5,7 @@ import ./policy { Policy }
 import ./scenario { Scenario, Terms }
 import ./simulation { Hour, Outcome, Search, Simulation, Standing }
 import ./tally { Tally, Verdict }
+import ./target { Target }
 
 pub type Weeks = Int where 1 <= it <= 10_000
 pub type WarmUpWeeks = Int where 0 <= it <= 10_000
@@ -30,9 +31,13 @@ pub type Results {
   by_group: List<Tally>,
   pub readonly by_hour: List<Tally>,
   pub readonly online: List<F64>,
+  // For each of the scenario's targets, how many seeds met it alone.
+  pub readonly seeds_met: List<Int> = [],
 }
 
 pub fn Results.of_group(self, group: Group) -> read Tally { @by_group[Int(group)] }
+
+pub fn Results.meets(self, target: Target) -> Bool { target.is_met(@of_group(target.group)) }
 
 // One policy, by its position, with one seed.
 type Trial { policy: Size, seed: Int }
@@ -75,6 +80,7 @@ fn measure(scenario: Scenario, policy: Policy, run: Run) -> Results {
     for search in hour.searches { results.add(search, scenario.terms) }
   })
 
+  results.seeds_met = scenario.targets.map(target => if results.meets(target) { 1 } else { 0 })
   results
 }
 
@@ -122,6 +128,7 @@ fn Results.add_seed(edit self, later: Results) {
   for at, tally in later.by_group { @by_group[at].add_seed(tally) }
   for hour, tally in later.by_hour { @by_hour[hour].add_seed(tally) }
   for hour, online in later.online { @online[hour] += online }
+  for at, met in later.seeds_met { @seeds_met[at] += met }
 }
 
 fn Group.has(self, player: Standing, is_late: Bool, party_size: Size) -> Bool {

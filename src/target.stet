@@ -18,3 +18,13 @@ pub fn Target.is_met(self, tally: Tally) -> Bool {
   value = printed.to_float() else panic("a figure is printed as a number")
   (@at_most is not some(most) or value <= most) and (@at_least is not some(least) or value >= least)
 }
+
+pub fn Target.title(self) -> Text {
+  limit = match (@at_most, @at_least) {
+    (some(most), _) => "at most {most}"
+    (_, some(least)) => "at least {least}"
+    else => panic("a target has a limit")
+  }
+
+  "{@group.name} {@figure.name} {limit}"
+}

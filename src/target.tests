@@ -36,3 +36,9 @@ test "a figure with nothing to measure is missed" {
   expect at_least(figure, 0.0).is_met(no_games)
     == (figure is not :lopsided_percent | :outmatched_percent | :skill_gap)
 }
+
+test "a title gives its limit in shortest form" {
+  (limit, written) = each((300.0, "300"), (12.5, "12.5"), (1e6, "1000000"), (-0.0, "0"))
+  expect at_most(:skill_gap, limit).title() == "everyone skill_gap at most {written}"
+  expect at_least(:skill_gap, limit).title() == "everyone skill_gap at least {written}"
+}
