@@ -15,7 +15,7 @@ data Options {
   seeds: SeedCount = 1,      // how many seeds to play, counting up from --seed
   weeks: Weeks = 4,          // how many weeks to measure
   warm_up: WarmUpWeeks = 4,  // how many weeks to play first, so that ratings settle
-  csv: Bool,                 // print the figures of compare or sweep as CSV
+  csv: Bool,                 // print the figures of compare, sweep or choose as CSV
   command: Command,
 }
   where seed <= Int.max_value() - (seeds - 1), "--seeds goes past the largest --seed",
@@ -94,6 +94,7 @@ fn perform(options: Options) {
         ("", study.compare(given, given.policies, run))
       }
 
+      if options.csv { return print(sheets.decision(compared, given.targets)) }
       print(heading + report.decision(compared, given, run))
     }
     :log(file, name) => {

@@ -392,3 +392,45 @@ test "choose refuses a scenario without targets" with scenarios {
       == refused("s.json: choose needs a scenario with targets")
   })
 }
+
+test "choose's CSV has a row for each policy and target" with scenarios {
+  with_tool(() => {
+    targets = [
+      "late_night_parties no_match_percent at_most 17.95",
+      "top_players p90_wait_seconds at_most 420",
+    ]
+
+    expect choose(nights, targets, "quiet 20 100 400 --csv --seed 3 --seeds 4 {one_week}") == """
+      policy,target,value,met,seeds_met,chosen
+      20/min,late_night_parties no_match_percent at most 17.95,31.81,false,0,false
+      20/min,top_players p90_wait_seconds at most 420,401,true,2,false
+      100/min,late_night_parties no_match_percent at most 17.95,17.95,true,2,false
+      100/min,top_players p90_wait_seconds at most 420,373,true,4,false
+      400/min,late_night_parties no_match_percent at most 17.95,17.93,true,2,true
+      400/min,top_players p90_wait_seconds at most 420,371,true,4,true
+
+      """
+  })
+}
+
+test "choose's CSV treats blanks and names as the others do" with scenarios {
+  with_tool(() => {
+    (name, mark, row) = each(
+      ("open", "", "open,late_night_parties skill_gap at least 0,,false,0,false"),
+      ("느림", "\u{feff}", "느림,late_night_parties skill_gap at least 0,,false,0,false"),
+      ("=1+1", "", `"'=1+1","late_night_parties skill_gap at least 0","","false","0","false"`),
+    )
+
+    named = duels.replace("open", name)
+    expect choose(named, ["late_night_parties skill_gap at_least 0"], "--csv {one_week}")
+      == "{mark}policy,target,value,met,seeds_met,chosen\n{row}\n"
+  })
+}
+
+test "a policy's name can't control the terminal" with scenarios {
+  with_tool(() => {
+    named = evenings.replace("near", `ne\u001bar`).replace("far", `f\u001bar`)
+    printed = choose(named, ["everyone skill_gap at_least 0"], "--seeds 2 {one_week}")
+    expect printed.contains("Seeds won") and not printed.contains("\u{1b}")
+  })
+}

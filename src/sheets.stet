@@ -1,10 +1,12 @@
-// The CSV outputs: the comparison's figures, and a log of every search.
+// The CSV outputs: the comparison's figures, the choice of a policy, and a log of every search.
 import csv
+import ./choice
 import ./figure { Figure, decimal }
 import ./scenario { TeamRole }
 import ./simulation { Search }
 import ./study { Group, Results }
 import ./tally { Tally }
+import ./target { Target }
 
 // Names come from the scenario, so a spreadsheet mustn't run one as a formula.
 fn writer() -> csv.Writer { csv.Writer.for_people(',', line_ending: :lf) }
@@ -41,6 +43,30 @@ fn write_figures(edit out: csv.Writer, labels: [Text], tally: Tally) {
   for column in Figure.all { row.push(column.printed(tally) else "") }
   row.push(decimal(tally.fair_margin()) else "")
   out.write_row(row)
+}
+
+const decision_header = "policy,target,value,met,seeds_met,chosen\n"
+
+// Each policy has a row for each of the scenario's targets.
+pub fn decision(compared: [Results], targets: [Target]) -> Text {
+  chosen = choice.chosen(compared, targets)
+  var out = writer()
+  for results in compared {
+    for at, target in targets {
+      row: List<Text> = [
+        results.policy.name,
+        target.title(),
+        target.figure.printed(results.of_group(target.group)) else "",
+        "{results.meets(target)}",
+        "{results.seeds_met[at]}",
+        "{chosen?.name == results.policy.name}",
+      ]
+
+      out.write_row(row)
+    }
+  }
+
+  byte_order_mark(compared.map(results => results.policy.name)) + decision_header + out.take_text()
 }
 
 const log_columns = "player,party_leader,party_size,rating,newcomer,top,asked_role,joined,"
