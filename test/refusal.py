@@ -47,6 +47,9 @@ assert refusal("compare", [EXACT, SLOW], "--csv") == ("exact", exact_at, "")
 assert refusal("sweep", [EXACT], "exact", "0", "200") == ("exact at 0/min", exact_at, "")
 assert refusal("sweep", [EXACT], "exact", "200", "0", "--csv") == ("exact at 200/min", slow_at, "")
 
+TARGETS = [{"group": "everyone", "figure": "fair_percent", "at_least": 0}]
+assert refusal("choose", [EXACT], "exact", "200", targets=TARGETS) == ("exact at 200/min", slow_at, "")
+
 # Nor is there one if an earlier policy gets through.
 until_eight = [EXAMPLE["arrivals"][0][:20] + [0] * 4] + [[0] * 24] * 6
 assert run("compare", [EXACT], arrivals=until_eight).returncode == 0

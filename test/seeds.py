@@ -1,8 +1,10 @@
 #!/usr/bin/env python3
-"""Recomputes a report on several seeds from the logs of its single runs."""
+"""Recomputes a report on several seeds, and a choice by drawn targets, from the logs of single runs."""
 import json
 import math
 import os
+import random
+from decimal import Decimal
 from fractions import Fraction
 from statistics import fmean
 
@@ -10,6 +12,8 @@ from audit import USUAL_TERMS, check_report, figures, grouped, groups_of, run, s
 
 ONE_WEEK = ["--weeks", "1", "--warm-up", "1"]
 SEEDS = range(3, 10)
+FIGURES = ["median_wait_seconds", "p90_wait_seconds", "no_match_percent", "lopsided_percent", "outmatched_percent",
+           "skill_gap", "fair_percent"]
 
 # A log rounds chances to six places, so it can't tell which side of 25% a 0.250000 is on. This
 # threshold is just where that rounding turns.
@@ -33,10 +37,11 @@ def small_scenario():
     }
 
 
-def check_figures(logs):
-    pooled = grouped(table("compare", "scenario.json", "--csv", *options(SEEDS)), lambda line: line["policy"])
-    alone = [grouped(table("compare", "scenario.json", "--csv", *options([seed])), lambda line: line["policy"])
-             for seed in SEEDS]
+def compare(seeds):
+    return grouped(table("compare", "scenario.json", "--csv", *options(seeds)), lambda line: line["policy"])
+
+
+def check_figures(logs, pooled, alone):
     for policy, by_seed in logs.items():
         log = [row for rows in by_seed.values() for row in rows]
         covered = check_report(pooled[policy], log, TERMS, lambda row: row["seed"])
@@ -60,9 +65,13 @@ def is_clear_alone(ours, theirs):
     return ours["fair_percent"] - theirs["fair_percent"] > math.hypot(ours["fair_margin"], theirs["fair_margin"])
 
 
-def verdict(label, searches):
+def best_of(searches):
     """`searches` has each policy's rows of the log, in a list for each seed."""
-    best = max(searches, key=lambda policy: share(sum(searches[policy], [])))
+    return max(searches, key=lambda policy: share(sum(searches[policy], [])))
+
+
+def verdict(label, searches):
+    best = best_of(searches)
     close, records = [], []
     for rival in searches:
         if rival == best:
@@ -86,6 +95,42 @@ def check_verdicts(logs, seeds):
         assert section.splitlines()[-2:] == verdict("Most fair games", searches), section
 
 
+def printed(lines, group, figure):
+    return next(line[figure] for line in lines if line["group"] == group and not line["hour"])
+
+
+def draw_target(rng, figure, pooled):
+    """Its limit is some policy's value, or just beside it."""
+    group = rng.choice(list(groups_of([], TERMS)))
+    value = Decimal(printed(rng.choice(list(pooled.values())), group, figure))
+    return group, figure, rng.choice(["at_most", "at_least"]), value + rng.choice([0, 0, 1, -1]) * Decimal("0.001")
+
+
+def is_met(lines, target):
+    group, figure, kind, limit = target
+    value = Decimal(printed(lines, group, figure))
+    return value <= limit if kind == "at_most" else value >= limit
+
+
+def check_choice(scenario, targets, logs, pooled, alone):
+    """Returns the policy that's chosen, if any."""
+    save({**scenario, "targets": [{"group": group, "figure": figure, kind: float(limit)}
+                                  for group, figure, kind, limit in targets]})
+    finalists = {policy: list(by_seed.values()) for policy, by_seed in logs.items()
+                 if all(is_met(pooled[policy], target) for target in targets)}
+    ending = verdict("Choose", finalists) if finalists else ["No policy meets every target."]
+    assert run("choose", "scenario.json", *options(SEEDS)).split("\n\n")[-1].splitlines() == ending, targets
+
+    chosen = best_of(finalists) if finalists else None
+    rows = table("choose", "scenario.json", "--csv", *options(SEEDS))
+    assert [(row["policy"], row["value"], row["met"], row["seeds_met"], row["chosen"]) for row in rows] == [
+        (policy, printed(lines, *target[:2]), json.dumps(is_met(lines, target)),
+         str(sum(is_met(single[policy], target) for single in alone)), json.dumps(policy == chosen))
+        for policy, lines in pooled.items() for target in targets
+    ], targets
+    return chosen
+
+
 def check_any_cores(*arguments):
     outputs = set()
     for cores in ["1", "3", "8"]:
@@ -106,11 +151,20 @@ def main():
         for policy in scenario["policies"]
     }
 
-    check_figures(logs)
+    pooled, alone = compare(SEEDS), [compare([seed]) for seed in SEEDS]
+    check_figures(logs, pooled, alone)
     check_verdicts(logs, SEEDS)
     check_verdicts(logs, SEEDS[:2])  # Too few for a record to decide.
     check_any_cores("compare", "scenario.json")
     check_any_cores("sweep", "scenario.json", "slow", "30", "--csv")
+
+    rng = random.Random(1)
+    chosen = {
+        check_choice(scenario, [draw_target(rng, figure, pooled) for figure in FIGURES[at:at + 2]], logs, pooled, alone)
+        for at in range(0, len(FIGURES), 2)
+    }
+
+    assert None in chosen and len(chosen) > 2, chosen  # Otherwise the drawn targets tell little.
 
 
 if __name__ == "__main__":
