@@ -1,34 +1,59 @@
 // Which policy has the largest share of fair games, and whether luck could explain its lead.
 import ./tally { Score, Tally }
 
-// A policy, with the searches that it's judged on.
-pub data Entrant { name: Text, tally: Tally }
+// A policy, with its score over all the seeds together and in each one alone.
+pub data Entrant { name: Text, total: Score, seeds: List<Score> } where total.searches > 0
+
+pub fn Entrant.new(name: Str, tally: Tally) -> Entrant {
+  Entrant { name, total: tally.score(), seeds: tally.seed_scores() }
+}
 
 // In how many seeds one policy had a larger share than another, and in how many a smaller.
 pub data Record { wins: Size, losses: Size }
 
-// A policy can only win by both finding matches in time and keeping them even. The first wins a
-// tie.
+// Whether the first fraction is the larger. 0 of 0 is neither larger nor smaller than any other.
+pub spec fn exceeds(part: Int, whole: Int, other_part: Int, other_whole: Int) -> Bool {
+  part * other_whole > other_part * whole
+}
+
+spec fn is_ahead(ours: Entrant, theirs: Entrant) -> Bool {
+  exceeds(ours.total.fair, ours.total.searches, theirs.total.fair, theirs.total.searches)
+}
+
+// A policy can only win by both finding matches in time and keeping them even.
 pub fn best(entrants: [Entrant]) -> read Entrant? {
+  claim (result is none) == entrants.is_empty()
+  claim if result is some(winner) {
+    every entrant in entrants { not is_ahead(entrant, winner) }
+  }
+
+  // The first wins a tie.
+  claim if result is some(winner) {
+    any at in 0..entrants.size {
+      identical(winner, entrants[at])
+        and every before in 0..at { is_ahead(winner, entrants[before]) }
+    }
+  }
+
   if entrants.is_empty() { return none }
   var leader = 0
   for at, entrant in entrants {
-    (ours, theirs) = (entrant.tally, entrants[leader].tally)
-    if is_larger(ours.fair, ours.searches, theirs.fair, theirs.searches) { leader = at }
+    invariant every other in 0..at { not is_ahead(entrants[other], entrants[leader]) }
+    invariant every before in 0..leader { is_ahead(entrants[leader], entrants[before]) }
+
+    if has_larger_share(entrant.total, entrants[leader].total) { leader = at }
   }
 
   entrants[leader]
 }
 
-// Compares two fractions exactly, since floats would round close ones to a tie. 0 of 0 is neither
-// larger nor smaller than any other.
-fn is_larger(part: Int, whole: Int, other_part: Int, other_whole: Int) -> Bool {
-  i128(part) * i128(other_whole) > i128(other_part) * i128(whole)
+// This is exact, since floats would round close shares to a tie.
+fn has_larger_share(ours: Score, theirs: Score) -> Bool {
+  i128(ours.fair) * i128(theirs.searches) > i128(theirs.fair) * i128(ours.searches)
 }
 
-pub fn record(ours: Tally, theirs: Tally) -> Record {
-  (our_seeds, their_seeds) = (ours.scores(), theirs.scores())
-  Record { wins: seeds_won(our_seeds, their_seeds), losses: seeds_won(their_seeds, our_seeds) }
+pub fn Entrant.record_against(self, rival: Entrant) -> Record {
+  Record { wins: seeds_won(@seeds, rival.seeds), losses: seeds_won(rival.seeds, @seeds) }
 }
 
 fn seeds_won(ours: [Score], theirs: [Score]) -> Size {
@@ -36,7 +61,7 @@ fn seeds_won(ours: [Score], theirs: [Score]) -> Size {
 
   var won = 0
   for at, our in ours {
-    if is_larger(our.fair, our.searches, theirs[at].fair, theirs[at].searches) { won += 1 }
+    if has_larger_share(our, theirs[at]) { won += 1 }
   }
 
   won
@@ -48,12 +73,11 @@ fn Record.is_decisive(self) -> Bool {
   lead > 0 and lead * lead > 4 * (@wins + @losses)
 }
 
-// Whether `ours` has a larger share of fair games than `theirs`, by more than luck would explain.
-pub fn clearly_beats(ours: Tally, theirs: Tally) -> Bool {
-  if record(ours, theirs).is_decisive() { return true }
-  their_seeds = theirs.scores()
-  for at, our in ours.scores() {
-    if not our.clearly_beats(their_seeds[at]) { return false }
+// Whether this has a larger share of fair games than `rival`, by more than luck would explain.
+pub fn Entrant.clearly_beats(self, rival: Entrant) -> Bool {
+  if @record_against(rival).is_decisive() { return true }
+  for at, alone in @seeds {
+    if not alone.clearly_beats(rival.seeds[at]) { return false }
   }
 
   true

@@ -10,31 +10,33 @@ fn one_seed(fair_by_day: [Int]) -> Tally {
   tally
 }
 
-fn several(seeds: [List<Int>]) -> Tally {
+fn several(seeds: [List<Int>]) -> Entrant {
   var total = one_seed(seeds[0])
   for seed in seeds[1..] { total.add_seed(one_seed(seed)) }
-  total
+  Entrant("any", total)
 }
 
 test "the best has the largest share, and not the most fair games, and the first wins a tie" {
   entrants = [
-    Entrant { name: "busy", tally: one_seed([40, 40, 40]) },
-    Entrant { name: "first", tally: one_seed([50]) },
-    Entrant { name: "second", tally: one_seed([50, 50]) },
+    Entrant("busy", one_seed([40, 40, 40])),
+    Entrant("first", one_seed([50])),
+    Entrant("second", one_seed([50, 50])),
   ]
 
   expect best(entrants)?.name == "first"
   expect best(entrants[..0]) is none
 }
 
-// As floats, these two shares are equal.
-expect is_larger(1_000_000_001, 2_000_000_001, 1_000_000_002, 2_000_000_003)
+test "shares that are equal as floats aren't a tie" {
+  larger = Score { fair: 1_000_000_001, searches: 2_000_000_001, margin: none }
+  expect has_larger_share(larger, Score { ..larger, fair: 1_000_000_002, searches: 2_000_000_003 })
+}
 
 test "a record skips ties, and seeds where either has no searches" {
   ours = several([[51], [51], [0], [50], [], [90], []])
   theirs = several([[50], [50, 50], [1], [40, 60], [90], [], []])
-  expect record(ours, theirs) == Record { wins: 2, losses: 1 }
-  expect record(theirs, ours) == Record { wins: 1, losses: 2 }
+  expect ours.record_against(theirs) == Record { wins: 2, losses: 1 }
+  expect theirs.record_against(ours) == Record { wins: 1, losses: 2 }
 }
 
 test "a record is decisive if the lead is over twice the root of the seeds" {
@@ -46,13 +48,13 @@ test "a record is decisive if the lead is over twice the root of the seeds" {
 test "five narrow wins are clear, and four aren't" {
   seeds = each(4, 5)
   (ours, theirs) = (several(List.filled(seeds, [41, 60])), several(List.filled(seeds, [40, 60])))
-  expect clearly_beats(ours, theirs) == (seeds == 5)
-  expect not clearly_beats(theirs, ours)
+  expect ours.clearly_beats(theirs) == (seeds == 5)
+  expect not theirs.clearly_beats(ours)
 }
 
 test "fewer wins are clear if each is clear alone" {
   theirs = several([[50, 52], [10, 12]])
-  expect clearly_beats(several([[80, 82], [20, 22]]), theirs)
-  expect not clearly_beats(several([[80, 82], [0, 42]]), theirs)
-  expect not clearly_beats(several([[80, 82], []]), theirs)
+  expect several([[80, 82], [20, 22]]).clearly_beats(theirs)
+  expect not several([[80, 82], [0, 42]]).clearly_beats(theirs)
+  expect not several([[80, 82], []]).clearly_beats(theirs)
 }

@@ -122,25 +122,25 @@ fn conclusion(compared: [Results], group: Group, run: Run) -> Text {
   if compared.size < 2 { return "" }
   entrants = compared.filter_map(results => {
     tally = results.of_group(group)
-    if tally.searches == 0 { none } else { Entrant { name: results.policy.name, tally } }
+    if tally.searches == 0 { none } else { Entrant(results.policy.name, tally) }
   })
 
   best = ranking.best(entrants) else return ""
-  if best.tally.fair == 0 { return "No policy found a fair game.\n" }
+  if best.total.fair == 0 { return "No policy found a fair game.\n" }
   verdict("Most fair games", best, entrants, run)
 }
 
 // Names the best of the entrants, and says how sure that is.
 fn verdict(label: Str, best: Entrant, entrants: [Entrant], run: Run) -> Text {
   rivals = entrants.filter(entrant => entrant.name != best.name)
-  close = rivals.filter(rival => not ranking.clearly_beats(best.tally, rival.tally))
+  close = rivals.filter(rival => not best.clearly_beats(rival))
   names = close.map(rival => rival.name).join(", ")
   doubt = if close.is_empty() { "" } else { " Too close to call: {names}." }
   named = safe_line("{label}: {best.name}.{doubt}")
   if run.seeds == 1 or rivals.is_empty() { return named }
 
   records = rivals.map(rival => {
-    record = ranking.record(best.tally, rival.tally)
+    record = best.record_against(rival)
     "{rival.name}: {record.wins}-{record.losses}"
   })
 

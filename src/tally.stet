@@ -6,7 +6,7 @@ pub type Verdict = no_match | fair | favored | outmatched
 // The searches of one day or one seed, and how many of them ended in a fair game.
 type Sample { searches: Int = 0, fair: Int = 0 }
 
-// How one seed went by itself. Its margin is by days.
+// A tally's share of fair games, and that share's margin.
 pub data Score { searches: Int, fair: Int, margin: F64? }
 
 pub type Tally {
@@ -51,13 +51,14 @@ pub fn Tally.add(edit self, day: Int, waited: Int, verdict: Verdict, skill_gap: 
 pub fn Tally.add_seed(edit self, later: Tally) {
   claim @searches == old @searches + later.searches and @no_match == old @no_match + later.no_match
   claim @fair == old @fair + later.fair and @favored == old @favored + later.favored
+  claim @outmatched == old @outmatched + later.outmatched
   claim every seconds: Int {
     (@waits.get(seconds) else 0)
       == ((old @waits).get(seconds) else 0) + (later.waits.get(seconds) else 0)
   }
 
-  if @seeds.is_empty() { @seeds = @scores() }
-  @seeds.append(later.scores())
+  if @seeds.is_empty() { @seeds = @seed_scores() }
+  @seeds.append(later.seed_scores())
   @days.clear()
   @searches += later.searches
   @no_match += later.no_match
@@ -65,13 +66,22 @@ pub fn Tally.add_seed(edit self, later: Tally) {
   @favored += later.favored
   @outmatched += later.outmatched
   @skill_gaps += later.skill_gaps
-  for seconds, count in later.waits { @waits.get_or_insert(seconds, 0) += count }
+  add_counts(edit @waits, later.waits)
 }
 
-// One for each seed, in order.
-pub fn Tally.scores(self) -> List<Score> {
-  if not @seeds.is_empty() { return @seeds }
-  [Score { searches: @searches, fair: @fair, margin: @fair_margin() }]
+fn add_counts(edit counts: Map<Int, Int>, more: Map<Int, Int>) {
+  claim counts.values().sum() == (old counts).values().sum() + more.values().sum()
+
+  for key, count in more { counts.get_or_insert(key, 0) += count }
+}
+
+pub fn Tally.score(self) -> Score {
+  Score { searches: @searches, fair: @fair, margin: @fair_margin() }
+}
+
+// How each seed went alone, in order.
+pub fn Tally.seed_scores(self) -> List<Score> {
+  if @seeds.is_empty() { [@score()] } else { @seeds }
 }
 
 // The shortest time within which this percentage of searches ended. These figures are all none if

@@ -59,7 +59,7 @@ test "with several seeds, it comes from how much those that have searches differ
 }
 
 test "each seed keeps its own score, with its margin by days" {
-  expect together([tally_of([40, 60]), Tally(), tally_of([70])]).scores() == [
+  expect together([tally_of([40, 60]), Tally(), tally_of([70])]).seed_scores() == [
     Score { searches: 200, fair: 100, margin: 20.0 },
     Score { searches: 0, fair: 0, margin: none },
     Score { searches: 100, fair: 70, margin: none },
@@ -85,7 +85,7 @@ test "seeds add up to all of their searches" (first: List<Drawn>, later: List<Li
   expect total == Tally { ..tally_of_drawn(seeds.flatten()), days: total.days, seeds: total.seeds }
 }
 
-fn score_of(fair_by_day: [Int]) -> Score { tally_of(fair_by_day).scores()[0] }
+fn score_of(fair_by_day: [Int]) -> Score { tally_of(fair_by_day).score() }
 
 test "a lead is clear only if it's larger than the margins" {
   expect score_of([80, 82]).clearly_beats(score_of([50, 52]))
