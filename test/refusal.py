@@ -64,6 +64,10 @@ for arguments, name in [(["compare", [EXACT, SLOW]], "exact"), (["sweep", [EXACT
     message = alone.replace("policy exact: ", f"policy {name}: with seed 3, ")
     assert (several.returncode, several.stdout, several.stderr) == (2, "", message), several
 
+# Seeds 3 and 5 are refused too, after much less work.
+several = run("compare", [SLOW], "--seed", "2", "--seeds", "4", arrivals=until_eight)
+assert several.stderr.startswith("quiet-hours: policy slow: with seed 2, "), several
+
 # The point depends neither on the terms nor on whether that week is measured.
 assert refusal("compare", [SLOW], terms={"lopsided_percent": 55}) == ("slow", slow_at, "")
 assert refusal("compare", [SLOW], "--warm-up", "1") == ("slow", slow_at, "")
