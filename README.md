@@ -7,6 +7,8 @@ Simulates weeks of players queuing, playing and gaining ratings, to show how qui
     tmp/quiet-hours compare tmp/launch.json             # its policies, side by side
     tmp/quiet-hours sweep tmp/launch.json night-aware   # one policy at several rates
     tmp/quiet-hours sweep tmp/launch.json slow 15 30 60 --seed 2 --csv
+    tmp/quiet-hours compare tmp/launch.json --seeds 12  # twelve runs of each, together
+    tmp/quiet-hours choose tmp/launch.json --seeds 12   # once the scenario has targets
     tmp/quiet-hours log tmp/launch.json slow --weeks 1 > tmp/searches.csv
 
 A report has a table each for everyone, newcomers, top players, late night and late-night parties, then one for the hours of the day, and a key. This is from the first sweep above:
@@ -24,10 +26,11 @@ policy   searches  median wait  90% wait  no match  lopsided  outmatched  skill 
 Most fair games: 40/min. Too close to call: 10/min, 20/min, 80/min, 160/min.
 ```
 
-`fair game` is the share of searches that found a match in time and weren't lopsided, so it falls at both extremes. If it's too close to call, play more weeks. Try other seeds even if it isn't: each has other players, and with a few hundred accounts that can change which policy is best.
+`fair game` is the share of searches that found a match in time and weren't lopsided, so it falls at both extremes. If it's too close to call, play more seeds. Do that before deciding even if it isn't: each has other players, and with a few hundred accounts that can change which policy is best.
 
 - `--weeks` (4) are measured, after `--warm-up` (4) in which ratings move from their start. Top players' take longer to settle, 12 weeks or more in the example, and until then their waits look too short.
 - The same `--seed` (1) gives the same report. Every policy meets the same arrivals: parties of the same size and patience, at the same times. Who is in them can differ, since it depends on who is offline.
+- `--seeds` (1) plays up to 1,000 consecutive seeds from `--seed`, each as it would run alone. `log` takes only one.
 - `sweep` varies a policy's quiet rate, or its only rate if it has no `quiet`.
 - `log` prints a CSV row for each player in each search. Its times are seconds from the first Monday.
 - The exit code is 2 for a bad option or scenario, or a search that's too hard, and 3 if output was lost.
@@ -39,14 +42,59 @@ The example takes about 4 seconds. Time grows about in step with arrivals, and a
 | 25% flexible players | 4.5 seconds | 45 seconds |
 | None, so that tanks are scarce | 14 seconds | 2 minutes |
 
+## Making a decision
+Say that we promise top players a 90% wait of five minutes, and late-night parties a match seven times in eight. Add that to the scenario:
+
+```json
+"targets": [
+  { "group": "top_players", "figure": "p90_wait_seconds", "at_most": 300 },
+  { "group": "late_night_parties", "figure": "no_match_percent", "at_most": 12.5 }
+],
+```
+
+`choose tmp/launch.json` picks among the scenario's policies, and `choose tmp/launch.json slow` among the rates of a sweep. With `--seeds 12`, that sweep chooses 80/min, as 40/min keeps top players waiting too long. So look in between:
+
+    tmp/quiet-hours choose tmp/launch.json slow 40 60 70 80 --seeds 12
+
+```
+Policy slow, widening at each rate at all hours.
+4 weeks after 4 of warm-up, with seeds 1 to 12. A game is lopsided from a 75% chance.
+
+top_players p90_wait_seconds at most 300
+policy  value  result  seeds met
+40/min    354  missed          0
+60/min    312  missed          0
+70/min    295     met          8
+80/min    279     met         12
+
+late_night_parties no_match_percent at most 12.5
+policy  value  result  seeds met
+40/min   8.67     met         12
+60/min   6.71     met         12
+70/min   5.96     met         12
+80/min   5.59     met         12
+
+Choose: 70/min.
+Seeds won and lost against 80/min: 12-0.
+```
+
+70/min has the largest share of fair games for everyone, of those that meet every target, and it beat 80/min in every seed. But it met the first target in only 8 of the 12, so take 80/min if the promise needs room to spare. Only the value over all seeds decides the choice. For all the other figures, run `sweep` with the same options.
+
+If it ends with `No policy meets every target.`, the exit code is still 0. `--csv` prints a row for each policy and target.
+
+### How many seeds
+**Explore with one seed, and decide with 12.** Play 30 or more if it's still too close to call, or if the chosen policy meets a target in only about half of the seeds. Time grows in step with seeds, which are shared among all the cores, and the decision above takes under two minutes on four. Each seed adds only about 2 KB of memory for each policy.
+
+With several seeds, every figure covers all their searches together, and the margin comes from how much the seeds differ. Policies are also compared seed by seed, by their share of fair games. The best clearly beats another if wins − losses > 2√(wins + losses), or if each seed's own report would say so. The first takes a record of at least 5-0, 10-2 in 12 seeds, or 21-9 in 30. Four seeds or fewer can only show a large lead.
+
 ## When a search is too hard
 Fitting parties into teams with many roles can take more time and memory than a machine has. The matchmaker never skips a match to save time, so it stops the run instead:
 
     quiet-hours: policy slow: a search for teams was too hard in week 1, on Monday at 19:08:55. Try fewer roles or more flexible players
 
-**The limit is 60,000,000 tries, divided by the number of roles, for any one search.** A try is looking at one party for a place in the match. That's a few seconds at most, and up to about 700 MB for each policy that's being played at the time. The limit isn't on a whole run, which can still be slow if many of its searches come close.
+**The limit is 60,000,000 tries, divided by the number of roles, for any one search.** A try is looking at one party for a place in the match. That's a few seconds at most, and up to about 700 MB for each core that's playing a policy at the time. The limit isn't on a whole run, which can still be slow if many of its searches come close.
 
-The same scenario and seed are always refused at the same point, and the week counts the warm-up. `compare` and `sweep` print no report, and name the first such policy in their order. `log` keeps the rows that it has printed. With the example's traffic and no flexible players, four roles of 8 get through the default eight weeks, but six roles of 3 don't.
+The same scenario and seed are always refused at the same point, and the week counts the warm-up. `compare`, `sweep` and `choose` print no report, and name the first such policy in their order, with its lowest such seed if there are several. `log` keeps the rows that it has printed. With the example's traffic and no flexible players, four roles of 8 get through the default eight weeks, but six roles of 3 don't.
 
 ## The scenario
 It's a JSON file like [examples/launch.json](examples/launch.json), whose numbers are invented. Fields with a default, in parentheses, can be left out. Skill and ratings are in Elo points: a team that's 400 ahead wins ten games for each loss.
@@ -67,10 +115,13 @@ It's a JSON file like [examples/launch.json](examples/launch.json), whose number
 | `search_every_seconds` (5) | How often the matchmaker looks at the queue |
 | `terms` | What the report means by `lopsided_percent` (75), `newcomer_games` (20), `top_percent` (5), `late_night_from` (2) and `late_night_until` (7). None of them changes what happens in a run |
 | `policies` | See below |
+| `targets` (none) | What `choose` needs a policy to meet. See below. They never change a run |
 
 A policy has a `name`. Under it, a party looks for others within `start_range` of its average rating, plus `widen_per_minute` for each minute that it has waited, up to `max_range` if there is one. With `"quiet": { "below_online": 250, "widen_per_minute": 60 }`, that rate applies instead while fewer than 250 players are online. With `"mutual": true`, a party can only be picked by one that's within its own range too.
 
 The longest-waiting party looks first, and takes the nearest parties that complete two teams. They're then divided as evenly as their ratings allow, or for teams of more than seven, as evenly as a short search finds.
+
+A target has a `group`, a `figure`, and exactly one of `at_most` and `at_least`, from 0 to 1,000,000. The groups are `everyone`, `newcomers`, `top_players`, `late_night` and `late_night_parties`. The figures are `median_wait_seconds`, `p90_wait_seconds`, `no_match_percent`, `lopsided_percent`, `outmatched_percent`, `skill_gap` and `fair_percent`. A figure is judged as the CSV prints it, and equal counts as met. One with nothing to measure is missed.
 
 ## What's proved, and what's tested
 The proofs are about runs that don't stop with a panic. That no scenario causes one is only tested, and so is that the log and the report show what really happened.
@@ -92,6 +143,10 @@ Proved about ratings, so that hidden skill can't reach the matchmaker through th
 - A result moves just its own players' ratings, by a formula that's given only ratings, games played and who won. It never takes points for a win, gives them for a loss, or moves more than a step. That the formula is Elo's, and that each match's real winner is recorded once, are only tested.
 - A party joins the queue with its players' ratings as they stand, and with roles that depend only on their favorites.
 
+Proved about choosing, given each policy's results:
+- The chosen policy meets every target, and none that meets them all has a larger share of fair games for everyone. There's a choice whenever some policy meets them all. Whether a figure meets a target is only tested, and so is that `choose` prints this choice.
+- Adding a seed to a row adds exactly its searches, outcomes and waits. That each seed is added once, to the right row, is only tested, and so are the skill gap, the margin and the number online.
+
 Also proved: in each row of a report, every search that was counted has one wait and one outcome. That every search is counted, and in the right rows, is only tested.
 
 Enforced by the compiler: the matchmaker is given only the queue, the lineup, the policy, the time and the number online, and package.stet forbids it to call the modules that hold hidden skill. That skill has no say in who arrives or in their favorite roles is only tested: changing everyone's skill changes no match while ratings and the chance of playing again are held fixed.
@@ -103,3 +158,4 @@ Only tested:
 - **Whole runs.** src/replay.tests works out from a run's record, without the code that it checks, each rating, range, division of teams, win chance and skill gap, the number online, and who is a newcomer or a top player. Other tests show that top players rank where the report says, that every policy meets the same arrivals, that parties keep their patience, that `terms` changes nothing that happens and that a seed repeats.
 - **Random draws.** Arrivals, talent, roles, newcomers, wins and playing again come in about the right shares.
 - **The report.** test/audit.py recomputes every figure of the CSV from the built program's log, and src/report.tests checks that the text shows the same ones. The log has no skills, so the skill gap is recomputed in a scenario where only the handicap sets players apart.
+- **Seeds and choices.** test/seeds.py recomputes several seeds' figures, records and verdicts from their single runs, and choices from `compare`'s CSV with drawn targets. It also compares the output on 1, 3 and 8 cores. test/many_seeds.py checks that 1,000 seeds of one policy share the cores and add little memory. src/main.tests checks that targets change no report or log, and that the first policy wins a tie.
