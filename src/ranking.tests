@@ -58,3 +58,11 @@ test "fewer wins are clear if each is clear alone" {
   expect not several([[80, 82], [0, 42]]).clearly_beats(theirs)
   expect not several([[80, 82], []]).clearly_beats(theirs)
 }
+
+test "a seed where either has no searches isn't skipped, so only the record can be clear" {
+  (ahead, behind): (List<Int>, List<Int>) = ([80, 82], [50, 52])
+  (ours, theirs): (List<Int>, List<Int>) = each((ahead, []), ([], behind), ([], []))
+  wins = each(4, 5)
+  leader = several(List.filled(wins, ahead) + [ours])
+  expect leader.clearly_beats(several(List.filled(wins, behind) + [theirs])) == (wins == 5)
+}
