@@ -3,6 +3,8 @@
 // Far more than any real gap in rating, and small enough that sums of these can't overflow.
 pub type Points = Int where 0 <= it <= 1_000_000
 
+pub type Percent = F64 where 0.0 <= it <= 100.0, "must be 0 to 100"
+
 pub data Policy {
   name: Text,
   start_range: Points,

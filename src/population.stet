@@ -4,8 +4,9 @@ import random
 import sorted
 import ./arrivals { Weight }
 import ./lobby { Match }
+import ./policy { Percent }
 import ./rating
-import ./skill { Odds, Percent }
+import ./skill { Odds }
 import ./team { Member, PlayerId, Role, Team }
 
 pub type Headcount = Int where 1 <= it <= 10_000_000

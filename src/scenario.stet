@@ -1,10 +1,10 @@
 // What designers supply, as a JSON file. README.md describes each field.
 import json { Json }
 import ./arrivals { Patience, PartySizes, Seconds, Week, Weight }
-import ./policy { Policy }
+import ./policy { Percent, Policy }
 import ./population { Headcount }
 import ./rating
-import ./skill { Percent }
+import ./skill
 import ./target { Target }
 import ./team { Role }
 

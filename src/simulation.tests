@@ -1,4 +1,4 @@
-import ./policy { Quiet }
+import ./policy { Percent, Quiet }
 import ./rating
 import ./replay { Record }
 import ./scenario { MatchMinutes, PlayAgain, TeamRole, Terms }
@@ -70,7 +70,7 @@ test "the rules hold for any teams, skills, patience and policy" (
   ratings: rating.Rules,
   patience: arrivals.Patience,
   policy: Policy,
-  percents: [skill.Percent; 3],
+  percents: [Percent; 3],
   seed: Int,
 ) {
   var party_sizes = List<arrivals.Weight>()
@@ -353,8 +353,8 @@ test "about one search in twenty is a top player's, however many accounts there 
 test "a top player ranks within the given share of everyone who had an account that morning" (
   accounts: u8,
   skills: skill.Model,
-  newcomer_percent: skill.Percent,
-  top_percent: skill.Percent,
+  newcomer_percent: Percent,
+  top_percent: Percent,
   seed: Int,
 ) {
   given = Scenario {

@@ -1,9 +1,7 @@
 // Hidden skill, which decides games. It's on the same scale as ratings, with 0 as the average.
 import random
-import ./policy { Points }
+import ./policy { Percent, Points }
 import ./rating
-
-pub type Percent = F64 where 0.0 <= it <= 100.0, "must be 0 to 100"
 
 pub data Model {
   // Standard deviations: among all players, and among friends who might form a party.
