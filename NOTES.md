@@ -23,7 +23,7 @@
 - A game is lopsided if its favorite, by hidden skill, had at least the chance in `terms.lopsided_percent`. It's judged before the game, so an upset still counts.
 - In a report, a target and the log's `top` column, a top player is one of the best `terms.top_percent` by hidden skill, and not by rating, so that every policy is judged on nearly the same people.
 - A policy's own top players are the best `top.percent` of all accounts by rating, chosen each midnight for the whole day, however their ratings then move. A match that ends at 00:00:00 counts toward the next midnight. On a run's first day every account ties at 1500, so all are chosen unless the count is 0.
-- Their count is rounded from `percent` as it's written, halves up, so 1.15% of 1,000 accounts is 12.
+- Their count is rounded from `percent` as it's written, halves up, so 2.3% of 1,500 accounts is 35.
 - A party's right to the top rate is settled each time that it joins the queue, and lasts for that search, even past midnight. The rate in force is the higher of that and the usual or quiet one.
 - `"top": null` is refused, although `quiet` and `max_range` may be `null`.
 - A late-night party has at least two players. Someone who queues alone counts only in late night as a whole.

@@ -162,6 +162,25 @@ pub fn Population.top_skill(self, percent: Percent) -> F64 {
   skills[count - 1]
 }
 
+// The best `percent` of accounts by rating, as they are now, and all who tie with the last of them.
+pub fn Population.top_rated(self, percent: Percent) -> Set<PlayerId> {
+  count = places(@players.size, percent)
+  if count == 0 { return Set() }
+  var ratings = @players.values().map(player => player.rating)
+  ratings.sort_by_int(points => points)
+  bar = ratings[ratings.size - count]
+  Set.of(@players.filter_map((id, player) => if player.rating >= bar { id } else { none }))
+}
+
+// That share of the accounts, rounded to the nearest, halves up. Rounding a product would miss some
+// halves, since in floats 2.3% of 1,500 is just under 34.5. So this works out the percentage that's
+// halfway, which comes to the same float as writing it does.
+fn places(accounts: Size, percent: Percent) -> Size {
+  whole = (F64(accounts) * percent / 100.0).floor().to_int() else panic("it's a share")
+  halfway = F64(100 * whole + 50) / F64(accounts)
+  if percent >= halfway { whole + 1 } else { whole }
+}
+
 pub fn Population.odds(self, game: Match) -> Odds {
   @settings.skill.odds(@skills(game.home), @skills(game.away))
 }

@@ -55,6 +55,36 @@ test "the top skill is reached by the given share of players" {
   expect population.players.count((id, _) => population.skill(id) >= bar) == 3 * percent
 }
 
+test "the top rated go by rating alone, and include all who tie with the last" {
+  var rng = random.new(each(1, 2)), population = Population(trios, edit rng)
+  expect population.top_rated(8.0).is_empty() and population.top_rated(9.0).size == 6
+
+  // This leaves players 1 to 6 at 1539, 1450, 1557, 1500, 1500 and 1500.
+  population.record_result(population.solo_team(1), population.solo_team(2))
+  population.record_result(population.solo_team(3), population.solo_team(1))
+  (percent, best): (F64, List<Int>) = each(
+    (0.0, []),
+    (24.9, [3]),
+    (25.0, [1, 3]),
+    (50.0, [1, 3, 4, 5, 6]),
+    (91.0, [1, 3, 4, 5, 6]),
+    (100.0, [1, 2, 3, 4, 5, 6]),
+  )
+
+  expect population.top_rated(percent) == Set.of(best.map(id => PlayerId(id)))
+}
+
+expect places(1500, 2.3) == 35 and places(1500, 2.299) == 34
+expect places(400, 0.1) == 0 and places(400, 0.125) == 1 and places(400, 99.875) == 400
+
+test "every percentage of up to three decimals is rounded as it's written, halves up" {
+  accounts = each(1, 3, 250, 375, 1000, 1500, 6000, 50_000, 9_999_999, 10_000_000)
+  for thousandths in 0..=100_000 {
+    expect places(accounts, F64(thousandths) / 1000.0)
+      == (accounts * thousandths + 50_000) / 100_000
+  }
+}
+
 test "favorite roles and flexible players come in the given shares" {
   settings = Settings {
     ..trios,
