@@ -31,7 +31,7 @@ pub fn propose(
   for id, party in queue {
     invariant every entry in waiting { describes(entry, queue, policy, now, online) }
 
-    range = policy.range(now - party.joined, online)
+    range = policy.range(now - party.joined, online, party.has_top_rated)
     waiting.push(Entry { id, piece: shapes.piece(party), rating: party.rating(), range })
   }
 
@@ -156,8 +156,10 @@ fn make_teams(candidates: [Entry], empty: Vacancies) -> Proposal? {
 // Whether the policy lets one party take another.
 spec fn is_allowed(searcher: Party, other: Party, policy: Policy, now: Int, online: Int) -> Bool {
   apart = (average_rating(searcher) - average_rating(other)).abs()
-  apart <= allowed_range(policy, now - searcher.joined, online)
-    and if policy.mutual { apart <= allowed_range(policy, now - other.joined, online) }
+  apart <= allowed_range(policy, now - searcher.joined, online, searcher.has_top_rated)
+    and if policy.mutual {
+      apart <= allowed_range(policy, now - other.joined, online, other.has_top_rated)
+    }
 }
 
 // Whether one of the proposal's parties may take all of them.
@@ -187,5 +189,5 @@ spec fn describes(
 ) -> Bool {
   queue.get(entry.id) is some(party)
     and entry.rating == average_rating(party)
-    and entry.range == allowed_range(policy, now - party.joined, online)
+    and entry.range == allowed_range(policy, now - party.joined, online, party.has_top_rated)
 }

@@ -13,6 +13,8 @@ pub data Policy {
   // Whether a party can only be picked for a search that's within its own range too.
   mutual: Bool = false,
   quiet: Quiet? = none,
+  // By default nobody is a top player.
+  top: Top = Top { percent: 0.0, widen_per_minute: 0 },
 }
   where not name.is_blank(), "a policy needs a name",
     start_range <= (max_range else start_range), "max_range is below start_range"
@@ -20,6 +22,10 @@ pub data Policy {
 // Another rate, for when few players are online.
 pub data Quiet { below_online: Size, widen_per_minute: Points }
 
+// A faster rate, for parties that have one of the best `percent` of accounts by rating.
+pub data Top { percent: Percent, widen_per_minute: Points }
+
+// The usual or quiet rate, which any party gets.
 pub fn Policy.rate(self, online: Size) -> Points {
   if @quiet is some(quiet) and online < quiet.below_online { return quiet.widen_per_minute }
   @widen_per_minute
@@ -30,6 +36,7 @@ pub fn Policy.at_rate(self, rate: Points) -> Policy {
   // A sweep compares like with like: only the one rate differs.
   claim result.start_range == @start_range and result.max_range == @max_range
   claim result.mutual == @mutual and result.quiet?.below_online == @quiet?.below_online
+  claim identical(result.top, @top)
   claim every online: Size {
     is_busy = @quiet is some(quiet) and online >= quiet.below_online
     result.rate(online) == if is_busy { @widen_per_minute } else { rate }
@@ -41,23 +48,27 @@ pub fn Policy.at_rate(self, rate: Points) -> Policy {
 }
 
 // The README's rule, which the matchmaker's claims are stated in.
-pub spec fn allowed_range(policy: Policy, waited: Int, online: Int) -> Int {
-  per_minute = match policy.quiet {
+pub spec fn allowed_range(policy: Policy, waited: Int, online: Int, is_top: Bool) -> Int {
+  otherwise = match policy.quiet {
     some(quiet) if online < quiet.below_online => quiet.widen_per_minute
     else => policy.widen_per_minute
   }
 
+  top_rate = policy.top.widen_per_minute
+  per_minute = if is_top and top_rate > otherwise { top_rate } else { otherwise }
   reach = policy.start_range + per_minute * waited / 60
   if policy.max_range is some(most) and reach > most { most } else { reach }
 }
 
 // The range of a party that has waited this many seconds, while this many players are online.
-pub fn Policy.range(self, waited: Size, online: Size) -> Int {
+// `is_top` is whether it had one of this policy's top players when it joined the queue.
+pub fn Policy.range(self, waited: Size, online: Size, is_top: Bool) -> Int {
   claim result >= @start_range and (@max_range is not some(most) or result <= most)
   claim if waited == 0 { result == @start_range }
-  claim result == allowed_range(self, waited, online)
+  claim result == allowed_range(self, waited, online, is_top)
 
-  widened = @start_range + @rate(online) * waited / 60
+  rate = if is_top { max(@rate(online), @top.widen_per_minute) } else { @rate(online) }
+  widened = @start_range + rate * waited / 60
   min(widened, @max_range else widened)
 }
 
@@ -65,5 +76,7 @@ pub fn Policy.range(self, waited: Size, online: Size) -> Int {
 pub proof fn waiting_never_narrows(policy: Policy, shorter: Size, longer: Size, online: Size) {
   require shorter <= longer
 
-  claim allowed_range(policy, shorter, online) <= allowed_range(policy, longer, online)
+  claim every is_top: Bool {
+    allowed_range(policy, shorter, online, is_top) <= allowed_range(policy, longer, online, is_top)
+  }
 }

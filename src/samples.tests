@@ -108,6 +108,8 @@ fn reaches(from: Party, to: Party, policy: Policy, now: Int, online: Int) -> Boo
   }
 
   apart = distance(from, to)
-  60 * (apart - policy.start_range) <= per_minute * (now - from.joined)
+  (beyond_start, waited) = (60 * (apart - policy.start_range), now - from.joined)
+  is_reached_as_top = from.has_top_rated and beyond_start <= policy.top.widen_per_minute * waited
+  (beyond_start <= per_minute * waited or is_reached_as_top)
     and (policy.max_range is not some(most) or apart <= most)
 }

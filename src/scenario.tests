@@ -79,6 +79,41 @@ test "anything else is refused, naming targets" {
   expect refusal_of_targets(good_target.replace(from, to)).starts_with(`"targets`)
 }
 
+fn refusal_of_top(top: Str) -> Text {
+  refusal(`"name": "slow"`, "\"name\": \"slow\", \"top\": {top}")
+}
+
+const good_top = `{ "percent": 5, "widen_per_minute": 70 }`
+
+test "top has a percent from 0 to 100, and a rate like any other" {
+  top = good_top.replace("5", each("0", "0.125", "100")).replace("70", each("0", "1000000"))
+  expect refusal_of_top(top) == "accepted"
+}
+
+test "anything else is refused, naming top" {
+  (from, to) = each(
+    (`"percent": 5,`, ""),
+    (`, "widen_per_minute": 70`, ""),
+    ("5", "-0.01"),
+    ("5", "100.01"),
+    ("5", `"5"`),
+    ("5", `"NaN"`),
+    ("5", "null"),
+    ("5", `5, "percent": 5`),
+    ("70", "-1"),
+    ("70", "1000001"),
+    ("70", "70.5"),
+    ("70", "null"),
+    ("70", `70, "max_range": 300`),
+    (good_top, "null"),
+    (good_top, "5"),
+    (good_top, `{}`),
+    (good_top, "[{good_top}]"),
+  )
+
+  expect refusal_of_top(good_top.replace(from, to)).starts_with(`"policies[1].top`)
+}
+
 test "a damaged scenario is read or refused, and never panics" (position: u16, new_byte: u8?) {
   var source = copy example
   at = Int(position) % source.size

@@ -53,8 +53,11 @@ pub type Simulation {
   games_rng: random.Rng,
   // A party keeps its patience until it goes offline. It's filed under its first member.
   patience: Map<PlayerId, Int> = Map(),
-  // What it takes to be a top player. It's set each midnight, since players learn, come and go.
+  // What it takes to be a top player in the report. It's set each midnight, since players learn,
+  // come and go.
   top_skill: F64 = 0.0,
+  // The policy's own top players for the day. They affect matches, so they go by rating.
+  top_rated: Set<PlayerId> = Set(),
   agenda: Heap<Planned> = Heap(),
   events_planned: Int = 0,
   now: Int = 0,
@@ -84,6 +87,7 @@ pub fn Simulation.play_hour(edit self) -> Hour uses nothing {
   number = @now / seconds_per_hour
   if number % hours_per_day == 0 {
     @top_skill = @population.top_skill(@scenario.terms.top_percent)
+    @top_rated = @population.top_rated(@policy.top.percent)
   }
 
   arriving = arrivals.during(
@@ -158,7 +162,12 @@ fn Simulation.queue_up(edit self, players: [PlayerId], patience: Int) {
       and party.joined == old @now
   }
 
-  party = Party { members: @population.members(players, @lobby.lineup), joined: @now }
+  party = Party {
+    members: @population.members(players, @lobby.lineup),
+    joined: @now,
+    has_top_rated: players.any(player => @top_rated.has(player)),
+  }
+
   id = @lobby.join(party) catch _ { panic("only players who are offline join the queue") }
   @patience[players[0]] = patience
   @plan(@now + patience, :lose_patience(id))

@@ -9,7 +9,9 @@ pub type Role = Size
 pub data Member { player: PlayerId, rating: Int, role: Role? }
 
 // One or more players who search together. `joined` is in seconds from the start of the first week.
-pub data Party { members: List<Member>, joined: Int } where members.size > 0
+// `has_top_rated` is whether one of them was then among the policy's top players, by rating.
+pub data Party { members: List<Member>, joined: Int, has_top_rated: Bool = false }
+  where members.size > 0
 
 // `roles` has the role that each player was given, in the order of `members()`.
 pub data Team { parties: List<Party>, roles: List<Role> }
