@@ -434,3 +434,192 @@ test "a policy's name can't control the terminal" with scenarios {
     expect printed.contains("Seeds won") and not printed.contains("\u{1b}")
   })
 }
+
+// A policy that starts at a range of 50, with any other fields.
+fn widening(name: Str, rate: Int, fields: [Str] = []) -> Text {
+  others = fields.map(field => ", {field}").join("")
+  "\{ \"name\": \"{name}\", \"start_range\": 50, \"widen_per_minute\": {rate}{others} }"
+}
+
+fn top(percent: F64, rate: Int) -> Text {
+  "\"top\": \{ \"percent\": {percent}, \"widen_per_minute\": {rate} }"
+}
+
+// The nights with these policies, and 400 accounts that never change.
+fn nights_with(policies: [Text]) -> Text {
+  (before, _) = nights.cut_text(`"policies"`)
+  before.replace(`"accounts": 150`, `"accounts": 400, "newcomer_percent": 0`)
+    + "\"policies\": [{policies.join(", ")}] }"
+}
+
+const top_targets = [
+  "top_players p90_wait_seconds at_most 360",
+  "everyone fair_percent at_least 50",
+]
+
+const second_week = "--weeks 1 --warm-up 1"
+
+test "a top of nobody changes nothing, and one of everybody is the faster rate" with scenarios {
+  with_tool(() => {
+    source = nights_with([
+      widening("slow", 10),
+      widening("none", 10, [top(0.0, 80)]),
+      widening("too-few", 10, [top(0.1, 80)]),
+      widening("all", 10, [top(100.0, 80)]),
+      widening("rounds-up", 10, [top(99.875, 80)]),
+      widening("fast", 80),
+    ])
+
+    expect choose(source, top_targets, "--seeds 3 {second_week}") == """
+      1 week after 1 of warm-up, with seeds 1 to 3. A game is lopsided from a 75% chance.
+
+      top_players p90_wait_seconds at most 360
+      policy     value  result  seeds met
+      slow         549  missed          0
+      none         549  missed          0
+      too-few      549  missed          0
+      all          369  missed          1
+      rounds-up    369  missed          1
+      fast         369  missed          1
+
+      everyone fair_percent at least 50
+      policy     value  result  seeds met
+      slow       40.64  missed          0
+      none       40.64  missed          0
+      too-few    40.64  missed          0
+      all        45.93  missed          0
+      rounds-up  45.93  missed          0
+      fast       45.93  missed          0
+
+      No policy meets every target.
+
+      """
+  })
+}
+
+test "the usual or quiet rate applies whenever it's above the top rate" with scenarios {
+  with_tool(() => {
+    quiet = `"quiet": { "below_online": 25, "widen_per_minute": 150 }`
+    source = nights_with([
+      widening("lower", 60, [top(100.0, 5)]),
+      widening("between", 10, [quiet, top(100.0, 60)]),
+      widening("above", 10, [quiet, top(100.0, 200)]),
+    ])
+
+    expect choose(source, top_targets, "--csv {second_week}") == """
+      policy,target,value,met,seeds_met,chosen
+      lower,top_players p90_wait_seconds at most 360,390,false,0,false
+      lower,everyone fair_percent at least 50,44.04,false,0,false
+      between,top_players p90_wait_seconds at most 360,314,true,1,false
+      between,everyone fair_percent at least 50,42.98,false,0,false
+      above,top_players p90_wait_seconds at most 360,293,true,1,false
+      above,everyone fair_percent at least 50,41.70,false,0,false
+
+      """
+  })
+}
+
+test "max_range and mutual apply to the top rate" with scenarios {
+  with_tool(() => {
+    source = nights_with([
+      widening("capped", 10, [`"max_range": 120`, top(100.0, 80)]),
+      widening("mutual", 10, [`"mutual": true`, top(100.0, 80)]),
+      widening("free", 10, [top(100.0, 80)]),
+    ])
+
+    expect choose(source, top_targets, "--seed 2 {second_week}") == """
+      1 week after 1 of warm-up, with seed 2. A game is lopsided from a 75% chance.
+
+      top_players p90_wait_seconds at most 360
+      policy  value  result  seeds met
+      capped    524  missed          0
+      mutual    491  missed          0
+      free      326     met          1
+
+      everyone fair_percent at least 50
+      policy  value  result  seeds met
+      capped  44.33  missed          0
+      mutual  52.10     met          1
+      free    47.30  missed          0
+
+      No policy meets every target.
+
+      """
+  })
+}
+
+test "an account that was opened since midnight doesn't get the top rate" with scenarios {
+  with_tool(() => {
+    policies = [
+      widening("slow", 2),
+      widening("new-today", 2, [top(100.0, 80)]),
+      widening("fast", 80),
+    ]
+    source = nights_with(policies)
+      .replace("25, 12", "25, 40")
+      .replace("70, 70", "0, 0")
+      .replace(`"newcomer_percent": 0`, `"newcomer_percent": 100`)
+      .replace(`"spread": 300, "friend_spread": 100`, `"spread": 100, "friend_spread": 50`)
+    expect choose(source, ["newcomers median_wait_seconds at_most 120"], second_week) == """
+      1 week after 1 of warm-up, with seed 1. A game is lopsided from a 75% chance.
+
+      newcomers median_wait_seconds at most 120
+      policy     value  result  seeds met
+      slow         156  missed          0
+      new-today    156  missed          0
+      fast          61     met          1
+
+      Choose: fast.
+
+      """
+  })
+}
+
+test "a sweep keeps top, and varies the other rate" with scenarios {
+  with_tool(() => {
+    source = nights_with([widening("slow", 10, [top(100.0, 60)])])
+    expect choose(source, top_targets, "slow 0 60 200 --seed 4 {second_week}") == """
+      Policy slow, widening at each rate at all hours.
+      1 week after 1 of warm-up, with seed 4. A game is lopsided from a 75% chance.
+
+      top_players p90_wait_seconds at most 360
+      policy   value  result  seeds met
+      0/min      379  missed          0
+      60/min     379  missed          0
+      200/min    369  missed          0
+
+      everyone fair_percent at least 50
+      policy   value  result  seeds met
+      0/min    48.18  missed          0
+      60/min   48.18  missed          0
+      200/min  45.87  missed          0
+
+      No policy meets every target.
+
+      """
+  })
+}
+
+// One Monday evening's duels, in which only the top rate widens a search.
+const first_evening: Str = embed "../test/data/first-evening.json"
+const first_evening_log: Str = embed "../test/data/first-evening-all-top.csv"
+
+test "top applies from the first day, and the log's top column still goes by skill" with scenarios {
+  with_tool(() => {
+    write_file("s.json", first_evening)
+    expect run_command("log s.json p {one_week}") == CommandResult { stdout: first_evening_log }
+  })
+}
+
+test "every command refuses a bad top" with scenarios {
+  with_tool(() => {
+    (bad, message) = each(
+      (`"percent": 100.5, "widen_per_minute": 80`, `"policies[0].top.percent": must be 0 to 100`),
+      (`"percent": 5`, `"policies[0].top.widen_per_minute": is needed`),
+    )
+
+    write_file("s.json", first_evening.replace(`"percent": 100, "widen_per_minute": 40`, bad))
+    command = each("compare s.json", "sweep s.json p", "choose s.json", "log s.json p")
+    expect run_command("{command} {second_week}") == refused("s.json: {message}")
+  })
+}
