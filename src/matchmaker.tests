@@ -1,6 +1,6 @@
 import random
 import ./lobby { Lobby }
-import ./policy { Quiet }
+import ./policy { Quiet, Top }
 import ./samples { Format, Sample, Wish, party_of }
 import ./team { Member, PlayerId }
 
@@ -27,6 +27,25 @@ test "under a mutual policy, both ranges have to reach" {
   mutual = Policy { ..steady, mutual: true }
   expect duels([(1500, 0), (1700, 90)], mutual, 189) == []
   expect duels([(1500, 0), (1700, 90)], mutual, 190) == [(1500, 1700)]
+}
+
+test "a top party reaches sooner, but under a mutual policy the other has to reach it too" {
+  (mutual, is_top, meet_at) = each(
+    (false, [true, false], 50),
+    (false, [false, true], 50),
+    (true, [true, false], 200),
+    (true, [false, true], 200),
+    (true, [true, true], 50),
+  )
+
+  policy = Policy { ..steady, mutual, top: Top { percent: 5.0, widen_per_minute: 240 } }
+  var lobby = Lobby([0])
+  for first_id, rating in [1500, 1800] {
+    _ = lobby.join(Party { ..party_of([0], rating, 0, first_id), has_top_rated: is_top[first_id] })
+  }
+
+  expect propose(lobby.queue, lobby.lineup, policy, meet_at - 1, 2).size == 0
+  expect propose(lobby.queue, lobby.lineup, policy, meet_at, 2).size == 1
 }
 
 test "the longest wait goes first, and takes the nearest rating" {
@@ -87,9 +106,21 @@ fn draw_queue(size: Int, edit rng: random.Rng) -> List<Party> {
   parties
 }
 
+// The seeds from `first_with_top` on have a top rate, and some parties that get it. The others draw
+// nothing for it.
+fn draw_top(seed: Int, first_with_top: Int, edit rng: random.Rng) -> Top {
+  if seed < first_with_top { return steady.top }
+  Top { percent: 30.0, widen_per_minute: rng.below(400) }
+}
+
+fn maybe_top(party: Party, top: Top, edit rng: random.Rng) -> Party {
+  Party { ..party, has_top_rated: top.percent > 0.0 and rng.chance(top.percent / 100.0) }
+}
+
 // The README's account of one look at the queue, followed a party at a time by brute force.
 test "the longest wait goes first, reaches no further than it must, and gets even teams" {
-  var rng = random.new(each(0..300)), lobby = Lobby([0, 1, 1])
+  seed = each(0..450)
+  var rng = random.new(seed), lobby = Lobby([0, 1, 1])
   (now, online) = (60, rng.between(99, 100))
   policy = Policy {
     name: "any",
@@ -98,9 +129,11 @@ test "the longest wait goes first, reaches no further than it must, and gets eve
     max_range: if rng.chance(0.3) { 100 } else { none },
     mutual: rng.chance(0.5),
     quiet: Quiet { below_online: 100, widen_per_minute: rng.below(200) },
+    top: draw_top(seed, first_with_top: 300, edit rng),
   }
 
   var waiting = draw_queue(14, edit rng)
+  for edit party in waiting { party = maybe_top(party, policy.top, edit rng) }
   for party in waiting { _ = lobby.join(party) }
 
   var proposals = propose(lobby.queue, lobby.lineup, policy, now, online)
@@ -128,13 +161,22 @@ test "the longest wait goes first, reaches no further than it must, and gets eve
 
 // With so few shapes, many searches look alike, and some of those fail while others mustn't.
 test "a search isn't skipped for resembling one that failed" {
-  var rng = random.new(each(0..300)), lobby = Lobby([0, 1, 1])
-  policy = Policy { name: "any", start_range: 20, widen_per_minute: 200, mutual: rng.chance(0.5) }
+  seed = each(0..450)
+  var rng = random.new(seed), lobby = Lobby([0, 1, 1])
+  policy = Policy {
+    name: "any",
+    start_range: 20,
+    widen_per_minute: 200,
+    mutual: rng.chance(0.5),
+    top: draw_top(seed, first_with_top: 300, edit rng),
+  }
+
   shapes: List<List<Role?>> = [[0], [1], [1, 1], [0, 1], [0, 1, 1]]
   common = rng.sample(shapes, 3)
   for number in 0..12 {
     (rating, joined) = (rng.between(-150, 150), rng.below(60))
-    _ = lobby.join(party_of(common[rng.below(3)], rating, joined, first_id: 3 * number))
+    party = party_of(common[rng.below(3)], rating, joined, first_id: 3 * number)
+    _ = lobby.join(maybe_top(party, policy.top, edit rng))
   }
 
   online = lobby.online.size
@@ -181,12 +223,14 @@ fn plain_look(lobby: Lobby, policy: Policy, now: Int) -> List<Proposal> {
 // This queue is too long for brute force. It has far more parties of a shape than a match could
 // hold, and many share a rating or a time.
 test "a long queue with a scarce role gets just the matches that a plain look would make" {
-  var rng = random.new(each(0..150)), lobby = Lobby([0, 1, 1, 2])
+  seed = each(0..225)
+  var rng = random.new(seed), lobby = Lobby([0, 1, 1, 2])
   policy = Policy {
     name: "any",
     start_range: rng.below(30),
     widen_per_minute: rng.below(200),
     mutual: rng.chance(0.5),
+    top: draw_top(seed, first_with_top: 150, edit rng),
   }
 
   var wishes: List<Role?> = [0, 1, 2, none]
@@ -195,7 +239,8 @@ test "a long queue with a scarce role gets just the matches that a plain look wo
   for number in 0..80 {
     roles = rng.sample(wishes, rng.between(smallest, 3))
     (rating, joined) = (rating_step * rng.between(-8, 8), rng.below(60))
-    _ = lobby.join(party_of(roles, rating, joined, first_id: 3 * number))
+    party = party_of(roles, rating, joined, first_id: 3 * number)
+    _ = lobby.join(maybe_top(party, policy.top, edit rng))
   }
 
   expect propose(lobby.queue, lobby.lineup, policy, 60, lobby.online.size)

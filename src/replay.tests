@@ -10,8 +10,15 @@ import ./skill
 import ./team { Member, Party, PlayerId }
 
 // A run from its first second. `searches` is in the order that they ended, and `online` has the
-// average that the simulation gave for each hour.
-pub data Record { scenario: Scenario, policy: Policy, searches: List<Search>, online: List<F64> }
+// average that the simulation gave for each hour. `midnights` has every account's rating as each
+// day began.
+pub data Record {
+  scenario: Scenario,
+  policy: Policy,
+  searches: List<Search>,
+  online: List<F64>,
+  midnights: List<Map<PlayerId, Int>>,
+}
 
 // One player's part in a search, and how many games they had played before it.
 pub data Turn { member: Member, standing: Standing, games_played: Int, game: Game? }
@@ -143,6 +150,19 @@ fn parties_on(side: Side, searches: [Search]) -> List<Party> {
   searches
     .filter(search => search.outcome is :played(game) and game.side == side)
     .map(search => search.party)
+}
+
+// A party has the top rate just if one of its players was rated highly enough at the midnight
+// before it joined, whenever its search ended.
+pub fn Record.check_top_rated(self) {
+  for search in @searches {
+    ratings = @midnights[search.party.joined / (24 * 3600)]
+    places = (F64(ratings.size) * @policy.top.percent / 100.0).round()
+    expect search.party.has_top_rated == search.party.members.any(member => {
+      ratings.get(member.player) is some(own)
+        and F64(ratings.count((_, other) => other > own)) < places
+    })
+  }
 }
 
 pub fn Record.check_newcomers(self) {

@@ -1,4 +1,4 @@
-import ./policy { Percent, Quiet }
+import ./policy { Percent, Quiet, Top }
 import ./rating
 import ./replay { Record }
 import ./scenario { MatchMinutes, PlayAgain, TeamRole, Terms }
@@ -12,13 +12,25 @@ fn small_scenario() -> Scenario {
 fn record_of(given: Scenario, policy_at: Int, seed: Int, hours: Int) -> Record {
   policy = given.policies[policy_at]
   var simulation = Simulation(given, policy, seed), searches = List<Search>(), online = List<F64>()
-  for _ in 0..hours {
+  var midnights = List<Map<PlayerId, Int>>()
+  for number in 0..hours {
+    if number % 24 == 0 {
+      ratings = simulation.population.players.map((id, player) => (id, player.rating))
+      midnights.push(Map.of_pairs(ratings))
+    }
+
     hour = simulation.play_hour()
     searches.extend(hour.searches)
     online.push(hour.online)
   }
 
-  Record { scenario: given, policy, searches: searches + simulation.unfinished(), online }
+  Record {
+    scenario: given,
+    policy,
+    searches: searches + simulation.unfinished(),
+    online,
+    midnights,
+  }
 }
 
 fn play(given: Scenario, policy_at: Int, seed: Int, hours: Int = 4) -> List<Search> {
@@ -103,6 +115,7 @@ test "the rules hold for any teams, skills, patience and policy" (
   audit(record.searches, given.roles)
   record.check_ratings()
   record.check_newcomers()
+  record.check_top_rated()
   record.check_online()
   record.check_ranges()
   record.check_teams()
@@ -189,6 +202,49 @@ test "the quiet rate applies exactly while fewer than its number of players are 
   record.check_no_match_was_missed()
 }
 
+const favoring = Policy {
+  name: "favoring",
+  start_range: 20,
+  widen_per_minute: 5,
+  top: Top { percent: 20.0, widen_per_minute: 90 },
+}
+
+// Players come only around midnight, so that many searches span it. Accounts keep being replaced.
+fn around_midnight(policy: Policy) -> Scenario {
+  Scenario {
+    ..brisk_scenario(),
+    arrivals: [List.filled_by(24, hour => if hour is 0 | 23 { 60.0 } else { 0.0 })],
+    accounts: 60,
+    newcomer_percent: 10.0,
+    roles: [TeamRole { name: "any", per_team: 2, popularity: 1.0 }],
+    party_sizes: [2.0, 1.0],
+    search_every_seconds: 60,
+    policies: [policy],
+  }
+}
+
+test "the top rate goes to each midnight's best rated, and lasts for a whole search" {
+  policy = Policy {
+    ..favoring,
+    mutual: each(false, true),
+    max_range: each(none, some(150)),
+    quiet: Quiet { below_online: 10, widen_per_minute: each(0, 200) },
+  }
+
+  record = record_of(around_midnight(policy), 0, seed: 1, hours: 3 * 24 + 1)
+  record.check_top_rated()
+  record.check_ranges()
+  record.check_no_match_was_missed()
+
+  // Everyone ties on the first day, so only the later ones tell players apart.
+  later = record.searches.filter(search => search.ended >= 24 * 3600)
+  is_top = each(false, true)
+  expect later.count(search => search.party.has_top_rated == is_top) > 100
+  expect later.any(search => {
+    search.party.has_top_rated == is_top and search.party.joined / 86_400 < search.ended / 86_400
+  })
+}
+
 test "a seed gives the same run each time, and another seed doesn't" {
   given = small_scenario()
   expect play(given, 1, seed: 7) == play(given, 1, seed: 7)
@@ -271,6 +327,18 @@ test "if results move neither ratings nor players, hidden skill makes no differe
   all_equal = Scenario { ..unmoved, skill: skill.Model { spread: 0, friend_spread: 0 } }
   expect pairings(play(unmoved, 1, seed: 1)) == pairings(play(all_equal, 1, seed: 1))
   expect play(unmoved, 1, seed: 1) != play(all_equal, 1, seed: 1)
+}
+
+test "nor does hidden skill decide who gets the top rate" {
+  unmoved = Scenario {
+    ..around_midnight(favoring),
+    ratings: rating.Rules { step: 0, placement_step: 0 },
+    play_again_percent: PlayAgain { after_win: 70.0, after_loss: 70.0, after_lopsided_loss: 70.0 },
+  }
+
+  all_equal = Scenario { ..unmoved, skill: skill.Model { spread: 0, friend_spread: 0 } }
+  expect pairings(play(unmoved, 0, seed: 1, hours: 49))
+    == pairings(play(all_equal, 0, seed: 1, hours: 49))
 }
 
 test "a party that can't be matched waits as long as its patience, and no longer" {
@@ -401,4 +469,11 @@ test "no choice of terms changes who plays whom, when, or who wins" (terms: Term
   usual = Scenario { ..brisk_scenario(), search_every_seconds: 30 }
   expect events(record_of(Scenario { ..usual, terms }, 4, Int(seed), hours: 1))
     == events(record_of(usual, 4, Int(seed), hours: 1))
+}
+
+test "nor does the report's share of top players change who gets the top rate" {
+  usual = around_midnight(favoring)
+  terms = Terms { top_percent: each(0.0, 20.0, 100.0) }
+  expect events(record_of(Scenario { ..usual, terms }, 0, seed: 1, hours: 49))
+    == events(record_of(usual, 0, seed: 1, hours: 49))
 }
