@@ -80,3 +80,15 @@ pub proof fn waiting_never_narrows(policy: Policy, shorter: Size, longer: Size, 
     allowed_range(policy, shorter, online, is_top) <= allowed_range(policy, longer, online, is_top)
   }
 }
+
+// `top` can only widen a range, and never past its limit. Any other party has the range that it
+// would have under a policy without `top`.
+pub proof fn top_never_narrows(policy: Policy, waited: Size, online: Size, is_top: Bool) {
+  claim policy.range(waited, online, is_top) >= without_top(policy).range(waited, online, is_top)
+  claim policy.max_range is not some(most) or policy.range(waited, online, is_top) <= most
+  claim policy.range(waited, online, false) == without_top(policy).range(waited, online, is_top)
+}
+
+spec fn without_top(policy: Policy) -> Policy {
+  Policy { ..policy, top: Top { percent: 0.0, widen_per_minute: 0 } }
+}

@@ -164,12 +164,60 @@ pub fn Population.top_skill(self, percent: Percent) -> F64 {
 
 // The best `percent` of accounts by rating, as they are now, and all who tie with the last of them.
 pub fn Population.top_rated(self, percent: Percent) -> Set<PlayerId> {
-  count = places(@players.size, percent)
+  // Talent has no say in it.
+  claim are_best_rated(result, @players, places(@players.size, percent))
+
+  @best_rated(places(@players.size, percent))
+}
+
+// Whether `best` has just the players who have fewer than `count` rated above them.
+spec fn are_best_rated(best: Set<PlayerId>, players: Map<PlayerId, Player>, count: Int) -> Bool {
+  (every id in best { players.has(id) }) and every id, player in players {
+    best.has(id) == (players.values().count(other => other.rating > player.rating) < count)
+  }
+}
+
+fn Population.best_rated(self, count: Size) -> Set<PlayerId> {
+  claim are_best_rated(result, @players, count)
+
   if count == 0 { return Set() }
-  var ratings = @players.values().map(player => player.rating)
+  ratings = @players.values().map(player => player.rating)
+  prove every points: Int {
+    ratings.count(other => other > points)
+      == @players.values().count(other => other.rating > points)
+  }
+
+  bar = nth_highest(ratings, count)
+  prove every points: Int {
+    (points >= bar) == (@players.values().count(other => other.rating > points) < count)
+  }
+
+  var best = Set<PlayerId>()
+  for id, player in @players {
+    if player.rating >= bar { best.add(id) }
+  }
+
+  prove every id, player in @players { best.has(id) == (player.rating >= bar) }
+  best
+}
+
+fn nth_highest(take ratings: List<Int>, place: Size) -> Int {
+  require 1 <= place <= ratings.size
+
+  claim every points: Int {
+    (points >= result) == ((old ratings).count(other => other > points) < place)
+  }
+
   ratings.sort_by_int(points => points)
-  bar = ratings[ratings.size - count]
-  Set.of(@players.filter_map((id, player) => if player.rating >= bar { id } else { none }))
+  at = ratings.size - place
+  prove every points: Int {
+    (points >= ratings[at]) == (ratings.count(other => other > points) < place)
+  } by {
+    prove if points >= ratings[at] { ratings[..at + 1].count(other => other > points) == 0 }
+    prove if points < ratings[at] { ratings[at..].count(other => other > points) == place }
+  }
+
+  ratings[at]
 }
 
 // That share of the accounts, rounded to the nearest, halves up. Rounding a product would miss some

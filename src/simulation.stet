@@ -84,6 +84,14 @@ pub fn Simulation.play_hour(edit self) -> Hour uses nothing {
   claim never uses Lobby.join except [Simulation.queue_up]
   claim never uses Lobby.start except [Simulation.start_matches]
 
+  // The policy's top players are the best rated at midnight, and stay the same all day.
+  claim @top_rated
+    == if old @now / 3600 % 24 == 0 {
+      (old @population).top_rated(old @policy.top.percent)
+    } else {
+      old @top_rated
+    }
+
   number = @now / seconds_per_hour
   if number % hours_per_day == 0 {
     @top_skill = @population.top_skill(@scenario.terms.top_percent)
@@ -160,6 +168,7 @@ fn Simulation.queue_up(edit self, players: [PlayerId], patience: Int) {
   claim before Lobby.join(_, party) {
     party.members == (old @population).members(players, old @lobby.lineup)
       and party.joined == old @now
+      and party.has_top_rated == any player in players { (old @top_rated).has(player) }
   }
 
   party = Party {
