@@ -1,7 +1,7 @@
 # Notes
 
 ## Open questions
-1. Is "the best `percent` of all accounts" in a policy's `top` meant by visible rating? The ticket doesn't say, and the report's top players go by hidden skill. But SPEC.md forbids the matchmaker to use that, so `top` goes by rating. The two groups only partly overlap, and some of the report's top players don't get the faster rate.
+1. Is "the best `percent` of all accounts" in a policy's `top` meant by visible rating? The ticket doesn't say, and the report's top players go by hidden skill. But SPEC.md forbids the matchmaker to use that, so `top` goes by rating. So some of the report's top players don't get the faster rate, and some who get it aren't in that group.
 
 ## Rules that must always hold
 1. Every match has exactly the players and roles that it needs, and I play the role that I asked for.

@@ -31,7 +31,7 @@ Most fair games: 40/min. Too close to call: 10/min, 20/min, 80/min, 160/min.
 - `--weeks` (4) are measured, after `--warm-up` (4) in which ratings move from their start. Top players' take longer to settle, 12 weeks or more in the example, and until then their waits look too short.
 - The same `--seed` (1) gives the same report. Every policy meets the same arrivals: parties of the same size and patience, at the same times. Who is in them can differ, since it depends on who is offline.
 - `--seeds` (1) plays up to 1,000 consecutive seeds from `--seed`, each as it would run alone. `log` takes only one.
-- `sweep` varies a policy's quiet rate, or its only rate if it has no `quiet`.
+- `sweep` varies a policy's quiet rate, or its usual rate if it has no `quiet`. It keeps `top` as it is.
 - `log` prints a CSV row for each player in each search. Its times are seconds from the first Monday.
 - The exit code is 2 for a bad option or scenario, or a search that's too hard, and 3 if output was lost.
 
@@ -41,6 +41,8 @@ The example takes about 4 seconds. Time grows about in step with arrivals, and a
 |-|-|-|
 | 25% flexible players | 4.5 seconds | 45 seconds |
 | None, so that tanks are scarce | 14 seconds | 2 minutes |
+
+A policy with `top` also ranks every account each midnight. With the most accounts, 10,000,000, that adds over a second for each day, and 700 MB.
 
 ## Making a decision
 Say that we promise top players a 90% wait of five minutes, and late-night parties a match seven times in eight. Add that to the scenario:
@@ -82,6 +84,50 @@ Seeds won and lost against 80/min: 12-0.
 
 If it ends with `No policy meets every target.`, the exit code is still 0. `--csv` prints a row for each policy and target.
 
+### A rate for top players
+70/min speeds up everyone for the sake of one player in twenty. With the same targets, try a `top` rate instead:
+
+```json
+"policies": [
+  { "name": "slow", "start_range": 50, "widen_per_minute": 20 },
+  { "name": "all-70", "start_range": 50, "widen_per_minute": 70 },
+  { "name": "top-100", "start_range": 50, "widen_per_minute": 20,
+    "top": { "percent": 5, "widen_per_minute": 100 } }
+]
+```
+
+    tmp/quiet-hours choose tmp/launch.json --seeds 12
+
+```
+4 weeks after 4 of warm-up, with seeds 1 to 12. A game is lopsided from a 75% chance.
+
+top_players p90_wait_seconds at most 300
+policy   value  result  seeds met
+slow       419  missed          0
+all-70     295     met          8
+top-100    264     met         12
+
+late_night_parties no_match_percent at most 12.5
+policy   value  result  seeds met
+slow     14.38  missed          0
+all-70    5.96     met         12
+top-100  11.53     met         11
+
+Choose: top-100.
+Seeds won and lost against all-70: 12-0.
+```
+
+**It keeps the five-minute promise in every seed, and adds about a fifth as many lopsided games as 70/min does.** `compare` with the same options shows the cost:
+
+| | slow | all-70 | top-100 |
+|-|-|-|-|
+| Top players' 90% wait | 6:59 | 4:55 | 4:24 |
+| Lopsided games, for everyone | 15.8% | 20.9% | 16.9% |
+| Fair games, for everyone | 80.3% | 77.8% | 80.2% |
+| No match, for late-night parties | 14.4% | 6.0% | 11.5% |
+
+It does much less for late-night parties, though. Once ratings have settled, with `--warm-up 12`, top-100 still keeps the five minutes (4:52, where 70/min takes 5:24), but it misses the late-night target, at 13.34%.
+
 ### How many seeds
 **Explore with one seed, and decide with 12.** Play 30 or more if it's still too close to call, or if the chosen policy meets a target in only about half of the seeds. Time grows in step with seeds, which are shared among all the cores, and the decision above takes under two minutes on four. Each seed adds only about 2 KB of memory for each policy.
 
@@ -119,6 +165,12 @@ It's a JSON file like [examples/launch.json](examples/launch.json), whose number
 
 A policy has a `name`. Under it, a party looks for others within `start_range` of its average rating, plus `widen_per_minute` for each minute that it has waited, up to `max_range` if there is one. With `"quiet": { "below_online": 250, "widen_per_minute": 60 }`, that rate applies instead while fewer than 250 players are online. With `"mutual": true`, a party can only be picked by one that's within its own range too.
 
+With `"top": { "percent": 5, "widen_per_minute": 100 }`, top players have a rate of their own. Both fields are needed, and `percent` is from 0 to 100.
+- Each midnight, the best `percent` of all accounts **by rating** become the policy's top players for the day. The count is rounded to the nearest, halves up, and all who tie with the last are included. A count of 0 means nobody, and an account opened since midnight isn't one. Everyone starts at 1500, so all tie on the first day.
+- A party that has one of them when it joins the queue gets this rate for that whole search, except while its usual or quiet rate is higher.
+- `start_range` and `max_range` apply as usual. Under `mutual`, a party's own range includes its top rate, and the others' ranges still have to reach it.
+- The top players of reports, targets and the log are another group: the best `terms.top_percent` by hidden skill, which the matchmaker can't know.
+
 The longest-waiting party looks first, and takes the nearest parties that complete two teams. They're then divided as evenly as their ratings allow, or for teams of more than seven, as evenly as a short search finds.
 
 A target has a `group`, a `figure`, and exactly one of `at_most` and `at_least`, from 0 to 1,000,000. The groups are `everyone`, `newcomers`, `top_players`, `late_night` and `late_night_parties`. The figures are `median_wait_seconds`, `p90_wait_seconds`, `no_match_percent`, `lopsided_percent`, `outmatched_percent`, `skill_gap` and `fair_percent`. A figure is judged as the CSV prints it, and equal counts as met. One with nothing to measure is missed.
@@ -134,8 +186,10 @@ Proved, whatever the matchmaker proposes:
 The last two hold because each proposal is checked as its match starts, and a bad one would stop the program. The check of roles is proved to accept exactly the groups that can make a team. That the matchmaker never makes a bad proposal is only tested.
 
 Proved about ranges:
-- In every match that starts, one party has all the others within its range, and under `mutual` it's within theirs. That's the range described above, at the quiet rate exactly when too few players are online. This only limits a search. That it goes as far as it may is only tested.
+- In every match that starts, one party has all the others within its range, and under `mutual` it's within theirs. That's the range described above, at the quiet rate exactly when too few players are online, or at the top rate if the party has that and it's higher. This only limits a search. That it goes as far as it may is only tested.
 - A range stays between its start and its limit, and doesn't shrink with waiting while the number online stays the same.
+- `top` never narrows a range or takes it past `max_range`, and it doesn't change the range of a party with no top player.
+- A policy's top players are set each midnight and stay the same all day. They're exactly the accounts that then have fewer than the count rated above them, so hidden skill has no say. A party joins the queue with the top rate exactly when it has one of them. Rounding `percent` to that count is only tested.
 - The policies of a sweep differ in nothing but their names and the one rate.
 
 Proved about ratings, so that hidden skill can't reach the matchmaker through them:
@@ -155,7 +209,8 @@ Only tested:
 - **The matchmaker,** against brute force: it finds a match whenever one is in range, serves the longest wait first, reaches no further than it must and makes the most even teams. In queues too long for that, it's compared with a version that takes no short cuts through the queue.
 - **The limit on a search.** One that runs out of work fails, and never gives another answer. test/refusal.py checks what each command then does.
 - **Speed.** test/formats.py and test/large.py run many kinds of game, and clogged queues, within time limits. test/shortage.py compares a scarce role's time with the usual, and test/hard.py keeps games of up to 1,000 roles within two minutes and 1 GB.
-- **Whole runs.** src/replay.tests works out from a run's record, without the code that it checks, each rating, range, division of teams, win chance and skill gap, the number online, and who is a newcomer or a top player. Other tests show that top players rank where the report says, that every policy meets the same arrivals, that parties keep their patience, that `terms` changes nothing that happens and that a seed repeats.
+- **A `top` of everybody or nobody** gives the same figures as the one rate would. test/many_accounts.py tries everybody with 10,000,000 accounts.
+- **Whole runs.** src/replay.tests works out from a run's record, without the code that it checks, each rating, range, division of teams, win chance and skill gap, the number online, who is a newcomer or a top player, and, from each midnight's ratings, which parties get the top rate. Other tests show that top players rank where the report says, that every policy meets the same arrivals, that parties keep their patience, that `terms` changes nothing that happens and that a seed repeats.
 - **Random draws.** Arrivals, talent, roles, newcomers, wins and playing again come in about the right shares.
 - **The report.** test/audit.py recomputes every figure of the CSV from the built program's log, and src/report.tests checks that the text shows the same ones. The log has no skills, so the skill gap is recomputed in a scenario where only the handicap sets players apart.
 - **Seeds and choices.** test/seeds.py recomputes several seeds' figures, records and verdicts from their single runs, and choices from `compare`'s CSV with drawn targets. It also compares the output on 1, 3 and 8 cores. test/many_seeds.py checks that 1,000 seeds of one policy share the cores and add little memory. src/main.tests checks that targets change no report or log, and that the first policy wins a tie.
