@@ -186,22 +186,30 @@ Proved, whatever the matchmaker proposes:
 The last two hold because each proposal is checked as its match starts, and a bad one would stop the program. The check of roles is proved to accept exactly the groups that can make a team. That the matchmaker never makes a bad proposal is only tested.
 
 Proved about ranges:
-- In every match that starts, one party has all the others within its range, and under `mutual` it's within theirs. That's the range described above, at the quiet rate exactly when too few players are online, or at the top rate if the party has that and it's higher. This only limits a search. That it goes as far as it may is only tested.
+- In every match that starts, one party has all the others within its range, and under `mutual` it's within theirs. That a search finds a match whenever one is in range is only tested.
+- A range widens as described above: at the quiet rate while too few players are online, and otherwise at the usual one. A party with the top rate gets that instead whenever it's higher.
 - A range stays between its start and its limit, and doesn't shrink with waiting while the number online stays the same.
 - `top` never narrows a range or takes it past `max_range`, and it doesn't change the range of a party with no top player.
-- A policy's top players are set each midnight and stay the same all day. They're exactly the accounts that then have fewer than the count rated above them, so hidden skill has no say. A party joins the queue with the top rate exactly when it has one of them. Rounding `percent` to that count is only tested.
+- A policy's top players are the best-rated accounts at midnight, with all who tie, and stay the same all day. Working out how many from `percent` is only tested.
+- A party joins the queue with the top rate exactly when it has one of those players.
 - The policies of a sweep differ in nothing but their names and the one rate.
 
-Proved about ratings, so that hidden skill can't reach the matchmaker through them:
+Proved about ratings:
 - Every account starts at 1500, and only recording a result changes a rating.
 - A result moves just its own players' ratings, by a formula that's given only ratings, games played and who won. It never takes points for a win, gives them for a loss, or moves more than a step. That the formula is Elo's, and that each match's real winner is recorded once, are only tested.
 - A party joins the queue with its players' ratings as they stand, and with roles that depend only on their favorites.
 
-Proved about choosing, given each policy's results:
-- The chosen policy meets every target, and none that meets them all has a larger share of fair games for everyone. There's a choice whenever some policy meets them all. Whether a figure meets a target is only tested, and so is that `choose` prints this choice.
-- Adding a seed to a row adds exactly its searches, outcomes and waits. That each seed is added once, to the right row, is only tested, and so are the skill gap, the margin and the number online.
+`choose` makes a shortlist of the policies that meet every target. Proved, given each policy's results:
+- A policy that was judged to miss a target is never chosen.
+- Unless the shortlist is empty, a policy is chosen from it, and no other on it has a larger share of fair games for everyone.
 
-Also proved: in each row of a report, every search that was counted has one wait and one outcome. That every search is counted, and in the right rows, is only tested.
+It's only tested that each target is judged rightly, that no policy that meets them all is left off the shortlist, and that `choose` prints this choice.
+
+Proved about a report's rows:
+- A row has as many waits, and as many outcomes, as it has searches.
+- Adding a seed to a row adds exactly its searches, outcomes and waits.
+
+That each search and each seed is counted once, in the right rows and with the right wait and outcome, is only tested. So are the figures that are worked out from them, the number online, and what's "too close to call".
 
 Enforced by the compiler: the matchmaker is given only the queue, the lineup, the policy, the time and the number online, and package.stet forbids it to call the modules that hold hidden skill. That skill has no say in who arrives or in their favorite roles is only tested: changing everyone's skill changes no match while ratings and the chance of playing again are held fixed.
 
