@@ -43,3 +43,75 @@ These follow README.md, NOTES.md or the ticket, but could hurt a user. Each is t
 Two other gaps that NOTES.md names did little harm. At 32 and 50 a side with one role, the worst teams in a week were 55 points apart, where an even division existed. With parties of up to 20, new accounts were opened when under a fifth of all were online, but only 20 of them.
 
 With `"lopsided_percent": 100` and a skill spread of 1,000,000, a game can count as lopsided for its winners and fair for its losers (95% lopsided, but 45.6% outmatched). No real scenario comes near that.
+
+## 2027-01-09, at b5c0250
+This looked where the review above didn't. I found three bugs: a false "clear winner", and two in speed. The code hasn't changed since that review, so its bug is still open.
+
+### What I tried
+- Whether margins and "too close to call" can be trusted, with two nearly equal policies over 40 seeds. Whole weeks never named a clear winner for everyone. One day did (bug 1).
+- How soon a refusal is printed (bug 2).
+- Speed at up to 100 times the example's traffic, varying party sizes (bug 3), `mutual`, `start_range`, how often the matchmaker looks, and ties in skill and ratings.
+- The draws, from four logs of 700,000 searches: arrivals in each hour, party sizes, match lengths, playing again, and wins against their chances. All came in about the right shares.
+- The most uneven teams at 8 to 24 a side, against an exact division of my own.
+- 13 odd targets, 22 odd scenario fields and 12 odd command lines. A scenario through a link, `example` and `log` piped into `compare /dev/stdin`, and a closed output. Each ran or was refused with a clear message, and none panicked.
+
+This writes the bugs' inputs:
+
+```python
+import json
+example = json.load(open("examples/launch.json"))
+slow, idle = example["policies"][1], [0] * 24
+
+def save(name, **changes):
+    json.dump({**example, **changes}, open(f"tmp/{name}.json", "w"))
+
+save("evening", arrivals=[idle] * 5 + [[0] * 18 + [800] * 4 + [0] * 2] + [idle],
+     policies=[{**slow, "name": "a"}, {**slow, "name": "b", "start_range": 51}])
+save("eleven", flexible_percent=0,
+     roles=[{"name": f"r{n}", "per_team": 1, "popularity": 10} for n in range(11)])
+save("parties", arrivals=[[100 * n for n in example["arrivals"][0]]] + [idle] * 6,
+     accounts=600000, party_sizes=[1, 1, 1, 1, 1], policies=[slow])
+```
+
+### Bug 1: one evening's report names a clear winner by luck
+This is a playtest on a Saturday from 18:00 to 22:00. The two policies differ by one point of `start_range`.
+
+    tmp/main compare tmp/evening.json --weeks 1 --warm-up 0
+
+**Right answer:** "Too close to call", with no margin or one of about ±4. The report's key says that the margin is "how far luck may have moved that share". With `--seeds 400` the policies are level, at 48.5% and 48.4%, and single seeds vary by ±3.8. The same four hours from 10:00 rightly give no margin and "Too close to call", in all of 40 seeds.
+
+**What it did** (some columns left out):
+
+    policy  searches  fair game  margin
+    a          8,238      47.5%    ±0.5
+    b          8,434      51.3%    ±0.1
+    Most fair games: b.
+
+With `--seed 4` it's as sure of `a`. It names a clear winner in 30 of seeds 1 to 40, `a` 14 times and `b` 16. With the default warm-up that's 26 of 40, and with the example's Monday alone, 12 of 40.
+
+This follows the letter of NOTES.md's "each day is a sample", as 73 of b's searches begin after midnight. README.md also advises more seeds before deciding. I still count it, since no owner would want ±0.1 on a figure that's 3 points out.
+
+### Bug 2: a refusal that's known in 2 seconds is printed after 104
+    tmp/main compare tmp/eleven.json
+
+**Right answer:** the refusal, in a few seconds. It's of `strict`, which is the first policy, on the first Monday. README.md says that no report is then printed and the first such policy is named, so nothing that the others do can change the output. With `strict` alone, the same line takes 2 seconds.
+
+**What it did:** it printed nothing for 104 seconds, in each of two runs, and then `policy strict: a search for teams was too hard in week 1, on Monday at 20:15:35`. The delay grows with the weeks that were asked for: 27 seconds with `--weeks 1 --warm-up 0`, and 173 with `--warm-up 12`. Someone who follows the message's advice waits again for each try that's refused.
+
+### Bug 3: with many large parties, a launch's Monday takes minutes
+This is README.md's timed Monday, with the example's own roles and 25% flexible players, and with each size of party equally common.
+
+    tmp/main compare tmp/parties.json --weeks 1 --warm-up 0
+
+**Right answer:** a report in 5 to 15 seconds, as in README.md's table. With the example's party sizes it takes 4.8. With these sizes and everyone flexible it takes 3.6, and the figures are nearly the same.
+
+**What it did:** it took 107 seconds, which is 22 times as long, though only 0.3% of searches found no match. That's one day of one policy. With `"party_sizes": [10, 10, 10, 60, 10]` it took 210. Sizes of `[40, 25, 15, 10, 10]` and `[30, 30, 20, 0, 20]` took 5.
+
+It looks like the earlier review's bug, but needs no change to the roles, so try a fix on both.
+
+### For the owner to decide
+1. **A sweep doesn't say when the rate that it varies never applied.** With ten times the example's arrivals and accounts, the quietest hour has about 470 online, and `night-aware`'s quiet rate needs fewer than 250. With README.md's late-night target and `--weeks 1 --warm-up 1`, all seven rates give the same figures, and `choose` prints `Choose: 0/min. Too close to call: …`. That rate would never widen a search on a night that really was quiet. Should it warn?
+2. **Teams are needlessly uneven at smaller sizes than NOTES.md names** (32 and 50 a side), when there are roles. In a week of `slow` at twice the example's arrivals and accounts, matches that had an even division were left up to 95 points apart at 15 a side (roles of 2, 4 and 9), 100 at 20 (2, 5 and 13) and 137 at 24 (four of 6). It's rare: at most one match in about 200 was over 25 apart. Is that acceptable?
+3. **Too few `accounts` are made up without a word.** With 300 accounts, no newcomers and the example's arrivals, four weeks were played by 1,935 accounts. NOTES.md has the rule, but the report doesn't show it, so a designer may think that they've seen a server of 300. Should the report give the number?
+
+Another gap that NOTES.md names did little harm: under `strict`, whose `max_range` is 200, two parties were further apart than that in 2.3% of a week's matches, and at most 355 points apart.
