@@ -623,3 +623,46 @@ test "every command refuses a bad top" with scenarios {
     expect run_command("{command} {second_week}") == refused("s.json: {message}")
   })
 }
+
+// One Saturday evening, under two policies that are level over 400 seeds. A few searches begin
+// after midnight, so its rows have two days.
+const playtest: Str = embed "../test/data/playtest.json"
+
+test "one evening has no margin, and names no clear winner" with scenarios {
+  with_tool(() => {
+    write_file("s.json", playtest)
+    lines = run_command("compare s.json {one_week}").stdout.lines()
+    expect lines[4].ends_with("47.5%       -") and lines[5].ends_with("51.3%       -")
+    expect lines[6] == "Most fair games: b. Too close to call: a."
+  })
+}
+
+test "nor is a lead clear in every seed alone, if each is one evening" with scenarios {
+  with_tool(() => {
+    targets = ["everyone no_match_percent at_most 5"]
+    expect choose(playtest, targets, "--seed 4 --seeds 2 {one_week}") == """
+      1 week after 0 of warm-up, with seeds 4 to 5. A game is lopsided from a 75% chance.
+
+      everyone no_match_percent at most 5
+      policy  value  result  seeds met
+      a        1.39     met          2
+      b        1.40     met          2
+
+      Choose: a. Too close to call: b.
+      Seeds won and lost against b: 2-0.
+
+      """
+  })
+}
+
+// Duels at 03:00 on three days, at noon on two and at 20:00 on four.
+const some_days: Str = embed "../test/data/some-days.json"
+const some_days_seed_68: Str = embed "../test/data/some-days-seed-68.csv"
+
+test "each row keeps or loses its margin by its own days" with scenarios {
+  with_tool(() => {
+    write_file("s.json", some_days)
+    expect run_command("compare s.json --csv --seed 68 {one_week}")
+      == CommandResult { stdout: some_days_seed_68 }
+  })
+}
