@@ -1,3 +1,6 @@
+import random
+import ./tally { Verdict }
+
 // Each day has 100 searches, of which this many are fair.
 fn one_seed(fair_by_day: [Int]) -> Tally {
   var tally = Tally()
@@ -65,4 +68,29 @@ test "a seed where either has no searches isn't skipped, so only the record can 
   wins = each(4, 5)
   leader = several(List.filled(wins, ahead) + [ours])
   expect leader.clearly_beats(several(List.filled(wins, behind) + [theirs])) == (wins == 5)
+}
+
+// How many searches began on each day of a short run, and a tally in which all or none were fair.
+fn draw_seed(verdict: Verdict, edit rng: random.Rng) -> (List<Int>, Tally) {
+  var days = List<Int>(), drawn = Tally()
+  for day in 0..rng.between(1, 7) {
+    days.push(rng.between(1, if rng.chance(0.1) { 60 } else { 4 }))
+    for _ in 0..days[day] { drawn.add(day, 0, verdict, 0.0) }
+  }
+
+  (days, drawn)
+}
+
+// No lead could be larger or steadier, and there are too few seeds for a record to decide.
+test "a lead is clear just if, in every seed, both policies' searches are spread over the days" {
+  var rng = random.new(each(0..400)), totals = List<Tally>(), is_spread = true
+  for seed in 0..rng.between(1, 3) {
+    for at, verdict in [Verdict.fair, :no_match] {
+      (days, alone) = draw_seed(verdict, edit rng)
+      if days.any(searches => F64(searches) / F64(days.sum()) > 0.4) { is_spread = false }
+      if seed == 0 { totals.push(alone) } else { totals[at].add_seed(alone) }
+    }
+  }
+
+  expect Entrant("ahead", totals[0]).clearly_beats(Entrant("behind", totals[1])) == is_spread
 }

@@ -76,6 +76,11 @@ fn add_counts(edit counts: Map<Int, Int>, more: Map<Int, Int>) {
 }
 
 pub fn Tally.score(self) -> Score {
+  // Leads are judged by scores, so one seed's mustn't have a margin that's mostly from one day.
+  claim if @seeds.is_empty() and result.margin is not none {
+    every _, day in @days { 2 * day.searches <= @searches }
+  }
+
   Score { searches: @searches, fair: @fair, margin: @fair_margin() }
 }
 
@@ -117,6 +122,12 @@ pub fn Tally.skill_gap(self) -> F64? { ratio(@skill_gaps, @games()) }
 // days as the independent samples, and not searches, or seeds if there are several. It takes two
 // samples to tell.
 pub fn Tally.fair_margin(self) -> F64? {
+  // One seed has a margin just if it has several days, each with at most 2/5 of its searches.
+  claim if @seeds.is_empty() {
+    (result is not none)
+      == (@days.size >= 2 and every _, day in @days { 5 * day.searches <= 2 * @searches })
+  }
+
   samples = @samples()
   if samples.size < 2 { return none }
   share = F64(@fair) / F64(@searches)
@@ -133,6 +144,8 @@ fn Tally.samples(self) -> List<Sample> {
 
 // Whether this has a larger share of fair games than `other`, by more than their margins.
 pub fn Score.clearly_beats(self, other: Score) -> Bool {
+  claim if result { @margin is not none and other.margin is not none }
+
   share = percent_of(@fair, @searches) else return false
   other_share = percent_of(other.fair, other.searches) else return false
   (some(margin), some(other_margin)) = (@margin, other.margin) else return false
