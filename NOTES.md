@@ -1,7 +1,7 @@
 # Notes
 
 ## Open questions
-1. Is "the best `percent` of all accounts" in a policy's `top` meant by visible rating? The ticket doesn't say, and the report's top players go by hidden skill. But SPEC.md forbids the matchmaker to use that, so `top` goes by rating. So some of the report's top players don't get the faster rate, and some who get it aren't in that group.
+None.
 
 ## Rules that must always hold
 1. Every match has exactly the players and roles that it needs, and I play the role that I asked for.
@@ -17,7 +17,8 @@
 11. Targets never change a run.
 12. The chosen policy meets every target, by the figures that `compare` or `sweep` prints with the same options. None that meets them all has a larger share of fair games.
 13. `top` never narrows a party's range, and never takes it past `max_range`.
-14. A policy without `top` gives exactly what it did before there was one, as quickly.
+14. A policy without `top` has exactly the searches, matches and ratings that it did before there was one, as quickly.
+15. No lead is called clear on the strength of a margin from mostly one day.
 
 ## Other rules
 - A game is lopsided if its favorite, by hidden skill, had at least the chance in `terms.lopsided_percent`. It's judged before the game, so an upset still counts.
@@ -29,7 +30,7 @@
 - A late-night party has at least two players. Someone who queues alone counts only in late night as a whole.
 - A wait counts even if the player gave up, or a policy would look quick by losing its slowest players.
 - The best policy is the one under which the most searches end in a game that isn't lopsided. So a long wait only counts against a policy once it outlasts a player's patience. Shares are compared exactly, over all the seeds together, and the first policy wins a tie.
-- With one seed, the best clearly beats another if its lead is more than the root of the sum of their squared margins. With several, it does if that's so in every seed alone, or if wins − losses > 2√(wins + losses). Ties, and seeds where either has no searches, are neither won nor lost. A seed where either has no searches isn't skipped for "in every seed alone", so then only the record can make the lead clear.
+- With one seed, the best clearly beats another if its lead is more than the root of the sum of their squared margins, so never if either has no margin. With several, it does if that's so in every seed alone, or if wins − losses > 2√(wins + losses). Ties, and seeds where either has no searches, are neither won nor lost. A seed where either has no searches isn't skipped for "in every seed alone", so then only the record can make the lead clear.
 - A policy with no searches in a group is left out of that group's verdict and record. "No policy found a fair game" names no best, so no record follows it. `choose` still names the first that meets every target, even if none of them found a fair game.
 - A target is judged on the figure as the CSV prints it, over all the seeds. Equal counts as met, and a figure with nothing to measure is missed.
 - An empty list of `targets` is the same as none. A target may be repeated or contradict another, and a limit of `null` is refused.
@@ -44,7 +45,7 @@
 - A party has one patience, which starts afresh with each search. It queues again as soon as its match ends, or leaves together. One that gives up goes offline.
 - The report's bar for a top player is set each midnight, from the skill that every account has then, with what's left of its handicap. All who tie at the bar are top players.
 - A search is reported if it ends after the warm-up, or is still waiting at the end, when it counts as having found no match. It belongs to the hour in which it began.
-- The margin is two standard errors. With one seed, each day is a sample, so it includes the difference between weekdays and weekends, and leaves out the luck of which players a seed creates. With several, each seed that has searches in the row is a sample, and a row with fewer than two has no margin.
+- The margin is two standard errors. With one seed, each day is a sample, so it includes the difference between weekdays and weekends, and leaves out the luck of which players a seed creates. A row has none if more than two fifths of its searches began on one day of the run, from midnight to midnight. With several, each seed that has searches in the row is a sample, however many it has, and a row with fewer than two has no margin.
 - `--seeds` is refused if the last seed would be above 9,223,372,036,854,775,807, the largest that `--seed` takes.
 - A CSV begins with a byte-order mark if a policy or role that it names isn't in ASCII, so that Excel shows the name correctly.
 - A scenario with an unknown field is refused. To keep arithmetic and recursion in bounds, a team has at most 1,000 players, there are at most 10,000,000 accounts at first and 10,000 weeks each of warm-up and measuring, and arrivals, weights, points and times are at most 1,000,000.

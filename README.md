@@ -28,6 +28,8 @@ Most fair games: 40/min. Too close to call: 10/min, 20/min, 80/min, 160/min.
 
 `fair game` is the share of searches that found a match in time and weren't lopsided, so it falls at both extremes. If it's too close to call, play more seeds. Do that before deciding even if it isn't: each has other players, and with a few hundred accounts that can change which policy is best.
 
+**One seed needs at least three days of searches.** Its margin comes from how much the days differ, so a row has none if more than two fifths of its searches began on one day of the run, and a lead without both margins is too close to call. For one evening's playtest, play five seeds or more.
+
 - `--weeks` (4) are measured, after `--warm-up` (4) in which ratings move from their start. Top players' take longer to settle, 12 weeks or more in the example, and until then their waits look too short.
 - The same `--seed` (1) gives the same report. Every policy meets the same arrivals: parties of the same size and patience, at the same times. Who is in them can differ, since it depends on who is offline.
 - `--seeds` (1) plays up to 1,000 consecutive seeds from `--seed`, each as it would run alone. `log` takes only one.
@@ -208,8 +210,9 @@ It's only tested that each target is judged rightly, that no policy that meets t
 Proved about a report's rows:
 - A row has as many waits, and as many outcomes, as it has searches.
 - Adding a seed to a row adds exactly its searches, outcomes and waits.
+- With one seed, a row has a margin just if it has several days and none holds over two fifths of its searches. Two policies' margins only make a lead clear if both have one.
 
-That each search and each seed is counted once, in the right rows and with the right wait and outcome, is only tested. So are the figures that are worked out from them, the number online, and what's "too close to call".
+That each search and each seed is counted once, in the right rows and with the right day, wait and outcome, is only tested. So are the figures that are worked out from them, the number online, and the rest of what's "too close to call".
 
 Enforced by the compiler: the matchmaker is given only the queue, the lineup, the policy, the time and the number online, and package.stet forbids it to call the modules that hold hidden skill. That skill has no say in who arrives or in their favorite roles is only tested: changing everyone's skill changes no match while ratings and the chance of playing again are held fixed.
 

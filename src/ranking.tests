@@ -50,20 +50,21 @@ test "a record is decisive if the lead is over twice the root of the seeds" {
 
 test "five narrow wins are clear, and four aren't" {
   seeds = each(4, 5)
-  (ours, theirs) = (several(List.filled(seeds, [41, 60])), several(List.filled(seeds, [40, 60])))
+  (ours, theirs) =
+    (several(List.filled(seeds, [41, 40, 70])), several(List.filled(seeds, [40, 40, 70])))
   expect ours.clearly_beats(theirs) == (seeds == 5)
   expect not theirs.clearly_beats(ours)
 }
 
 test "fewer wins are clear if each is clear alone" {
-  theirs = several([[50, 52], [10, 12]])
-  expect several([[80, 82], [20, 22]]).clearly_beats(theirs)
-  expect not several([[80, 82], [0, 42]]).clearly_beats(theirs)
-  expect not several([[80, 82], []]).clearly_beats(theirs)
+  theirs = several([[50, 50, 53], [10, 10, 13]])
+  expect several([[80, 80, 83], [20, 20, 23]]).clearly_beats(theirs)
+  expect not several([[80, 80, 83], [0, 0, 63]]).clearly_beats(theirs)
+  expect not several([[80, 80, 83], []]).clearly_beats(theirs)
 }
 
 test "a seed where either has no searches isn't skipped, so only the record can be clear" {
-  (ahead, behind): (List<Int>, List<Int>) = ([80, 82], [50, 52])
+  (ahead, behind): (List<Int>, List<Int>) = ([80, 80, 83], [50, 50, 53])
   (ours, theirs): (List<Int>, List<Int>) = each((ahead, []), ([], behind), ([], []))
   wins = each(4, 5)
   leader = several(List.filled(wins, ahead) + [ours])

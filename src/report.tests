@@ -48,12 +48,15 @@ test "each figure is in its own row and column, and each table draws its own con
     lines = section(report, group.title)
     for at, results in compared {
       tally = results.of_group(group)
+
+      // With so few accounts, most of the newcomers' games are on the first day.
+      margin = if group == :newcomers { "-" } else { "±{fixed(tally.fair_margin(), 1)}" }
       expect lines[at]
         == "{results.policy.name} {tally.searches.with_commas()} "
           + "{minutes(tally.wait(50))} {minutes(tally.wait(90))} "
           + "{fixed(tally.no_match_percent(), 1)}% {fixed(tally.lopsided_percent(), 1)}% "
           + "{fixed(tally.outmatched_percent(), 1)}% {fixed(tally.skill_gap(), 0)} "
-          + "{fixed(tally.fair_percent(), 1)}% ±{fixed(tally.fair_margin(), 1)}"
+          + "{fixed(tally.fair_percent(), 1)}% {margin}"
     }
 
     best = compared.first_where(results => compared.all(other => {

@@ -25,6 +25,7 @@ pub type Tally {
   // Every search has one verdict and one wait, even if it found no match.
   claim @searches == @no_match + @fair + @favored + @outmatched
   claim @searches == @waits.values().sum()
+  claim @searches >= 0
 
 pub fn Tally.new() -> Tally { Tally {} }
 
@@ -130,6 +131,10 @@ pub fn Tally.fair_margin(self) -> F64? {
 
   samples = @samples()
   if samples.size < 2 { return none }
+
+  // A day that has much of the total pulls the share toward its own, and so seems to agree with it.
+  if @seeds.is_empty() and samples.any(day => 5 * day.searches > 2 * @searches) { return none }
+
   share = F64(@fair) / F64(@searches)
   squares = samples.sum(sample => (F64(sample.fair) - share * F64(sample.searches)).powi(2))
   200.0 * (squares * F64(samples.size) / F64(samples.size - 1)).sqrt() / F64(@searches)

@@ -39,9 +39,18 @@ fn tally_of(fair_by_day: [Int]) -> Tally {
 }
 
 test "the margin comes from how much the days differ" {
-  expect tally_of([40, 60]).fair_margin() == 20.0
-  expect tally_of([50, 50]).fair_margin() == 0.0
+  expect tally_of([40, 40, 70]).fair_margin() == 20.0
+  expect tally_of([50, 50, 50]).fair_margin() == 0.0
+  expect tally_of([40, 60]).fair_margin() is none
   expect tally_of([50]).fair_margin() is none
+}
+
+test "a day may have two fifths of the searches, but no more" {
+  var tally = tally_of([50, 50, 50])
+  for _ in 0..200 { tally.add(3, 0, :fair, 0.0) }
+  expect tally.fair_margin() is not none
+  tally.add(3, 0, :fair, 0.0)
+  expect tally.fair_margin() is none
 }
 
 fn together(seeds: [Tally]) -> Tally {
@@ -54,13 +63,13 @@ test "with several seeds, it comes from how much those that have searches differ
   expect together([tally_of([0, 80]), tally_of([60, 60])]).fair_margin() == 20.0
   expect together([Tally(), tally_of([40]), Tally(), tally_of([60])]).fair_margin() == 20.0
   expect together([tally_of([40, 60]), tally_of([60, 40])]).fair_margin() == 0.0
-  expect together([tally_of([40, 60]), Tally()]).fair_margin() is none
+  expect together([tally_of([40, 40, 70]), Tally()]).fair_margin() is none
   expect together([Tally(), Tally()]).fair_margin() is none
 }
 
 test "each seed keeps its own score, with its margin by days" {
-  expect together([tally_of([40, 60]), Tally(), tally_of([70])]).seed_scores() == [
-    Score { searches: 200, fair: 100, margin: 20.0 },
+  expect together([tally_of([40, 40, 70]), Tally(), tally_of([70])]).seed_scores() == [
+    Score { searches: 300, fair: 150, margin: 20.0 },
     Score { searches: 0, fair: 0, margin: none },
     Score { searches: 100, fair: 70, margin: none },
   ]
@@ -88,12 +97,12 @@ test "seeds add up to all of their searches" (first: List<Drawn>, later: List<Li
 fn score_of(fair_by_day: [Int]) -> Score { tally_of(fair_by_day).score() }
 
 test "a lead is clear only if it's larger than the margins" {
-  expect score_of([80, 82]).clearly_beats(score_of([50, 52]))
-  expect not score_of([50, 52]).clearly_beats(score_of([80, 82]))
-  expect not score_of([40, 80]).clearly_beats(score_of([50, 52]))
+  expect score_of([80, 80, 83]).clearly_beats(score_of([50, 50, 53]))
+  expect not score_of([50, 50, 53]).clearly_beats(score_of([80, 80, 83]))
+  expect not score_of([40, 40, 100]).clearly_beats(score_of([50, 50, 53]))
   expect not score_of([100]).clearly_beats(score_of([0]))
 
   // Margins of 6 and 8 combine to 10, since the two runs' luck is taken to be independent.
-  expect score_of([58, 64]).clearly_beats(score_of([46, 54]))
-  expect not score_of([56, 62]).clearly_beats(score_of([46, 54]))
+  expect score_of([58, 58, 67]).clearly_beats(score_of([46, 46, 58]))
+  expect not score_of([56, 56, 65]).clearly_beats(score_of([46, 46, 58]))
 }

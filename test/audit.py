@@ -85,6 +85,7 @@ def figures(rows, terms, sample_of=day):
     share = sum(map(is_fair, rows)) / len(rows)
     samples = grouped(rows, sample_of).values()
     squares = sum((sum(map(is_fair, sample)) - share * len(sample)) ** 2 for sample in samples)
+    has_margin = len(samples) > 1 and (sample_of is not day or max(map(len, samples)) / len(rows) <= 0.4)
     return {
         "searches": len(rows),
         "median_wait_seconds": waits[math.ceil(len(waits) / 2) - 1],
@@ -93,7 +94,7 @@ def figures(rows, terms, sample_of=day):
         "lopsided_percent": 100 * sum(not is_fair(row) for row in games) / len(games),
         "outmatched_percent": 100 * sum(float(row["win_chance"]) <= 1 - favorite for row in games) / len(games),
         "fair_percent": 100 * share,
-        "fair_margin": 200 * math.sqrt(squares * len(samples) / (len(samples) - 1)) / len(rows),
+        "fair_margin": 200 * math.sqrt(squares * len(samples) / (len(samples) - 1)) / len(rows) if has_margin else None,
     }
 
 
@@ -109,8 +110,11 @@ def groups_of(log, terms):
 
 
 def check_figure(line, name, expected):
-    # The report rounds to two places.
-    assert abs(float(line[name]) - expected) < 0.00501, (line, name, expected)
+    if expected is None:
+        assert line[name] == "", (line, name)
+    else:
+        # The report rounds to two places.
+        assert abs(float(line[name]) - expected) < 0.00501, (line, name, expected)
 
 
 def check_report(lines, log, terms, sample_of=day):

@@ -62,7 +62,8 @@ def share(rows):
 
 def is_clear_alone(ours, theirs):
     ours, theirs = figures(ours, TERMS), figures(theirs, TERMS)
-    return ours["fair_percent"] - theirs["fair_percent"] > math.hypot(ours["fair_margin"], theirs["fair_margin"])
+    margins = ours["fair_margin"], theirs["fair_margin"]
+    return None not in margins and ours["fair_percent"] - theirs["fair_percent"] > math.hypot(*margins)
 
 
 def best_of(searches):

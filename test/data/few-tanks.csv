@@ -1,7 +1,7 @@
 policy,group,hour,online,searches,median_wait_seconds,p90_wait_seconds,no_match_percent,lopsided_percent,outmatched_percent,skill_gap,fair_percent,fair_margin
-slow,everyone,,,36727,19,357,7.75,51.80,25.90,965.56,44.46,0.46
-slow,newcomers,,,36727,19,357,7.75,51.80,25.90,965.56,44.46,0.46
-slow,top_players,,,2300,19,354,6.43,65.75,3.95,1151.49,32.04,0.33
+slow,everyone,,,36727,19,357,7.75,51.80,25.90,965.56,44.46,
+slow,newcomers,,,36727,19,357,7.75,51.80,25.90,965.56,44.46,
+slow,top_players,,,2300,19,354,6.43,65.75,3.95,1151.49,32.04,
 slow,late_night,,,18,486,845,100.00,,,,0.00,
 slow,late_night_parties,,,13,486,792,100.00,,,,0.00,
 slow,everyone,0,25.40,328,74,517,6.71,39.22,18.95,954.84,56.71,
