@@ -666,3 +666,113 @@ test "each row keeps or loses its margin by its own days" with scenarios {
       == CommandResult { stdout: some_days_seed_68 }
   })
 }
+
+// The example, with players who give up after about two minutes.
+fn impatient_example() -> Text {
+  run_command("example").stdout.replace(`420, "spread": 1.6`, "120")
+}
+
+test "choose warns if a wait is short only because players gave up" with scenarios {
+  with_tool(() => {
+    (before, _) = impatient_example().replace("[66, 21, 7, 2, 4]", "[0, 1]").cut_text(`"policies"`)
+    only_pairs = "{before}\"policies\": [{widening("slow", 20)}] }"
+    targets = [
+      "top_players p90_wait_seconds at_most 300",
+      "everyone no_match_percent at_most 100",
+      "everyone p90_wait_seconds at_least 1",
+      "everyone median_wait_seconds at_most 300",
+    ]
+
+    expect choose(only_pairs, targets, one_week) == """
+      1 week after 0 of warm-up, with seed 1. A game is lopsided from a 75% chance.
+
+      top_players p90_wait_seconds at most 300
+      policy  value  result  seeds met
+      slow      203     met          1
+
+      everyone no_match_percent at most 100
+      policy   value  result  seeds met
+      slow    100.00     met          1
+
+      everyone p90_wait_seconds at least 1
+      policy  value  result  seeds met
+      slow      202     met          1
+
+      everyone median_wait_seconds at most 300
+      policy  value  result  seeds met
+      slow      121     met          1
+
+      Choose: slow.
+      Warning: top_players p90_wait_seconds at most 300 is met, but 100.00% of those searches found no match.
+      Warning: everyone median_wait_seconds at most 300 is met, but 100.00% of those searches found no match.
+
+      """
+  })
+}
+
+test "warnings come last, and are about the chosen policy over all the seeds" with scenarios {
+  with_tool(() => {
+    (_, some(rest)) = impatient_example().cut_text(`"accounts": 6000`) else panic("it has accounts")
+    quarter = `{ "arrivals": [[82, 50, 25, 13, 8, 7, 10, 15, 22, 30, 40, 50, `
+      + `65, 67, 70, 80, 100, 120, 140, 170, 200, 215, 190, 135]], "accounts": 1500`
+    targets = [
+      "top_players median_wait_seconds at_most 300",
+      "top_players p90_wait_seconds at_most 300",
+      "late_night median_wait_seconds at_most 200",
+    ]
+
+    expect choose(quarter + rest, targets, "slow 20 400 --seeds 2 {second_week}") == """
+      Policy slow, widening at each rate at all hours.
+      1 week after 1 of warm-up, with seeds 1 to 2. A game is lopsided from a 75% chance.
+
+      top_players median_wait_seconds at most 300
+      policy   value  result  seeds met
+      20/min     111     met          2
+      400/min     72     met          2
+
+      top_players p90_wait_seconds at most 300
+      policy   value  result  seeds met
+      20/min     192     met          2
+      400/min    159     met          2
+
+      late_night median_wait_seconds at most 200
+      policy   value  result  seeds met
+      20/min     120     met          2
+      400/min    119     met          2
+
+      Choose: 400/min.
+      Seeds won and lost against 20/min: 2-0.
+      Warning: top_players p90_wait_seconds at most 300 is met, but 43.78% of those searches found no match.
+      Warning: late_night median_wait_seconds at most 200 is met, but 97.01% of those searches found no match.
+
+      """
+  })
+}
+
+// With seed 1154, exactly one search in ten finds no match.
+const patient_duels: Str = embed "../test/data/patient-duels.json"
+
+test "a 90% wait has no warning if just 10% found no match" with scenarios {
+  with_tool(() => {
+    targets = [
+      "everyone p90_wait_seconds at_most 900",
+      "late_night median_wait_seconds at_most 900",
+    ]
+
+    expect choose(patient_duels, targets, "--seed 1154 {one_week}") == """
+      1 week after 0 of warm-up, with seed 1154. A game is lopsided from a 75% chance.
+
+      everyone p90_wait_seconds at most 900
+      policy  value  result  seeds met
+      open      777     met          1
+
+      late_night median_wait_seconds at most 900
+      policy  value  result  seeds met
+      open      900     met          1
+
+      Choose: open.
+      Warning: late_night median_wait_seconds at most 900 is met, but 57.14% of those searches found no match.
+
+      """
+  })
+}
