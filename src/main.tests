@@ -1,5 +1,8 @@
 // These tests run the real main on a simulated machine.
+import random
 import server/scenarios { CommandResult, run_command, start_command, write_file }
+import ./figure { Figure }
+import ./study { Group }
 
 const one_week = "--weeks 1 --warm-up 0"
 
@@ -774,5 +777,54 @@ test "a 90% wait has no warning if just 10% found no match" with scenarios {
       Warning: late_night median_wait_seconds at most 900 is met, but 57.14% of those searches found no match.
 
       """
+  })
+}
+
+// A wait that covers this percentage of searches has to count some that found no match, if fewer
+// than that found one.
+fn percent_covered(figure: Str) -> F64? {
+  match figure {
+    "median_wait_seconds" => 50.0
+    "p90_wait_seconds" => 90.0
+    else => none
+  }
+}
+
+// The warnings that `choose` owes for this policy, going by the CSV that `compare` prints.
+fn warnings_owed(policy: Str, targets: [Text], figures: Str) -> List<Text> {
+  targets.filter_map(target => {
+    [group, figure, "at_most", limit] = target.words().list() else return none
+    row = figures.lines().first_where(line => line.starts_with("{policy},{group},,"))
+    no_match = (row else panic("each group has a row")).split(',').list()[7]
+    if (try no_match.to_float()) <= 100.0 - (try percent_covered(figure)) { return none }
+    "Warning: {group} {figure} at most {limit} is met, "
+      + "but {no_match}% of those searches found no match."
+  })
+}
+
+test "choose ends with a warning for just the waits that lean on lost searches" with scenarios {
+  with_tool(() => {
+    var rng = random.new(each(0..40)), targets = List<Text>()
+    for _ in 0..rng.between(1, 6) {
+      group = Group.all[rng.below(Group.all.size)]
+      figure = Figure.all[rng.below(if rng.chance(0.7) { 2 } else { Figure.all.size })]
+      limit = if rng.chance(0.8) { "at_most {rng.between(200, 2000)}" } else { "at_least 0" }
+      targets.push("{group.name} {figure.name} {limit}")
+    }
+
+    source = nights.replace(`"typical_seconds": 400`, "\"typical_seconds\": {rng.between(20, 400)}")
+    options = "--seed {rng.below(100)} --seeds {rng.between(1, 2)} {one_week}"
+    lines = choose(source, targets, options).lines()
+    figures = run_command("compare s.json --csv {options}").stdout
+    chosen = lines.filter_map(line => line.strip_prefix("Choose: ")).first()
+    owed = if chosen is some(verdict) {
+      warnings_owed(verdict.cut('.').0, targets, figures)
+    } else {
+      []
+    }
+
+    expect lines.count(line => line.contains("Warning")) == owed.size
+    expect lines.last_items(owed.size).join("\n") == owed.join("\n")
+    expect not choose(source, targets, "--csv {options}").contains("Warning")
   })
 }
