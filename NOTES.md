@@ -33,6 +33,7 @@ None.
 - With one seed, the best clearly beats another if its lead is more than the root of the sum of their squared margins, so never if either has no margin. With several, it does if that's so in every seed alone, or if wins − losses > 2√(wins + losses). Ties, and seeds where either has no searches, are neither won nor lost. A seed where either has no searches isn't skipped for "in every seed alone", so then only the record can make the lead clear.
 - A policy with no searches in a group is left out of that group's verdict and record. "No policy found a fair game" names no best, so no record follows it. `choose` still names the first that meets every target, even if none of them found a fair game.
 - A target is judged on the figure as the CSV prints it, over all the seeds. Equal counts as met, and a figure with nothing to measure is missed.
+- `choose`'s warnings go by `no_match_percent` as the CSV prints it, over all the seeds, so 10.00 has none. They come in the targets' order, and a repeated target is warned of each time.
 - An empty list of `targets` is the same as none. A target may be repeated or contradict another, and a limit of `null` is refused.
 - By default a report measures weeks 5 to 8, although top players' ratings are still climbing then.
 - A range is measured from the party that's searching, so two others in its match can be up to twice that far apart.

@@ -84,6 +84,12 @@ Seeds won and lost against 80/min: 12-0.
 
 70/min has the largest share of fair games for everyone, of those that meet every target, and it beat 80/min in every seed. But it met the first target in only 8 of the 12, so take 80/min if the promise needs room to spare. Only the value over all seeds decides the choice. For all the other figures, run `sweep` with the same options.
 
+**Put a `no_match_percent` target beside each wait,** for the same group. A wait counts even if the player gave up, so impatient players can meet it without a single match. Here that would be `{ "group": "top_players", "figure": "no_match_percent", "at_most": 10 }`. `choose` ends with a warning for each `at_most` target on a wait, if the chosen policy's `no_match_percent` for that group is above 10 for `p90_wait_seconds`, or above 50 for `median_wait_seconds`:
+
+    Warning: top_players p90_wait_seconds at most 300 is met, but 100.00% of those searches found no match.
+
+A warning changes neither the choice nor the exit code, and `--csv` has none.
+
 If it ends with `No policy meets every target.`, the exit code is still 0. `--csv` prints a row for each policy and target.
 
 ### A rate for top players
@@ -205,7 +211,7 @@ Proved about ratings:
 - A policy that was judged to miss a target is never chosen.
 - Unless the shortlist is empty, a policy is chosen from it, and no other on it has a larger share of fair games for everyone.
 
-It's only tested that each target is judged rightly, that no policy that meets them all is left off the shortlist, and that `choose` prints this choice.
+It's only tested that each target is judged rightly, that no policy that meets them all is left off the shortlist, and that `choose` prints this choice and the right warnings.
 
 Proved about a report's rows:
 - A row has as many waits, and as many outcomes, as it has searches.
@@ -224,4 +230,4 @@ Only tested:
 - **Whole runs.** src/replay.tests works out from a run's record, without the code that it checks, each rating, range, division of teams, win chance and skill gap, the number online, who is a newcomer or a top player, and, from each midnight's ratings, which parties get the top rate. Other tests show that top players rank where the report says, that every policy meets the same arrivals, that parties keep their patience, that `terms` changes nothing that happens and that a seed repeats.
 - **Random draws.** Arrivals, talent, roles, newcomers, wins and playing again come in about the right shares.
 - **The report.** test/audit.py recomputes every figure of the CSV from the built program's log, and src/report.tests checks that the text shows the same ones. The log has no skills, so the skill gap is recomputed in a scenario where only the handicap sets players apart.
-- **Seeds and choices.** test/seeds.py recomputes several seeds' figures, records and verdicts from their single runs, and choices from `compare`'s CSV with drawn targets. It also compares the output on 1, 3 and 8 cores. test/many_seeds.py checks that 1,000 seeds of one policy share the cores and add little memory. src/main.tests checks that targets change no report or log, and that the first policy wins a tie.
+- **Seeds and choices.** test/seeds.py recomputes several seeds' figures, records and verdicts from their single runs, and choices from `compare`'s CSV with drawn targets. It also compares the output on 1, 3 and 8 cores. test/many_seeds.py checks that 1,000 seeds of one policy share the cores and add little memory. src/main.tests checks that targets change no report or log, that the first policy wins a tie, and that the warnings follow from `compare`'s CSV for drawn targets and patience.

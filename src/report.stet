@@ -8,6 +8,7 @@ import ./ranking { Entrant }
 import ./scenario { Scenario, Terms }
 import ./simulation { Refusal }
 import ./study { Group, Results, Run, SeedCount }
+import ./target { Target }
 
 const legend = """
   searches    one for each player, each time that they join the queue
@@ -57,10 +58,23 @@ pub fn decision(compared: [Results], given: Scenario, run: Run) -> Text {
 
   sections.push(match choice.chosen(compared, given.targets) {
     some(chosen) => verdict("Choose", chosen, choice.finalists(compared, given.targets), run)
+      + warnings(compared, chosen, given.targets)
     none => "No policy meets every target.\n"
   })
 
   sections.join("\n")
+}
+
+// A line for each wait that the chosen policy may have kept short only by losing players.
+fn warnings(compared: [Results], chosen: Entrant, targets: [Target]) -> Text {
+  results = compared.first_where(other => other.policy.name == chosen.name)
+    else panic("the chosen policy was compared")
+  lines = targets.filter_map(target => {
+    no_match = try target.misleading_no_match(results.of_group(target.group))
+    "Warning: {target.title()} is met, but {no_match}% of those searches found no match.\n"
+  })
+
+  lines.join("")
 }
 
 // Goes above the report, when its policies are this one at several rates.

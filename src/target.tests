@@ -37,6 +37,24 @@ test "a figure with nothing to measure is missed" {
     == (figure is not :lopsided_percent | :outmatched_percent | :skill_gap)
 }
 
+test "a wait misleads once the printed share with no match is above what it leaves out" {
+  (figure, no_match, printed): (Figure, Int, Text?) = each(
+    (:p90_wait_seconds, 2501, none),  // This is 10.004%.
+    (:p90_wait_seconds, 2502, "10.01"),
+    (:median_wait_seconds, 12_501, none),
+    (:median_wait_seconds, 12_502, "50.01"),
+    (:no_match_percent, 25_000, none),
+  )
+
+  var tally = Tally()
+  for search in 0..25_000 {
+    tally.add(0, 10, if search < no_match { :no_match } else { :fair }, 0.0)
+  }
+
+  expect at_most(figure, 100.0).misleading_no_match(tally) == printed
+  expect at_least(figure, 0.0).misleading_no_match(tally) is none
+}
+
 test "a title gives its limit in shortest form" {
   (limit, written) = each((300.0, "300"), (12.5, "12.5"), (1e6, "1000000"), (-0.0, "0"))
   expect at_most(:skill_gap, limit).title() == "everyone skill_gap at most {written}"

@@ -113,16 +113,26 @@ def is_met(lines, target):
     return value <= limit if kind == "at_most" else value >= limit
 
 
+def warnings(lines, targets):
+    left_out = {"median_wait_seconds": 50, "p90_wait_seconds": 10}
+    return [f"Warning: {group} {figure} at most {limit.normalize():f} is met, "
+            f"but {printed(lines, group, 'no_match_percent')}% of those searches found no match."
+            for group, figure, kind, limit in targets
+            if kind == "at_most" and Decimal(printed(lines, group, "no_match_percent")) > left_out.get(figure, 100)]
+
+
 def check_choice(scenario, targets, logs, pooled, alone):
     """Returns the policy that's chosen, if any."""
     save({**scenario, "targets": [{"group": group, "figure": figure, kind: float(limit)}
                                   for group, figure, kind, limit in targets]})
     finalists = {policy: list(by_seed.values()) for policy, by_seed in logs.items()
                  if all(is_met(pooled[policy], target) for target in targets)}
-    ending = verdict("Choose", finalists) if finalists else ["No policy meets every target."]
+    chosen = best_of(finalists) if finalists else None
+    ending = ["No policy meets every target."]
+    if chosen:
+        ending = verdict("Choose", finalists) + warnings(pooled[chosen], targets)
     assert run("choose", "scenario.json", *options(SEEDS)).split("\n\n")[-1].splitlines() == ending, targets
 
-    chosen = best_of(finalists) if finalists else None
     rows = table("choose", "scenario.json", "--csv", *options(SEEDS))
     assert [(row["policy"], row["value"], row["met"], row["seeds_met"], row["chosen"]) for row in rows] == [
         (policy, printed(lines, *target[:2]), json.dumps(is_met(lines, target)),
