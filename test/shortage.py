@@ -1,5 +1,5 @@
 #!/usr/bin/env python3
-"""Checks that a scarce role doesn't make a launch's traffic many times slower to simulate."""
+"""Checks that neither a scarce role nor large parties make a launch's traffic many times slower."""
 import json
 import os
 import random
@@ -28,7 +28,7 @@ USUAL = max(cpu_seconds() for _ in range(3))
 
 
 def check(most, **changes):
-    times = cpu_seconds(flexible_percent=0, **changes) / USUAL
+    times = cpu_seconds(**{"flexible_percent": 0, **changes}) / USUAL
     assert times <= most, f"an hour took {times:.0f} times as long as usual, and not at most {most}, with {changes}"
 
 
@@ -42,3 +42,23 @@ for seed in range(8):
     roles = [{**role, "popularity": role["per_team"] * (rng.choice([3, 5, 7]) if number == scarce else 10)}
              for number, role in enumerate(EXAMPLE["roles"])]
     check(9, roles=roles, policies=[{**rng.choice(EXAMPLE["policies"]), "mutual": rng.random() < 0.5}])
+
+
+def draw_small_game(rng):
+    """Five or six a side, in three roles or more, where a role may be scarce and parties large."""
+    seats = [1] * rng.randint(3, 6)
+    while sum(seats) < rng.randint(5, 6):
+        seats[rng.randrange(len(seats))] += 1
+
+    return {
+        "roles": [{"name": f"role {number}", "per_team": each, "popularity": each * rng.choice([4, 7, 10, 10, 10])}
+                  for number, each in enumerate(seats)],
+        "party_sizes": rng.choice([EXAMPLE["party_sizes"], [rng.choice([1, 1, 5]) for _ in range(sum(seats))]]),
+        "flexible_percent": rng.choice([0, 5, 25]),
+        "policies": [rng.choice(EXAMPLE["policies"])],
+    }
+
+
+# These take up to about two and a half times as long.
+for seed in range(12):
+    check(5, **draw_small_game(random.Random(seed)))
