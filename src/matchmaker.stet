@@ -4,6 +4,7 @@ import ./lobby { Proposal, SearchId }
 import ./packing { Piece, Shapes, Vacancies }
 import ./policy { Policy, allowed_range }
 import ./pool { Entry, Pool, Span }
+import ./small_teams { SmallTeams }
 import ./team { Party, Role, average_rating }
 
 // All that decides whether a search finds a match: the searching party's shape, and the shapes of
@@ -40,6 +41,7 @@ pub fn propose(
   var turns = List.filled_by(waiting.size, at => at)
   turns.sort_by_int(at => waiting[at].piece.party.joined)
   empty = Vacancies(lineup)
+  small = SmallTeams.of(empty)
   var pool = Pool(waiting, shapes.most_in_a_match(empty), empty.roles())
 
   // In a clogged queue, most searches would fail just as an earlier one did.
@@ -58,7 +60,7 @@ pub fn propose(
 
     nearest = nearest_first(pool, waiting, turn, policy.mutual)
     candidates = nearest.map(at => waiting[at])
-    proposal = make_teams(candidates, empty) else {
+    proposal = make_teams(candidates, empty, small) else {
       failed.add(prospects)
       if barren_span(pool, waiting, searcher, empty) is some(found) { barren.push(found) }
       continue
@@ -127,7 +129,7 @@ fn can_take(searcher: Entry, other: Entry, is_mutual: Bool) -> Bool {
   apart <= searcher.range and (not is_mutual or apart <= other.range)
 }
 
-fn make_teams(candidates: [Entry], empty: Vacancies) -> Proposal? {
+fn make_teams(candidates: [Entry], empty: Vacancies, small: SmallTeams?) -> Proposal? {
   claim if succeeds and result is some(made) {
     candidates.size > 0 and made.has(candidates[0].id) and every id: SearchId {
       if made.has(id) {
@@ -136,7 +138,13 @@ fn make_teams(candidates: [Entry], empty: Vacancies) -> Proposal? {
     }
   }
 
-  placements = try packing.pack(pieces_of(candidates), empty)
+  pieces = pieces_of(candidates)
+  placements = try if small is some(teams) {
+    teams.pack(pieces)
+  } else {
+    packing.pack(pieces, empty)
+  }
+
   chosen = placements.map(placed => candidates[placed.at])
   sides = balance.even_out(pieces_of(chosen), placements.map(placed => placed.side), empty)
 

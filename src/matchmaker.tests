@@ -223,8 +223,11 @@ fn plain_look(lobby: Lobby, policy: Policy, now: Int) -> List<Proposal> {
 // This queue is too long for brute force. It has far more parties of a shape than a match could
 // hold, and many share a rating or a time.
 test "a long queue with a scarce role gets just the matches that a plain look would make" {
-  seed = each(0..225)
-  var rng = random.new(seed), lobby = Lobby([0, 1, 1, 2])
+  seed = each(0..285)
+
+  // The last seeds have a team that's too large for src/small_teams.
+  lineup: List<Role> = if seed < 225 { [0, 1, 1, 2] } else { [0, 0, 0, 1, 1, 1, 1, 2, 2, 2] }
+  var rng = random.new(seed), lobby = Lobby(lineup)
   policy = Policy {
     name: "any",
     start_range: rng.below(30),

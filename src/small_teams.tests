@@ -1,0 +1,61 @@
+import random
+import ./packing { Shapes }
+import ./samples { party_of }
+import ./team { Role }
+
+fn lineup_of(seats: [Int]) -> List<Role> {
+  var lineup = List<Role>()
+  for role, count in seats { lineup.grow_by(count, role) }
+  lineup
+}
+
+test "a team is small if one more than each role's seats multiply to at most 64" {
+  (seats, is_small): (List<Int>, Bool) = each(
+    ([1, 1, 1, 1, 1, 1], true),
+    ([1, 1, 1, 1, 1, 1, 1], false),
+    ([3, 3, 3], true),
+    ([4, 12], false),
+    ([63], true),
+    ([64], false),
+    (List.filled(1000, 1), false),
+  )
+
+  expect (SmallTeams.of(Vacancies(lineup_of(seats))) is not none) == is_small
+}
+
+// Any team of up to six, or one of the largest that are still small. Some parties come in threes.
+fn draw_game(edit rng: random.Rng) -> (List<Role>, List<Party>) {
+  largest: List<List<Int>> = [[1, 1, 1, 1, 1, 1], [3, 3, 3], [1, 3, 7], [1, 31], [63]]
+  var lineup = List<Role>(), parties = List<Party>()
+  for _ in 0..rng.between(1, 6) { lineup.push(rng.below(6)) }
+  if rng.chance(0.2) { lineup = lineup_of(largest[rng.below(largest.size)]) }
+
+  (smallest, flexible) = (rng.between(1, 3) + lineup.size / 8, 0.2 * F64(rng.below(4)))
+  for _ in 0..rng.between(1, 30) {
+    size = min(rng.between(smallest, smallest + 3), lineup.size)
+    var roles = List<Role?>()
+    for seat in rng.sample(lineup, size) {
+      roles.push(if rng.chance(flexible) { none } else { seat })
+    }
+
+    parties.grow_by(if rng.chance(0.2) { 3 } else { 1 }, party_of(roles))
+  }
+
+  (lineup, parties)
+}
+
+fn pieces_of(parties: [Party]) -> List<Piece> {
+  var shapes = Shapes(), pieces = List<Piece>()
+  for party in parties { pieces.push(shapes.piece(party)) }
+  pieces
+}
+
+// The search is checked against brute force in its own tests.
+test "it takes the same parties as the search does, and puts them on the same sides" {
+  var rng = random.new(each(0..1000))
+  (lineup, parties) = draw_game(edit rng)
+  (pieces, empty) = (pieces_of(parties), Vacancies(lineup))
+  teams = SmallTeams.of(empty) else panic("the team is small")
+  expect teams.pack(pieces) == packing.pack(pieces, empty)
+  expect teams.pack([]) is none
+}
