@@ -1,4 +1,5 @@
 // Proposes matches. All that it's given is the queue, which has only visible ratings.
+import bitset { BitSet }
 import ./balance
 import ./lobby { Proposal, SearchId }
 import ./packing { Piece, Shapes, Vacancies }
@@ -10,6 +11,13 @@ import ./team { Party, Role, average_rating }
 // All that decides whether a search finds a match: the searching party's shape, and the shapes of
 // those that it may take, up to the most of each that it could use.
 type Prospects { shape: Size, shapes: List<Size> }
+
+// A party of one of these shapes has no match among the parties in this span.
+type Barren { span: Span, shapes: BitSet }
+
+fn Barren.rules_out(self, span: Span, shape: Size) -> Bool {
+  @span.covers(span) and @shapes.has(shape)
+}
 
 // Parties search one at a time, longest wait first. Each takes the nearest parties in its range
 // that make a match. No party is in two of the proposals. It fails if a search is too hard, since
@@ -45,7 +53,7 @@ pub fn propose(
   var pool = Pool(waiting, shapes.most_in_a_match(empty), empty.roles())
 
   // In a clogged queue, most searches would fail just as an earlier one did.
-  var barren = List<Span>(), failed = Set<Prospects>()
+  var barren = List<Barren>(), failed = Set<Prospects>()
   var proposals = List<Proposal>()
   for turn in turns {
     invariant every entry in waiting { describes(entry, queue, policy, now, online) }
@@ -53,7 +61,8 @@ pub fn propose(
 
     searcher = waiting[turn]
     span = pool.span(searcher.rating, searcher.range)
-    if pool.is_matched[turn] or barren.any(known => known.covers(span)) { continue }
+    if pool.is_matched[turn] { continue }
+    if barren.any(known => known.rules_out(span, searcher.piece.shape)) { continue }
     if not pool.has_players(span, empty) { continue }
     prospects = Prospects(pool, waiting, searcher, policy.mutual)
     if failed.has(prospects) { continue }
@@ -62,7 +71,7 @@ pub fn propose(
     candidates = nearest.map(at => waiting[at])
     proposal = make_teams(candidates, empty, small) else {
       failed.add(prospects)
-      if barren_span(pool, waiting, searcher, empty) is some(found) { barren.push(found) }
+      barren.append(barren_spans(pool, waiting, searcher, empty, small))
       continue
     }
 
@@ -86,17 +95,35 @@ pub fn propose(
 
 fn pieces_of(entries: [Entry]) -> List<Piece> { entries.map(entry => entry.piece) }
 
-// Finds ratings around a failed search among which there's no match for anyone. When a missing role
-// clogs the queue, this spares hundreds of other parties from failing in the same way.
-fn barren_span(pool: Pool, waiting: [Entry], searcher: Entry, empty: Vacancies) -> Span? {
-  var widest: Span? = none, range = searcher.range
+// Looks ever wider around a failed search, until a party of its shape may have a match. When the
+// queue is clogged, what this finds spares hundreds of other parties from failing in the same way.
+fn barren_spans(
+  pool: Pool,
+  waiting: [Entry],
+  searcher: Entry,
+  empty: Vacancies,
+  small: SmallTeams?,
+) -> List<Barren> {
+  var found = List<Barren>(), range = searcher.range
   loop {
     span = pool.span(searcher.rating, range)
     pieces = pool.sample(span, _ => true).map(at => waiting[at].piece)
-    if packing.has_match(pieces, empty) { return widest }
-    widest = span
-    if span == pool.extent { return widest }
+    shapes = unplayable(pieces, empty, small)
+    is_last = span == pool.extent or not shapes.has(searcher.piece.shape)
+    if not shapes.is_empty() { found.push(Barren { span, shapes }) }
+    if is_last { return found }
     range = 2 * range + 1
+  }
+}
+
+// Shapes that can't be in any match among these pieces. For a large team that's all or none, since
+// a search for each shape could be too hard.
+fn unplayable(pieces: [Piece], empty: Vacancies, small: SmallTeams?) -> BitSet {
+  if small is some(teams) { return teams.unplayable(pieces) }
+  if packing.has_match(pieces, empty) {
+    BitSet()
+  } else {
+    BitSet.of(pieces.map(piece => piece.shape))
   }
 }
 

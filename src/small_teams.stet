@@ -1,6 +1,7 @@
 // Fits parties into two teams as src/packing does, but without a search. A small team has so few
 // ways to be part full that all of them can be followed at once, in the bits of a word. So each
 // party costs about the same, however badly the parties fit.
+import bitset { BitSet }
 import masks
 import ./packing { Piece, Placement, Vacancies }
 import ./team { Party }
@@ -90,6 +91,27 @@ simd fn SmallTeams.offer(self, party: Party, before: [Ways], edit after: [Ways])
     for home in 0..before.size { after[home] |= (before[home] & room) <<% way }
     for_each_way(room, home => { after[home + way] |= before[home] })
   })
+}
+
+// The shapes of those pieces that can't be in any match among them. It can miss one that would
+// only fit beside more of its own shape than there are.
+pub fn SmallTeams.unplayable(self, pieces: [Piece]) -> BitSet {
+  var filled = List.filled(@ways, Ways(0)), next = List.filled(@ways, Ways(0))
+  filled[0] = only_empty
+  for piece in pieces {
+    @offer(piece.party, filled, edit next)
+    swap(edit filled, edit next)
+  }
+
+  // A party in a match completes one team, while the other is full.
+  beside_full = filled[@full()]
+  var shapes = BitSet()
+  for piece in pieces {
+    is_playable = @has_full(beside_full) and @has_full(@seat(piece.party, beside_full))
+    if not is_playable { shapes.add(piece.shape) }
+  }
+
+  shapes
 }
 
 // Returns just what `packing.pack` does. That's two full teams that include the first piece and

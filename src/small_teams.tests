@@ -59,3 +59,26 @@ test "it takes the same parties as the search does, and puts them on the same si
   expect teams.pack(pieces) == packing.pack(pieces, empty)
   expect teams.pack([]) is none
 }
+
+// The harm would be to rule out a party that has a match, since it then doesn't get its turn.
+test "no shape is called unplayable if a party of that shape could be in a match" {
+  var rng = random.new(each(0..300))
+  (lineup, parties) = draw_game(edit rng)
+  (pieces, empty) = (pieces_of(parties), Vacancies(lineup))
+  teams = SmallTeams.of(empty) else panic("the team is small")
+  unplayable = teams.unplayable(pieces)
+  for at, piece in pieces {
+    if not unplayable.has(piece.shape) { continue }
+    var with_it_first = copy pieces
+    with_it_first.swap(0, at)
+    expect packing.pack(with_it_first, empty) is none
+  }
+}
+
+test "a party that nobody completes is unplayable, even if others have a match" {
+  (pair, trio) = (party_of([0, 1]), party_of([0, 1, 1]))
+  teams = SmallTeams.of(Vacancies([0, 1, 1])) else panic("the team is small")
+  expect teams.unplayable(pieces_of([pair, trio, trio])).list() == [0]
+  expect teams.unplayable(pieces_of([pair, trio])).list() == [0, 1]
+  expect teams.unplayable(pieces_of([pair, trio, party_of([none])])).is_empty()
+}
