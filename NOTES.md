@@ -19,6 +19,7 @@ None.
 13. `top` never narrows a party's range, and never takes it past `max_range`.
 14. A policy without `top` has exactly the searches, matches and ratings that it did before there was one, as quickly.
 15. No lead is called clear on the strength of a margin from mostly one day.
+16. A refusal names the first refused policy and its lowest refused seed, on any number of cores.
 
 ## Other rules
 - A game is lopsided if its favorite, by hidden skill, had at least the chance in `terms.lopsided_percent`. It's judged before the game, so an upset still counts.

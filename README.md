@@ -148,7 +148,7 @@ Fitting parties into teams with many roles can take more time and memory than a 
 
 **The limit is 60,000,000 tries, divided by the number of roles, for any one search.** A try is looking at one party for a place in the match. That's a few seconds at most, and up to about 700 MB for each core that's playing a policy at the time. The limit isn't on a whole run, which can still be slow if many of its searches come close.
 
-The same scenario and seed are always refused at the same point, and the week counts the warm-up. `compare`, `sweep` and `choose` print no report, and name the first such policy in their order, with its lowest such seed if there are several. `log` keeps the rows that it has printed. With the example's traffic and no flexible players, four roles of 8 get through the default eight weeks, but six roles of 3 don't.
+The same scenario and seed are always refused at the same point, and the week counts the warm-up. `compare`, `sweep` and `choose` print no report, and name the first such policy in their order, with its lowest such seed if there are several. They do so as soon as every policy and seed before that one has got through, and don't wait for the later ones. `log` keeps the rows that it has printed. With the example's traffic and no flexible players, four roles of 8 get through the default eight weeks, but six roles of 3 don't.
 
 ## The scenario
 It's a JSON file like [examples/launch.json](examples/launch.json), whose numbers are invented. Fields with a default, in parentheses, can be left out. Skill and ratings are in Elo points: a team that's 400 ahead wins ten games for each loss.
@@ -224,7 +224,7 @@ Enforced by the compiler: the matchmaker is given only the queue, the lineup, th
 
 Only tested:
 - **The matchmaker,** against brute force: it finds a match whenever one is in range, serves the longest wait first, reaches no further than it must and makes the most even teams. In queues too long for that, it's compared with a version that takes no short cuts through the queue.
-- **The limit on a search.** One that runs out of work fails, and never gives another answer. test/refusal.py checks what each command then does.
+- **The limit on a search.** One that runs out of work fails, and never gives another answer. test/refusal.py checks what each command then does, and test/quick_refusal.py that it doesn't wait for later policies or seeds.
 - **Speed.** test/formats.py and test/large.py run many kinds of game, and clogged queues, within time limits. test/shortage.py compares a scarce role's time with the usual, and test/hard.py keeps games of up to 1,000 roles within two minutes and 1 GB.
 - **A `top` of everybody or nobody** gives the same figures as the one rate would. test/many_accounts.py tries everybody with 10,000,000 accounts.
 - **Whole runs.** src/replay.tests works out from a run's record, without the code that it checks, each rating, range, division of teams, win chance and skill gap, the number online, who is a newcomer or a top player, and, from each midnight's ratings, which parties get the top rate. Other tests show that top players rank where the report says, that every policy meets the same arrivals, that parties keep their patience, that `terms` changes nothing that happens and that a seed repeats.

@@ -79,8 +79,13 @@ pub fn Simulation.new(scenario: Scenario, policy: Policy, seed: Int) -> Simulati
   }
 }
 
-// With no ports, nothing but the scenario and the seed can affect a run.
-pub fn Simulation.play_hour(edit self) -> Hour uses nothing {
+// A look at a queue of up to this many parties is always quick, and a checkpoint would slow it.
+const short_queue = 12
+
+// With no ports, nothing but the scenario and the seed can affect a run. `checkpoint` may abandon
+// it by failing. An hour can take minutes, so that's also called before each look at a long queue.
+pub fn Simulation.play_hour<E>(edit self, checkpoint: fn() fails E = carry_on) -> Hour
+    uses nothing {
   claim never uses Lobby.join except [Simulation.queue_up]
   claim never uses Lobby.start except [Simulation.start_matches]
 
@@ -108,10 +113,15 @@ pub fn Simulation.play_hour(edit self) -> Hour uses nothing {
 
   for arrival in arriving { @plan(arrival.at, :arrive(arrival)) }
 
+  checkpoint()
   var seconds_online = 0
   for _ in 0..seconds_per_hour {
     while @next_due() is some(event) { @handle(event) }
-    if @now % @scenario.search_every_seconds == 0 { @start_matches() }
+    if @now % @scenario.search_every_seconds == 0 {
+      if @lobby.queue.size > short_queue { checkpoint() }
+      @start_matches()
+    }
+
     seconds_online += @lobby.online.size
     @now += 1
   }
@@ -122,6 +132,9 @@ pub fn Simulation.play_hour(edit self) -> Hour uses nothing {
     online: F64(seconds_online) / F64(seconds_per_hour),
   }
 }
+
+// A `checkpoint` for a run that's never abandoned.
+pub fn carry_on() {}
 
 // The searches that haven't ended, with their waits so far.
 pub fn Simulation.unfinished(self) -> List<Search> {

@@ -477,3 +477,17 @@ test "nor does the report's share of top players change who gets the top rate" {
   expect events(record_of(Scenario { ..usual, terms }, 0, seed: 1, hours: 49))
     == events(record_of(usual, 0, seed: 1, hours: 49))
 }
+
+data Abandoned {}
+
+test "a run with a long queue can be abandoned in the middle of an hour" {
+  // Pairs can't make up a team of five, so they all wait.
+  given = Scenario { ..small_scenario(), party_sizes: [0.0, 1.0] }
+  var simulation = Simulation(given, given.policies[1], 1), checkpoints = 0
+  expect simulation.play_hour(() => {
+    checkpoints += 1
+    if checkpoints == 2 { fail Abandoned {} }
+  }) fails Abandoned {}
+
+  expect 0 < simulation.now < 1800
+}

@@ -1,9 +1,10 @@
 // Plays whole weeks under each policy, and sorts what happened by who it happened to.
 import cores
+import tasks
 import ./arrivals { hours_per_day, hours_per_week, seconds_per_hour }
 import ./policy { Policy }
 import ./scenario { Scenario, Terms }
-import ./simulation { Hour, Outcome, Search, Simulation, Standing }
+import ./simulation { Hour, Outcome, Search, Simulation, Standing, carry_on }
 import ./tally { Tally, Verdict }
 import ./target { Target }
 
@@ -43,7 +44,7 @@ pub fn Results.meets(self, target: Target) -> Bool { target.is_met(@of_group(tar
 type Trial { policy: Size, seed: Int }
 
 // Each policy's results cover all of the seeds. If several trials are refused, it fails with the
-// first such policy's lowest seed.
+// first such policy's lowest seed, as soon as every trial before that one has ended.
 pub fn compare(scenario: Scenario, policies: [Policy], run: Run) -> List<Results> uses tasks {
   var trials = List<Trial>()
   for policy in 0..policies.size {
@@ -61,7 +62,7 @@ pub fn compare(scenario: Scenario, policies: [Policy], run: Run) -> List<Results
       (trial.policy, measure(scenario, policies[trial.policy], alone))
     },
     (edit totals, take trial) => {
-      (at, alone) = take trial
+      (at, some(alone)) = take trial else panic("a canceled trial isn't added")
       if at == totals.size { totals.push(alone) } else { totals[at].add_seed(alone) }
     },
   )
@@ -73,27 +74,49 @@ pub fn compare(scenario: Scenario, policies: [Policy], run: Run) -> List<Results
   compared
 }
 
-fn measure(scenario: Scenario, policy: Policy, run: Run) -> Results {
+type Canceled {}
+
+// The fold cancels the later trials once a refusal is certain, but they only stop if they ask.
+fn stop_if_canceled() {
+  if not tasks.yield_now() { fail Canceled {} }
+}
+
+// Returns none if it's canceled.
+fn measure(scenario: Scenario, policy: Policy, run: Run) -> Results? {
   var results = Results.new(policy)
-  play(scenario, policy, run, hour => {
-    results.online[hour.number % hours_per_day] += hour.online / F64(7 * run.weeks)
-    for search in hour.searches { results.add(search, scenario.terms) }
-  })
+  play(
+    scenario,
+    policy,
+    run,
+    hour => {
+      results.online[hour.number % hours_per_day] += hour.online / F64(7 * run.weeks)
+      for search in hour.searches { results.add(search, scenario.terms) }
+    },
+    () => stop_if_canceled(),
+  ) catch Canceled(_) {
+    return none
+  }
 
   results.seeds_met = scenario.targets.map(target => if results.meets(target) { 1 } else { 0 })
   results
 }
 
 // Passes on each hour after the warm-up, for one seed. The last also has the searches that haven't
-// ended.
-pub fn play<E>(scenario: Scenario, policy: Policy, run: Run, handle: fn(Hour) fails E) {
+// ended. `checkpoint` is as in `Simulation.play_hour`.
+pub fn play<E>(
+  scenario: Scenario,
+  policy: Policy,
+  run: Run,
+  handle: fn(Hour) fails E,
+  checkpoint: fn() fails E = carry_on,
+) {
   require run.seeds == 1
 
   var simulation = Simulation(scenario, policy, run.seed)
-  for _ in 0..run.warm_up * hours_per_week { _ = simulation.play_hour() }
-  for _ in 1..run.weeks * hours_per_week { handle(simulation.play_hour()) }
+  for _ in 0..run.warm_up * hours_per_week { _ = simulation.play_hour(checkpoint) }
+  for _ in 1..run.weeks * hours_per_week { handle(simulation.play_hour(checkpoint)) }
 
-  var last = simulation.play_hour()
+  var last = simulation.play_hour(checkpoint)
   last.searches.append(simulation.unfinished())
   handle(last)
 }

@@ -3,8 +3,8 @@
 import json
 import os
 import random
+import resource
 import subprocess
-import time
 from pathlib import Path
 
 PROGRAM = os.environ["PROGRAM"]
@@ -13,8 +13,8 @@ STRICT = EXAMPLE["policies"][0]
 NEVER_WIDENS = {"name": "never", "start_range": 0, "widen_per_minute": 0}
 
 
-def run(command, policies, arguments, cores, seconds=None):
-    """Eleven positions with no flexible players, which are too hard under STRICT on the first Monday."""
+def run(command, policies, arguments, cores):
+    """The refusal and the CPU time, with eleven positions that STRICT can't fill on the first Monday."""
     Path("eleven.json").write_text(json.dumps({
         **EXAMPLE,
         "roles": [{"name": f"role {number}", "per_team": 1, "popularity": 10} for number in range(11)],
@@ -23,25 +23,25 @@ def run(command, policies, arguments, cores, seconds=None):
         "targets": [{"group": "everyone", "figure": "fair_percent", "at_least": 0}],
     }))
 
+    before = resource.getrusage(resource.RUSAGE_CHILDREN).ru_utime
     try:
         result = subprocess.run([PROGRAM, command, "eleven.json", *arguments], capture_output=True, text=True,
-                                env={**os.environ, "STET_CORES": str(cores)}, timeout=seconds)
+                                env={**os.environ, "STET_CORES": str(cores)}, timeout=120)
     except subprocess.TimeoutExpired:
-        raise SystemExit(f"{command} {arguments} on {cores} cores had no refusal after {seconds:.0f} seconds")
+        raise SystemExit(f"{command} {arguments} on {cores} cores had no refusal after two minutes")
     assert (result.returncode, result.stdout) == (2, ""), result
-    return result.stderr
+    return result.stderr, resource.getrusage(resource.RUSAGE_CHILDREN).ru_utime - before
 
 
-def needed(policies):
-    """The refusal with just the policies that decide it, and a generous limit for any run that has it."""
-    start = time.monotonic()
-    message = run("compare", policies, [], cores=1)
-    return message, 15 + 5 * (time.monotonic() - start)
+def check(expected, seconds_needed, command, policies, arguments, cores):
+    """Each core may be busy for as long as the trials that decide the refusal are, and for some slack."""
+    message, seconds = run(command, policies, arguments, cores)
+    assert message == expected and seconds <= 3 * cores * seconds_needed, (command, arguments, cores, message, seconds)
 
 
-message, seconds = needed([STRICT])
+message, seconds = run("compare", [STRICT], [], 1)
 assert message.startswith("quiet-hours: policy strict: ") and "week 1, on Monday" in message, message
-assert run("compare", EXAMPLE["policies"], [], 4, seconds) == message
+check(message, seconds, "compare", EXAMPLE["policies"], [], 4)
 
 # Any command, on any number of cores. The later trials would play for hours, unless they're stopped.
 for seed in range(9):
@@ -52,10 +52,10 @@ for seed in range(9):
     arguments = ["strict", "10", "0", "1000"] * is_swept + ["--seeds", str(seeds), "--warm-up", "10000"]
     name = "strict at 10/min" if is_swept else "strict"
     expected = message.replace("strict: ", f"{name}: " + "with seed 1, " * (seeds > 1))
-    assert run(command, policies, arguments, cores, seconds) == expected, (command, arguments, cores)
+    check(expected, seconds, command, policies, arguments, cores)
 
 # An earlier policy has to get through first, since it would be named if it didn't.
-message, seconds = needed([NEVER_WIDENS, STRICT])
-assert message.startswith("quiet-hours: policy strict: "), message
+one_week = ["--weeks", "1", "--warm-up", "0"]
+_, seconds = run("compare", [NEVER_WIDENS, STRICT], one_week, 1)
 for cores in [2, 8]:
-    assert run("compare", [NEVER_WIDENS, *EXAMPLE["policies"]], [], cores, seconds) == message
+    check(message, seconds, "compare", [NEVER_WIDENS, *EXAMPLE["policies"]], one_week, cores)
