@@ -40,7 +40,7 @@ None.
 - A range is measured from the party that's searching, so two others in its match can be up to twice that far apart.
 - When the number online crosses a policy's `below_online`, the other rate applies to the whole of each wait, so a range can jump either way.
 - Teams of up to seven are divided as evenly as possible. Larger ones get the best division found in 10,000 steps, which at 32 or 50 a side now and then leaves their average ratings over 100 points apart.
-- The limit on work also covers a search of a wider range than any party has, which the matchmaker makes after a failed one to rule out many others at once.
+- The limit on work doesn't apply to small teams, which README.md defines. For others it also covers a search of a wider range than any party has, which the matchmaker makes after a failed one to rule out many others at once.
 - A party is drawn from a fixed circle of friends, and `accounts` is rounded up to whole circles. If nearly everyone is online, new accounts are opened, so that no arrival is turned away.
 - A newcomer replaces a player who is offline. Nobody else quits for good, however bad their games were.
 - Each player has one favorite role, or is flexible. If friends have taken all of its seats, the player offers to play any. Skill is the same in every role.

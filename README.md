@@ -37,12 +37,19 @@ Most fair games: 40/min. Too close to call: 10/min, 20/min, 80/min, 160/min.
 - `log` prints a CSV row for each player in each search. Its times are seconds from the first Monday.
 - The exit code is 2 for a bad option or scenario, or a search that's too hard, and 3 if output was lost.
 
-The example takes about 4 seconds. Time grows about in step with arrivals, and a scarce role makes it three times as long. These are for one policy, `slow`, with 100 times the example's arrivals and accounts:
+The example takes about 4 seconds. With teams of up to six, time grows a little faster than arrivals do, and a scarce role or many large parties make it about twice as long. These are for one policy, `slow`, with 100 times the example's arrivals and accounts:
 
 | | Monday | A week |
 |-|-|-|
-| 25% flexible players | 4.5 seconds | 45 seconds |
-| None, so that tanks are scarce | 14 seconds | 2 minutes |
+| The example's game | 6 seconds | 50 seconds |
+| No flexible players, so that tanks are scarce | 9 seconds | 100 seconds |
+| Five roles of one seat, one of them scarce, and 5% flexible players | 11 seconds | 90 seconds |
+| Every size of party equally common | 10 seconds | 100 seconds |
+
+These are still slow:
+- **Larger teams with several roles,** above all if one is scarce or parties are large. Add one to each role's seats, and multiply: up to 64, a team is small. Any other needs a search, which can be [too hard](#when-a-search-is-too-hard). With seven roles of one seat, that Monday takes 16 seconds, or 4 minutes if one is scarce. With four roles of 2 and every size of party equally common, it takes over 5 minutes.
+- **Long patience in a clogged queue,** since each look goes through everyone who's waiting. With no flexible players and a patience of a day, the example takes 70 seconds under `slow` alone, in place of 4.
+- **`mutual` with a scarce role,** which doubles the time again. So do six roles with every size of party equally common.
 
 A policy with `top` also ranks every account each midnight. With the most accounts, 10,000,000, that adds over a second for each day, and 700 MB.
 
@@ -137,7 +144,7 @@ Seeds won and lost against all-70: 12-0.
 It does much less for late-night parties, though. Once ratings have settled, with `--warm-up 12`, top-100 still keeps the five minutes (4:52, where 70/min takes 5:24), but it misses the late-night target, at 13.34%.
 
 ### How many seeds
-**Explore with one seed, and decide with 12.** Play 30 or more if it's still too close to call, or if the chosen policy meets a target in only about half of the seeds. Time grows in step with seeds, which are shared among all the cores, and the decision above takes under two minutes on four. Each seed adds only about 2 KB of memory for each policy.
+**Explore with one seed, and decide with 12.** Play 30 or more if it's still too close to call, or if the chosen policy meets a target in only about half of the seeds. Time grows in step with seeds, which are shared among all the cores, and the decision above takes under a minute on four. Each seed adds only about 2 KB of memory for each policy.
 
 With several seeds, every figure covers all their searches together, and the margin comes from how much the seeds differ. Policies are also compared seed by seed, by their share of fair games. The best clearly beats another if wins − losses > 2√(wins + losses), or if each seed's own report would say so. The first takes a record of at least 5-0, 10-2 in 12 seeds, or 21-9 in 30. Four seeds or fewer can only show a large lead.
 
@@ -146,7 +153,7 @@ Fitting parties into teams with many roles can take more time and memory than a 
 
     quiet-hours: policy slow: a search for teams was too hard in week 1, on Monday at 19:08:55. Try fewer roles or more flexible players
 
-**The limit is 60,000,000 tries, divided by the number of roles, for any one search.** A try is looking at one party for a place in the match. That's a few seconds at most, and up to about 700 MB for each core that's playing a policy at the time. The limit isn't on a whole run, which can still be slow if many of its searches come close.
+**The limit is 60,000,000 tries, divided by the number of roles, for any one search.** A try is looking at one party for a place in the match. That's a few seconds at most, and up to about 700 MB for each core that's playing a policy at the time. The limit isn't on a whole run, which can still be slow if many of its searches come close. Small teams, which include any of up to six, need no search and are never refused.
 
 The same scenario and seed are always refused at the same point, and the week counts the warm-up. `compare`, `sweep` and `choose` print no report, and name the first such policy in their order, with its lowest such seed if there are several. They do so as soon as every policy and seed before that one has got through, and don't wait for the later ones. `log` keeps the rows that it has printed. With the example's traffic and no flexible players, four roles of 8 get through the default eight weeks, but six roles of 3 don't.
 
@@ -223,9 +230,9 @@ That each search and each seed is counted once, in the right rows and with the r
 Enforced by the compiler: the matchmaker is given only the queue, the lineup, the policy, the time and the number online, and package.stet forbids it to call the modules that hold hidden skill. That skill has no say in who arrives or in their favorite roles is only tested: changing everyone's skill changes no match while ratings and the chance of playing again are held fixed.
 
 Only tested:
-- **The matchmaker,** against brute force: it finds a match whenever one is in range, serves the longest wait first, reaches no further than it must and makes the most even teams. In queues too long for that, it's compared with a version that takes no short cuts through the queue.
+- **The matchmaker,** against brute force: it finds a match whenever one is in range, serves the longest wait first, reaches no further than it must and makes the most even teams. In queues too long for that, it's compared with a version that takes no short cuts through the queue. Small teams, which are filled without a search, get the same parties and sides as the search gives in drawn games.
 - **The limit on a search.** One that runs out of work fails, and never gives another answer. test/refusal.py checks what each command then does, and test/quick_refusal.py that it doesn't wait for later policies or seeds.
-- **Speed.** test/formats.py and test/large.py run many kinds of game, and clogged queues, within time limits. test/shortage.py compares a scarce role's time with the usual, and test/hard.py keeps games of up to 1,000 roles within two minutes and 1 GB.
+- **Speed.** test/formats.py and test/large.py run many kinds of game, and clogged queues, within time limits. test/shortage.py and test/mondays.py compare the time with a scarce role or large parties with the usual, and test/hard.py keeps games of up to 1,000 roles within two minutes and 1 GB.
 - **A `top` of everybody or nobody** gives the same figures as the one rate would. test/many_accounts.py tries everybody with 10,000,000 accounts.
 - **Whole runs.** src/replay.tests works out from a run's record, without the code that it checks, each rating, range, division of teams, win chance and skill gap, the number online, who is a newcomer or a top player, and, from each midnight's ratings, which parties get the top rate. Other tests show that top players rank where the report says, that every policy meets the same arrivals, that parties keep their patience, that `terms` changes nothing that happens and that a seed repeats.
 - **Random draws.** Arrivals, talent, roles, newcomers, wins and playing again come in about the right shares.
