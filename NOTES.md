@@ -24,7 +24,7 @@ None.
 ## Other rules
 - A game is lopsided if its favorite, by hidden skill, had at least the chance in `terms.lopsided_percent`. It's judged before the game, so an upset still counts.
 - In a report, a target and the log's `top` column, a top player is one of the best `terms.top_percent` by hidden skill, and not by rating, so that every policy is judged on nearly the same people.
-- A policy's own top players are the best `top.percent` of all accounts by rating, chosen each midnight for the whole day, however their ratings then move. A match that ends at 00:00:00 counts toward the next midnight. On a run's first day every account ties at 1500, so all are chosen unless the count is 0.
+- A policy's own top players are the best `top.percent` of all accounts by rating, chosen each midnight for the whole day, however their ratings then move. A match that ends at 00:00:00 counts toward the next midnight. On a run's first day every account ties at 1500, so all are chosen unless the count is 0. Accounts that have never played count too, so with many of those nearly everyone can be chosen for weeks.
 - Their count is rounded from `percent` as it's written, halves up, so 2.3% of 1,500 accounts is 35.
 - A party's right to the top rate is settled each time that it joins the queue, and lasts for that search, even past midnight. The rate in force is the higher of that and the usual or quiet one.
 - `"top": null` is refused, although `quiet` and `max_range` may be `null`.
@@ -39,9 +39,10 @@ None.
 - By default a report measures weeks 5 to 8, although top players' ratings are still climbing then.
 - A range is measured from the party that's searching, so two others in its match can be up to twice that far apart.
 - When the number online crosses a policy's `below_online`, the other rate applies to the whole of each wait, so a range can jump either way.
-- Teams of up to seven are divided as evenly as possible. Larger ones get the best division found in 10,000 steps, which at 32 or 50 a side now and then leaves their average ratings over 100 points apart.
+- A sweep doesn't warn if the quiet rate that it varies never applied. Its rates then tie, and `choose` picks the first.
+- Teams of up to seven are divided as evenly as possible. Larger ones get the best division found in 10,000 steps, which from about 15 a side now and then leaves their average ratings 100 points or more apart.
 - The limit on work doesn't apply to small teams, which README.md defines. For others it also covers a search of a wider range than any party has, which the matchmaker makes after a failed one to rule out many others at once.
-- A party is drawn from a fixed circle of friends, and `accounts` is rounded up to whole circles. If nearly everyone is online, new accounts are opened, so that no arrival is turned away.
+- A party is drawn from a fixed circle of friends, and `accounts` is rounded up to whole circles. If nearly everyone is online, new accounts are opened, so that no arrival is turned away, and the report doesn't say so.
 - A newcomer replaces a player who is offline. Nobody else quits for good, however bad their games were.
 - Each player has one favorite role, or is flexible. If friends have taken all of its seats, the player offers to play any. Skill is the same in every role.
 - A party has one patience, which starts afresh with each search. It queues again as soon as its match ends, or leaves together. One that gives up goes offline.
