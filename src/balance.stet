@@ -1,5 +1,5 @@
 // Divides a match's parties so that the teams' ratings are as close as they can be.
-import ./packing { Piece, Side, Vacancies }
+import ./seating { Piece, Side, Vacancies }
 
 // Enough to try every division of a match with up to seven a side. A larger match gets the best
 // that was found, since the number of divisions doubles with each party.

@@ -1,6 +1,6 @@
 import random
-import ./packing { Shapes }
 import ./samples { Format, Sample, party_of }
+import ./seating { Shapes }
 import ./team { Party, Role }
 
 fn total(parties: [Party]) -> Int { parties.flat_map(party => party.members).sum(m => m.rating) }

@@ -1,10 +1,11 @@
 // Proposes matches. All that it's given is the queue, which has only visible ratings.
 import bitset { BitSet }
 import ./balance
+import ./large_teams
 import ./lobby { Proposal, SearchId }
-import ./packing { Piece, Shapes, Vacancies }
 import ./policy { Policy, allowed_range }
 import ./pool { Entry, Pool, Span }
+import ./seating { Piece, Shapes, Vacancies }
 import ./small_teams { SmallTeams }
 import ./team { Party, Role, average_rating }
 
@@ -120,7 +121,7 @@ fn barren_spans(
 // a search for each shape could be too hard.
 fn unplayable(pieces: [Piece], empty: Vacancies, small: SmallTeams?) -> BitSet {
   if small is some(teams) { return teams.unplayable(pieces) }
-  if packing.has_match(pieces, empty) {
+  if large_teams.has_match(pieces, empty) {
     BitSet()
   } else {
     BitSet.of(pieces.map(piece => piece.shape))
@@ -169,7 +170,7 @@ fn make_teams(candidates: [Entry], empty: Vacancies, small: SmallTeams?) -> Prop
   placements = try if small is some(teams) {
     teams.pack(pieces)
   } else {
-    packing.pack(pieces, empty)
+    large_teams.pack(pieces, empty)
   }
 
   chosen = placements.map(placed => candidates[placed.at])

@@ -205,7 +205,7 @@ fn plain_look(lobby: Lobby, policy: Policy, now: Int) -> List<Proposal> {
     var pieces = List<Piece>()
     for id in nearest { pieces.push(shapes.piece(queue[id])) }
 
-    placements = packing.pack(pieces, empty) else continue
+    placements = large_teams.pack(pieces, empty) else continue
     chosen = placements.map(placed => pieces[placed.at])
     var proposal = Proposal { home: [], away: [] }
     for at, side in balance.even_out(chosen, placements.map(placed => placed.side), empty) {

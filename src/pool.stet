@@ -1,7 +1,7 @@
 // The parties that are still waiting, during one look at the queue. They're filed by shape and by
 // role, so that a search touches hardly more of them in a queue of thousands than in a short one.
 import ./lobby { SearchId }
-import ./packing { Piece, Vacancies }
+import ./seating { Piece, Vacancies }
 import ./team { Role }
 
 pub data Entry { id: SearchId, piece: Piece, rating: Int, range: Size }

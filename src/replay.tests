@@ -1,10 +1,10 @@
 // Goes back over the record of a run, and works out by the README's rules what should have happened
 // in it. It calls none of the code that it checks, so that one slip can't be in both.
 import ./lobby { MatchId }
-import ./packing { Side }
 import ./policy { Policy }
 import ./samples
 import ./scenario { Scenario }
+import ./seating { Side }
 import ./simulation { Game, Search, Standing }
 import ./skill
 import ./team { Member, Party, PlayerId }

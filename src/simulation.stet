@@ -4,10 +4,10 @@ import random
 import ./arrivals { Arrival, hours_per_day, seconds_per_hour }
 import ./lobby { Lobby, MatchId, SearchId }
 import ./matchmaker
-import ./packing { Side }
 import ./policy { Policy }
 import ./population { Population }
 import ./scenario { Scenario }
+import ./seating { Side }
 import ./team { Party, PlayerId, Role, Team }
 
 // One party's time in the queue, and what came of it. `standings` is in the order of its members.

@@ -1,9 +1,9 @@
-// Fits parties into two teams as src/packing does, but without a search. A small team has so few
-// ways to be part full that all of them can be followed at once, in the bits of a word. So each
+// Fits parties into two teams as src/large_teams does, but without a search. A small team has so
+// few ways to be part full that all of them can be followed at once, in the bits of a word. So each
 // party costs about the same, however badly the parties fit.
 import bitset { BitSet }
 import masks
-import ./packing { Piece, Placement, Vacancies }
+import ./seating { Piece, Placement, Vacancies }
 import ./team { Party }
 
 // A *way* says how many seats of each role a team has filled. It's a number with a digit for each
@@ -114,7 +114,7 @@ pub fn SmallTeams.unplayable(self, pieces: [Piece]) -> BitSet {
   shapes
 }
 
-// Returns just what `packing.pack` does. That's two full teams that include the first piece and
+// Returns just what `large_teams.pack` does. That's two full teams that include the first piece and
 // reach as short a way down the list as any could, with each piece in turn taken if it can be.
 pub fn SmallTeams.pack(self, pieces: [Piece]) -> List<Placement>? {
   claim if result is some(placements) { placements.size > 0 and placements[0].at == 0 }

@@ -1,6 +1,7 @@
 import random
-import ./packing { Shapes }
+import ./large_teams
 import ./samples { party_of }
+import ./seating { Shapes }
 import ./team { Role }
 
 fn lineup_of(seats: [Int]) -> List<Role> {
@@ -56,7 +57,7 @@ test "it takes the same parties as the search does, and puts them on the same si
   (lineup, parties) = draw_game(edit rng)
   (pieces, empty) = (pieces_of(parties), Vacancies(lineup))
   teams = SmallTeams.of(empty) else panic("the team is small")
-  expect teams.pack(pieces) == packing.pack(pieces, empty)
+  expect teams.pack(pieces) == large_teams.pack(pieces, empty)
   expect teams.pack([]) is none
 }
 
@@ -71,7 +72,7 @@ test "no shape is called unplayable if a party of that shape could be in a match
     if not unplayable.has(piece.shape) { continue }
     var with_it_first = copy pieces
     with_it_first.swap(0, at)
-    expect packing.pack(with_it_first, empty) is none
+    expect large_teams.pack(with_it_first, empty) is none
   }
 }
 

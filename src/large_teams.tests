@@ -1,5 +1,7 @@
 import random
 import ./samples { Format, Sample, party_of }
+import ./seating { Shapes }
+import ./team { Party, Role }
 
 fn pack_all(parties: [Party], lineup: [Role], effort: Effort = Effort {}) -> List<Placement>? {
   var shapes = Shapes(), pieces = List<Piece>()
