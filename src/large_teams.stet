@@ -3,6 +3,7 @@
 //
 // Taking whoever fits next isn't enough on a quiet night: one solo player can leave no room for the
 // only party that would complete the match.
+import bitset { BitSet }
 import ./seating { Piece, Placement, Side, Vacancies }
 
 // Running totals of the roles that a list of parties asks for. Row n counts the first n parties,
@@ -106,8 +107,14 @@ fn Search.new(offered: [Piece], empty: Vacancies, effort: Effort) -> Search {
   }
 }
 
+// The shapes of all of these pieces if they make no match, and otherwise none. A search for each
+// shape would tell more, but could be too hard.
+pub fn unplayable(pieces: [Piece], empty: Vacancies) -> BitSet {
+  if has_match(pieces, empty) { BitSet() } else { BitSet.of(pieces.map(piece => piece.shape)) }
+}
+
 // Whether any of these pieces make two full teams.
-pub fn has_match(pieces: [Piece], empty: Vacancies, effort: Effort = Effort {}) -> Bool {
+fn has_match(pieces: [Piece], empty: Vacancies, effort: Effort = Effort {}) -> Bool {
   // Large parties are the hardest to fit, so starting with them reaches dead ends soonest.
   var search = Search(pieces.sorted_by(piece => -piece.party.members.size), empty, effort)
   search.fill(0, search.pieces.size)

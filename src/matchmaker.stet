@@ -1,12 +1,11 @@
 // Proposes matches. All that it's given is the queue, which has only visible ratings.
 import bitset { BitSet }
 import ./balance
-import ./large_teams
 import ./lobby { Proposal, SearchId }
+import ./packer { Packer }
 import ./policy { Policy, allowed_range }
 import ./pool { Entry, Pool, Span }
-import ./seating { Piece, Shapes, Vacancies }
-import ./small_teams { SmallTeams }
+import ./seating { Piece, Shapes }
 import ./team { Party, Role, average_rating }
 
 // All that decides whether a search finds a match: the searching party's shape, and the shapes of
@@ -49,9 +48,8 @@ pub fn propose(
   waiting.sort_by_int(entry => Int(entry.id))
   var turns = List.filled_by(waiting.size, at => at)
   turns.sort_by_int(at => waiting[at].piece.party.joined)
-  empty = Vacancies(lineup)
-  small = SmallTeams.of(empty)
-  var pool = Pool(waiting, shapes.most_in_a_match(empty), empty.roles())
+  packer = Packer(lineup)
+  var pool = Pool(waiting, shapes.most_in_a_match(packer.empty), packer.empty.roles())
 
   // In a clogged queue, most searches would fail just as an earlier one did.
   var barren = List<Barren>(), failed = Set<Prospects>()
@@ -64,15 +62,15 @@ pub fn propose(
     span = pool.span(searcher.rating, searcher.range)
     if pool.is_matched[turn] { continue }
     if barren.any(known => known.rules_out(span, searcher.piece.shape)) { continue }
-    if not pool.has_players(span, empty) { continue }
+    if not pool.has_players(span, packer.empty) { continue }
     prospects = Prospects(pool, waiting, searcher, policy.mutual)
     if failed.has(prospects) { continue }
 
     nearest = nearest_first(pool, waiting, turn, policy.mutual)
     candidates = nearest.map(at => waiting[at])
-    proposal = make_teams(candidates, empty, small) else {
+    proposal = make_teams(candidates, packer) else {
       failed.add(prospects)
-      barren.append(barren_spans(pool, waiting, searcher, empty, small))
+      barren.append(barren_spans(pool, waiting, searcher, packer))
       continue
     }
 
@@ -98,33 +96,16 @@ fn pieces_of(entries: [Entry]) -> List<Piece> { entries.map(entry => entry.piece
 
 // Looks ever wider around a failed search, until a party of its shape may have a match. When the
 // queue is clogged, what this finds spares hundreds of other parties from failing in the same way.
-fn barren_spans(
-  pool: Pool,
-  waiting: [Entry],
-  searcher: Entry,
-  empty: Vacancies,
-  small: SmallTeams?,
-) -> List<Barren> {
+fn barren_spans(pool: Pool, waiting: [Entry], searcher: Entry, packer: Packer) -> List<Barren> {
   var found = List<Barren>(), range = searcher.range
   loop {
     span = pool.span(searcher.rating, range)
     pieces = pool.sample(span, _ => true).map(at => waiting[at].piece)
-    shapes = unplayable(pieces, empty, small)
+    shapes = packer.unplayable(pieces)
     is_last = span == pool.extent or not shapes.has(searcher.piece.shape)
     if not shapes.is_empty() { found.push(Barren { span, shapes }) }
     if is_last { return found }
     range = 2 * range + 1
-  }
-}
-
-// Shapes that can't be in any match among these pieces. For a large team that's all or none, since
-// a search for each shape could be too hard.
-fn unplayable(pieces: [Piece], empty: Vacancies, small: SmallTeams?) -> BitSet {
-  if small is some(teams) { return teams.unplayable(pieces) }
-  if large_teams.has_match(pieces, empty) {
-    BitSet()
-  } else {
-    BitSet.of(pieces.map(piece => piece.shape))
   }
 }
 
@@ -157,7 +138,7 @@ fn can_take(searcher: Entry, other: Entry, is_mutual: Bool) -> Bool {
   apart <= searcher.range and (not is_mutual or apart <= other.range)
 }
 
-fn make_teams(candidates: [Entry], empty: Vacancies, small: SmallTeams?) -> Proposal? {
+fn make_teams(candidates: [Entry], packer: Packer) -> Proposal? {
   claim if succeeds and result is some(made) {
     candidates.size > 0 and made.has(candidates[0].id) and every id: SearchId {
       if made.has(id) {
@@ -166,15 +147,9 @@ fn make_teams(candidates: [Entry], empty: Vacancies, small: SmallTeams?) -> Prop
     }
   }
 
-  pieces = pieces_of(candidates)
-  placements = try if small is some(teams) {
-    teams.pack(pieces)
-  } else {
-    large_teams.pack(pieces, empty)
-  }
-
+  placements = try packer.pack(pieces_of(candidates))
   chosen = placements.map(placed => candidates[placed.at])
-  sides = balance.even_out(pieces_of(chosen), placements.map(placed => placed.side), empty)
+  sides = balance.even_out(pieces_of(chosen), placements.map(placed => placed.side), packer.empty)
 
   var proposal = Proposal { home: [], away: [] }
   for at, side in sides {

@@ -1,7 +1,9 @@
 import random
+import ./large_teams
 import ./lobby { Lobby }
 import ./policy { Quiet, Top }
 import ./samples { Format, Sample, Wish, party_of }
+import ./seating { Vacancies }
 import ./team { Member, PlayerId }
 
 const steady = Policy { name: "steady", start_range: 100, widen_per_minute: 60 }

@@ -4,7 +4,7 @@
 import bitset { BitSet }
 import masks
 import ./seating { Piece, Placement, Vacancies }
-import ./team { Party }
+import ./team { Party, Role }
 
 // A *way* says how many seats of each role a team has filled. It's a number with a digit for each
 // role, so 0 is an empty team, and two ways that fit together add up. This is a set of them, with a
@@ -28,14 +28,17 @@ pub type SmallTeams {
 pub fn SmallTeams.of(empty: Vacancies) -> SmallTeams? {
   var ways = 1
   for role in 0..empty.roles() {
-    ways *= empty.seats_for(role) / 2 + 1
+    ways *= seats_per_team(empty, role) + 1
     if ways > most_ways { return none }
   }
 
   var teams = SmallTeams { ways, digits: [], room_for: [below(ways)] }
-  for role in 0..empty.roles() { teams.add_digit(empty.seats_for(role) / 2) }
+  for role in 0..empty.roles() { teams.add_digit(seats_per_team(empty, role)) }
   teams
 }
+
+// A way describes one team, but `empty` has the seats of both, which are alike.
+fn seats_per_team(empty: Vacancies, role: Role) -> Int { empty.seats_for(role) / 2 }
 
 fn below(way: Int) -> Ways {
   if way == most_ways { Ways.max_value() } else { (only_empty << way) - 1 }
@@ -162,6 +165,9 @@ fn SmallTeams.shortest_reach(self, pieces: [Piece], first: Ways) -> Int? {
 fn SmallTeams.can_finish(self, home: Ways, away: Ways, rest: [Ways]) -> Bool {
   var offered: Ways = 0
   for_each_way(home, way => { offered |= rest[@full() - way] })
+
+  // A team in way w lacks the way `full - w`. Reversing the word moves bit w to 63 - w, and the
+  // shift brings it down to `full - w`, so this finds what each of the away team's ways lacks.
   lacking = away.reverse_bits() >> (most_ways - @ways)
   offered & lacking != 0
 }
