@@ -1,34 +1,14 @@
 #!/usr/bin/env python3
 """Audits the built program's log against the rules, and recomputes the report from it."""
-import csv
-import io
 import itertools
-import json
-import math
-import os
-import subprocess
 from collections import Counter, defaultdict
 from statistics import fmean
 
+from logs import USUAL_TERMS, check_figure, check_report, grouped, wait
+from program import EXAMPLE, table
+
 ONE_WEEK = ["--weeks", "1", "--warm-up", "1", "--seed", "5"]
 WEEK = 7 * 86400
-USUAL_TERMS = {"lopsided_percent": 75, "late_night_from": 2, "late_night_until": 7}
-
-
-def run(*arguments):
-    command = [os.environ["PROGRAM"], *arguments]
-    return subprocess.run(command, check=True, stdout=subprocess.PIPE, text=True).stdout
-
-
-def table(*arguments):
-    return list(csv.DictReader(io.StringIO(run(*arguments))))
-
-
-def grouped(rows, key):
-    groups = defaultdict(list)
-    for row in rows:
-        groups[key(row)].append(row)
-    return groups
 
 
 def check_rules(log, scenario, policy, online=None):
@@ -62,72 +42,6 @@ def check_range(match, policy, online):
                for rating, reach in zip(ratings, ranges)), match
 
 
-def wait(row):
-    return int(row["left_queue"]) - int(row["joined"])
-
-
-def hour(row):
-    return int(row["joined"]) // 3600 % 24
-
-
-def day(row):
-    return int(row["joined"]) // 86400
-
-
-def figures(rows, terms, sample_of=day):
-    favorite = terms["lopsided_percent"] / 100
-
-    def is_fair(row):
-        return bool(row["match"]) and 1 - favorite < float(row["win_chance"]) < favorite
-
-    waits = sorted(map(wait, rows))
-    games = [row for row in rows if row["match"]]
-    share = sum(map(is_fair, rows)) / len(rows)
-    samples = grouped(rows, sample_of).values()
-    squares = sum((sum(map(is_fair, sample)) - share * len(sample)) ** 2 for sample in samples)
-    has_margin = len(samples) > 1 and (sample_of is not day or max(map(len, samples)) / len(rows) <= 0.4)
-    return {
-        "searches": len(rows),
-        "median_wait_seconds": waits[math.ceil(len(waits) / 2) - 1],
-        "p90_wait_seconds": waits[math.ceil(9 * len(waits) / 10) - 1],
-        "no_match_percent": 100 * (len(rows) - len(games)) / len(rows),
-        "lopsided_percent": 100 * sum(not is_fair(row) for row in games) / len(games),
-        "outmatched_percent": 100 * sum(float(row["win_chance"]) <= 1 - favorite for row in games) / len(games),
-        "fair_percent": 100 * share,
-        "fair_margin": 200 * math.sqrt(squares * len(samples) / (len(samples) - 1)) / len(rows) if has_margin else None,
-    }
-
-
-def groups_of(log, terms):
-    late = [row for row in log if terms["late_night_from"] <= hour(row) < terms["late_night_until"]]
-    return {
-        "everyone": log,
-        "newcomers": [row for row in log if row["newcomer"] == "true"],
-        "top_players": [row for row in log if row["top"] == "true"],
-        "late_night": late,
-        "late_night_parties": [row for row in late if row["party_size"] != "1"],
-    }
-
-
-def check_figure(line, name, expected):
-    if expected is None:
-        assert line[name] == "", (line, name)
-    else:
-        # The report rounds to two places.
-        assert abs(float(line[name]) - expected) < 0.00501, (line, name, expected)
-
-
-def check_report(lines, log, terms, sample_of=day):
-    """Returns each line with the rows of the log that it's about."""
-    groups, by_hour = groups_of(log, terms), grouped(log, hour)
-    assert len(lines) == len(groups) + 24
-    covered = [(line, by_hour[int(line["hour"])] if line["hour"] else groups[line["group"]]) for line in lines]
-    for line, rows in covered:
-        for name, expected in figures(rows, terms, sample_of).items():
-            check_figure(line, name, expected)
-    return covered
-
-
 def online_by_second(log, seconds):
     changes = Counter()
     for row in log:
@@ -154,16 +68,10 @@ def follow_players(log, scenario):
     return {match: max(players) - min(players) for match, players in skills.items()}
 
 
-def save(scenario):
-    with open("scenario.json", "w") as file:
-        json.dump(scenario, file)
-
-
 def audit_example(scenario):
-    save(scenario)
-    report = grouped(table("compare", "scenario.json", "--csv", *ONE_WEEK), lambda line: line["policy"])
+    report = grouped(table("compare", scenario, "--csv", *ONE_WEEK), lambda line: line["policy"])
     for policy in scenario["policies"][:2]:  # One has a limit to its range, and one has none.
-        log = table("log", "scenario.json", policy["name"], *ONE_WEEK)
+        log = table("log", scenario, policy["name"], *ONE_WEEK)
         check_rules(log, scenario, policy)
         check_report(report[policy["name"]], log, USUAL_TERMS)
 
@@ -183,13 +91,12 @@ def audit_from_the_start(example):
         "policies": [example["policies"][0], policy],
     }
 
-    save(scenario)
-    log = table("log", "scenario.json", policy["name"], "--weeks", "4", "--warm-up", "0")
+    log = table("log", scenario, policy["name"], "--weeks", "4", "--warm-up", "0")
     online = online_by_second(log, 4 * WEEK)
     check_rules(log, scenario, policy, online)
     skill_gaps = follow_players(log, scenario)
 
-    report = table("compare", "scenario.json", "--csv", "--weeks", "2", "--warm-up", "2")
+    report = table("compare", scenario, "--csv", "--weeks", "2", "--warm-up", "2")
     lines = [line for line in report if line["policy"] == policy["name"]]
     measured = [row for row in log if int(row["left_queue"]) >= 2 * WEEK]
     for line, rows in check_report(lines, measured, terms):
@@ -199,11 +106,5 @@ def audit_from_the_start(example):
             check_figure(line, "online", fmean(fmean(online[at:at + 3600]) for at in starts))
 
 
-def main():
-    example = json.loads(run("example"))
-    audit_example(example)
-    audit_from_the_start(example)
-
-
-if __name__ == "__main__":
-    main()
+audit_example(EXAMPLE)
+audit_from_the_start(EXAMPLE)

@@ -1,24 +1,13 @@
 #!/usr/bin/env python3
 """Runs the built program on many kinds of game, none of which may hold up the matchmaker."""
-import json
-import os
 import random
-import subprocess
 
-PROGRAM = os.environ["PROGRAM"]
-EXAMPLE = json.loads(subprocess.check_output([PROGRAM, "example"]))
+from program import EXAMPLE, FIRST_WEEK, example_with, only_monday, roles, run
 
 
 def finish_an_hour(players, seconds, **changes):
-    arrivals = [[players] + [0] * 23] + [[0] * 24] * 6
-    with open("format.json", "w") as file:
-        json.dump({**EXAMPLE, "arrivals": arrivals, "accounts": 3 * players, **changes}, file)
-
-    command = [PROGRAM, "compare", "format.json", "--weeks", "1", "--warm-up", "0"]
-    try:
-        subprocess.run(command, check=True, stdout=subprocess.DEVNULL, timeout=seconds)
-    except subprocess.TimeoutExpired:
-        raise SystemExit(f"an hour of {players} arrivals took over {seconds} seconds with {changes}")
+    scenario = example_with(arrivals=only_monday([players]), accounts=3 * players, **changes)
+    run("compare", scenario, *FIRST_WEEK, most_seconds=seconds)
 
 
 def draw_policy(rng):
@@ -31,8 +20,7 @@ def draw_game(rng):
     seats = [rng.randint(1, 50 // count) if count <= 7 else 1 for _ in range(count)]
     largest_party = min(sum(seats), rng.randint(1, 6))
     return {
-        "roles": [{"name": f"role {number}", "per_team": each, "popularity": each * rng.randint(5, 20)}
-                  for number, each in enumerate(seats)],
+        "roles": roles(*[(each, each * rng.randint(5, 20)) for each in seats]),
         "party_sizes": [rng.choice([0, 1, 10, 30, 100]) for _ in range(largest_party - 1)] + [10],
         "flexible_percent": rng.choice([0, 5, 25]),
         "policies": [draw_policy(rng)],
@@ -46,5 +34,5 @@ for seed in range(100):
 # Any role may be scarce, which leaves thousands in the queue. These take up to a second or so.
 for seed in range(12):
     rng = random.Random(seed)
-    roles = [{**role, "popularity": role["per_team"] * rng.choice([3, 10, 10])} for role in EXAMPLE["roles"]]
-    finish_an_hour(20_000, seconds=12, roles=roles, flexible_percent=rng.choice([0, 5]), policies=[draw_policy(rng)])
+    drawn = [{**role, "popularity": role["per_team"] * rng.choice([3, 10, 10])} for role in EXAMPLE["roles"]]
+    finish_an_hour(20_000, seconds=12, roles=drawn, flexible_percent=rng.choice([0, 5]), policies=[draw_policy(rng)])

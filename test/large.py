@@ -1,32 +1,14 @@
 #!/usr/bin/env python3
 """Runs the built program on a busy hour, the largest team and queues that are clogged."""
-import csv
-import io
-import json
-import os
-import subprocess
-
-PROGRAM = os.environ["PROGRAM"]
-EXAMPLE = json.loads(subprocess.check_output([PROGRAM, "example"]))
-SLOW = EXAMPLE["policies"][1]
+from program import FIRST_WEEK, SLOW, example_with, only_monday, roles, table
 
 
 def one_hour(players, **changes):
-    """Everyone's figures, for a week in which all of the players arrive in the first hour."""
-    arrivals = [[players] + [0] * 23] + [[0] * 24] * 6
-    scenario = {**EXAMPLE, "arrivals": arrivals, "accounts": 2 * players, "policies": [SLOW], **changes}
-    with open("large.json", "w") as file:
-        json.dump(scenario, file)
-
-    command = [PROGRAM, "compare", "large.json", "--csv", "--weeks", "1", "--warm-up", "0"]
-    figures = next(csv.DictReader(io.StringIO(subprocess.check_output(command, text=True, timeout=60))))
+    """The percentage of searches that find no match, if all of the players arrive in one hour."""
+    scenario = example_with(arrivals=only_monday([players]), accounts=2 * players, **changes)
+    figures = table("compare", scenario, "--csv", *FIRST_WEEK, most_seconds=60)[0]
     assert int(figures["searches"]) > 0.9 * players, figures
     return float(figures["no_match_percent"])
-
-
-def roles(*seats_and_popularity):
-    return [{"name": f"role {number}", "per_team": seats, "popularity": popularity}
-            for number, (seats, popularity) in enumerate(seats_and_popularity)]
 
 
 assert one_hour(200_000) < 1

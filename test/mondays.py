@@ -1,41 +1,28 @@
 #!/usr/bin/env python3
 """Checks README.md's timed Monday, in two games that clog the queue. Each may take about three
 times as long as a game that doesn't."""
-import json
-import os
-import subprocess
-from pathlib import Path
+from concurrent.futures import ThreadPoolExecutor
 
-PROGRAM = os.environ["PROGRAM"]
-EXAMPLE = json.loads(subprocess.check_output([PROGRAM, "example"]))
+from program import EXAMPLE_MONDAY, FIRST_WEEK, example_with, only_monday, roles, run
 
 
-def start(name, changes):
-    arrivals = [[100 * players for players in EXAMPLE["arrivals"][0]]] + [[0] * 24] * 6
-    scenario = {**EXAMPLE, "arrivals": arrivals, "accounts": 600_000, "policies": [EXAMPLE["policies"][1]], **changes}
-    Path(name).write_text(json.dumps(scenario))
-    command = [PROGRAM, "compare", name, "--csv", "--weeks", "1", "--warm-up", "0"]
-    return subprocess.Popen(command, stdout=subprocess.PIPE, text=True)
-
-
-def finish(process):
+def play(changes):
     """Everyone's figures, and the CPU time."""
-    lines = process.stdout.read().splitlines()
-    _, status, usage = os.wait4(process.pid, 0)
-    assert status == 0, status
-    return lines[1], usage.ru_utime
+    arrivals = only_monday([100 * players for players in EXAMPLE_MONDAY])
+    result = run("compare", example_with(arrivals=arrivals, accounts=600_000, **changes), "--csv", *FIRST_WEEK)
+    return result.stdout.splitlines()[1], result.cpu_seconds
 
 
 def check(usual, clogged, expected):
     # They run at once, so that other load slows both alike.
-    (_, usual_seconds), (figures, seconds) = map(finish, [start("usual.json", usual), start("clogged.json", clogged)])
+    with ThreadPoolExecutor(2) as threads:
+        (_, usual_seconds), (figures, seconds) = threads.map(play, [usual, clogged])
     assert figures == expected, figures
     assert seconds <= 3.5 * usual_seconds, f"{seconds:.0f} seconds against {usual_seconds:.0f}, with {clogged}"
 
 
 def five_roles(*popularities):
-    return {"flexible_percent": 5, "roles": [{"name": f"role {number}", "per_team": 1, "popularity": popularity}
-                                             for number, popularity in enumerate(popularities)]}
+    return {"flexible_percent": 5, "roles": roles(*[(1, popularity) for popularity in popularities])}
 
 
 check(five_roles(20, 20, 20, 20, 20), five_roles(20, 15, 30, 25, 10),

@@ -1,39 +1,27 @@
 #!/usr/bin/env python3
 """Checks what each command does when a search for teams is too hard."""
 import csv
-import json
-import os
 import re
-import subprocess
-from pathlib import Path
 
-PROGRAM = os.environ["PROGRAM"]
-EXAMPLE = json.loads(subprocess.check_output([PROGRAM, "example"]))
+from program import EXAMPLE_MONDAY, SLOW, attempt, example_with, only_monday, roles
+
 REFUSAL = (r"quiet-hours: policy (.+): a search for teams was too hard in week 1, on Monday at (\d\d):(\d\d):(\d\d)\. "
            r"Try fewer roles or more flexible players\n")
-SLOW = EXAMPLE["policies"][1]
 EXACT = {"name": "exact", "start_range": 0, "widen_per_minute": 0}
 
 
-def run(command, policies, *arguments, **changes):
-    Path("refused.json").write_text(json.dumps({
-        **EXAMPLE,
-        "arrivals": EXAMPLE["arrivals"][:1] + [[0] * 24] * 6,
-        "roles": [{"name": f"role {number}", "per_team": 2, "popularity": 1} for number in range(12)],
-        "flexible_percent": 0,
-        "policies": policies,
-        **changes,
-    }))
-
+def play(command, policies, *arguments, hours=EXAMPLE_MONDAY, **changes):
+    scenario = example_with(arrivals=only_monday(hours), roles=roles(*[(2, 1)] * 12), flexible_percent=0,
+                            policies=policies, **changes)
     options = ["--weeks", "1"] + ([] if "--warm-up" in arguments else ["--warm-up", "0"])
-    return subprocess.run([PROGRAM, command, "refused.json", *arguments, *options], capture_output=True, text=True)
+    return attempt(command, scenario, *arguments, *options)
 
 
 def refusal(*arguments, **changes):
     """The policy and the second that the message names, and what was printed."""
-    result = run(*arguments, **changes)
+    result = play(*arguments, **changes)
     found = re.fullmatch(REFUSAL, result.stderr)
-    assert result.returncode == 2 and found, result
+    assert result.exit_code == 2 and found, result
     return found[1], 3600 * int(found[2]) + 60 * int(found[3]) + int(found[4]), result.stdout
 
 
@@ -51,21 +39,21 @@ TARGETS = [{"group": "everyone", "figure": "fair_percent", "at_least": 0}]
 assert refusal("choose", [EXACT], "exact", "200", targets=TARGETS) == ("exact at 200/min", slow_at, "")
 
 # Nor is there one if an earlier policy gets through.
-until_eight = [EXAMPLE["arrivals"][0][:20] + [0] * 4] + [[0] * 24] * 6
-assert run("compare", [EXACT], arrivals=until_eight).returncode == 0
-assert refusal("compare", [EXACT, SLOW], arrivals=until_eight) == ("slow", slow_at, "")
+until_eight = EXAMPLE_MONDAY[:20]
+assert play("compare", [EXACT], hours=until_eight).exit_code == 0
+assert refusal("compare", [EXACT, SLOW], hours=until_eight) == ("slow", slow_at, "")
 
 # With several seeds, it's the first such policy's lowest, though a later policy has a lower one.
-assert run("compare", [EXACT], "--seeds", "2", arrivals=until_eight).returncode == 0
-alone = run("compare", [EXACT], "--seed", "3", arrivals=until_eight).stderr
+assert play("compare", [EXACT], "--seeds", "2", hours=until_eight).exit_code == 0
+alone = play("compare", [EXACT], "--seed", "3", hours=until_eight).stderr
 assert re.fullmatch(REFUSAL, alone), alone
 for arguments, name in [(["compare", [EXACT, SLOW]], "exact"), (["sweep", [EXACT], "exact", "0", "200"], "exact at 0/min")]:
-    several = run(*arguments, "--seeds", "4", arrivals=until_eight)
+    several = play(*arguments, "--seeds", "4", hours=until_eight)
     message = alone.replace("policy exact: ", f"policy {name}: with seed 3, ")
-    assert (several.returncode, several.stdout, several.stderr) == (2, "", message), several
+    assert (several.exit_code, several.stdout, several.stderr) == (2, "", message), several
 
 # Seeds 3 and 5 are refused too, after much less work.
-several = run("compare", [SLOW], "--seed", "2", "--seeds", "4", arrivals=until_eight)
+several = play("compare", [SLOW], "--seed", "2", "--seeds", "4", hours=until_eight)
 assert several.stderr.startswith("quiet-hours: policy slow: with seed 2, "), several
 
 # The point depends neither on the terms nor on whether that week is measured.

@@ -2,13 +2,13 @@
 """Recomputes a report on several seeds, and a choice by drawn targets, from the logs of single runs."""
 import json
 import math
-import os
 import random
 from decimal import Decimal
 from fractions import Fraction
 from statistics import fmean
 
-from audit import USUAL_TERMS, check_report, figures, grouped, groups_of, run, save, table
+from logs import USUAL_TERMS, check_report, figures, grouped, groups_of
+from program import EXAMPLE, run, table
 
 ONE_WEEK = ["--weeks", "1", "--warm-up", "1"]
 SEEDS = range(3, 10)
@@ -19,26 +19,24 @@ FIGURES = ["median_wait_seconds", "p90_wait_seconds", "no_match_percent", "lopsi
 # threshold is just where that rounding turns.
 TERMS = {**USUAL_TERMS, "lopsided_percent": 75.00005}
 
+SCENARIO = {
+    **EXAMPLE,
+    "arrivals": [[25] * 8 + [50] * 16],
+    "accounts": 100,
+    "newcomer_percent": 3,
+    "party_sizes": [2, 1],
+    "roles": [{"name": "any", "per_team": 2, "popularity": 1}],
+    "search_every_seconds": 30,
+    "terms": TERMS,
+}
+
 
 def options(seeds):
     return ["--seed", str(seeds[0]), "--seeds", str(len(seeds)), *ONE_WEEK]
 
 
-def small_scenario():
-    return {
-        **json.loads(run("example")),
-        "arrivals": [[25] * 8 + [50] * 16],
-        "accounts": 100,
-        "newcomer_percent": 3,
-        "party_sizes": [2, 1],
-        "roles": [{"name": "any", "per_team": 2, "popularity": 1}],
-        "search_every_seconds": 30,
-        "terms": TERMS,
-    }
-
-
 def compare(seeds):
-    return grouped(table("compare", "scenario.json", "--csv", *options(seeds)), lambda line: line["policy"])
+    return grouped(table("compare", SCENARIO, "--csv", *options(seeds)), lambda line: line["policy"])
 
 
 def check_figures(logs, pooled, alone):
@@ -89,7 +87,7 @@ def verdict(label, searches):
 
 
 def check_verdicts(logs, seeds):
-    sections = run("compare", "scenario.json", *options(seeds)).split("\n\n")[1:]
+    sections = run("compare", SCENARIO, *options(seeds)).stdout.split("\n\n")[1:]
     for group, section in zip(groups_of([], TERMS), sections):
         searches = {policy: [groups_of(by_seed[seed], TERMS)[group] for seed in seeds]
                     for policy, by_seed in logs.items()}
@@ -121,19 +119,19 @@ def warnings(lines, targets):
             if kind == "at_most" and Decimal(printed(lines, group, "no_match_percent")) > left_out.get(figure, 100)]
 
 
-def check_choice(scenario, targets, logs, pooled, alone):
+def check_choice(targets, logs, pooled, alone):
     """Returns the policy that's chosen, if any."""
-    save({**scenario, "targets": [{"group": group, "figure": figure, kind: float(limit)}
-                                  for group, figure, kind, limit in targets]})
+    scenario = {**SCENARIO, "targets": [{"group": group, "figure": figure, kind: float(limit)}
+                                        for group, figure, kind, limit in targets]}
     finalists = {policy: list(by_seed.values()) for policy, by_seed in logs.items()
                  if all(is_met(pooled[policy], target) for target in targets)}
     chosen = best_of(finalists) if finalists else None
     ending = ["No policy meets every target."]
     if chosen:
         ending = verdict("Choose", finalists) + warnings(pooled[chosen], targets)
-    assert run("choose", "scenario.json", *options(SEEDS)).split("\n\n")[-1].splitlines() == ending, targets
+    assert run("choose", scenario, *options(SEEDS)).stdout.split("\n\n")[-1].splitlines() == ending, targets
 
-    rows = table("choose", "scenario.json", "--csv", *options(SEEDS))
+    rows = table("choose", scenario, "--csv", *options(SEEDS))
     assert [(row["policy"], row["value"], row["met"], row["seeds_met"], row["chosen"]) for row in rows] == [
         (policy, printed(lines, *target[:2]), json.dumps(is_met(lines, target)),
          str(sum(is_met(single[policy], target) for single in alone)), json.dumps(policy == chosen))
@@ -142,36 +140,30 @@ def check_choice(scenario, targets, logs, pooled, alone):
     return chosen
 
 
-def check_any_cores(*arguments):
-    outputs = set()
-    for cores in ["1", "3", "8"]:
-        os.environ["STET_CORES"] = cores
-        outputs.add(run(*arguments, *options(SEEDS)))
-    del os.environ["STET_CORES"]
+def check_any_cores(command, *arguments):
+    outputs = {run(command, SCENARIO, *arguments, *options(SEEDS), cores=cores).stdout for cores in [1, 3, 8]}
     assert len(outputs) == 1, outputs
 
 
 def main():
-    scenario = small_scenario()
-    save(scenario)
     logs = {
         policy["name"]: {
-            seed: [{**row, "seed": seed} for row in table("log", "scenario.json", policy["name"], *options([seed]))]
+            seed: [{**row, "seed": seed} for row in table("log", SCENARIO, policy["name"], *options([seed]))]
             for seed in SEEDS
         }
-        for policy in scenario["policies"]
+        for policy in SCENARIO["policies"]
     }
 
     pooled, alone = compare(SEEDS), [compare([seed]) for seed in SEEDS]
     check_figures(logs, pooled, alone)
     check_verdicts(logs, SEEDS)
     check_verdicts(logs, SEEDS[:2])  # Too few for a record to decide.
-    check_any_cores("compare", "scenario.json")
-    check_any_cores("sweep", "scenario.json", "slow", "30", "--csv")
+    check_any_cores("compare")
+    check_any_cores("sweep", "slow", "30", "--csv")
 
     rng = random.Random(1)
     chosen = {
-        check_choice(scenario, [draw_target(rng, figure, pooled) for figure in FIGURES[at:at + 2]], logs, pooled, alone)
+        check_choice([draw_target(rng, figure, pooled) for figure in FIGURES[at:at + 2]], logs, pooled, alone)
         for at in range(0, len(FIGURES), 2)
     }
 

@@ -1,26 +1,14 @@
 #!/usr/bin/env python3
 """Checks that neither a scarce role nor large parties make a launch's traffic many times slower."""
-import json
-import os
 import random
-import resource
-import subprocess
 
-PROGRAM = os.environ["PROGRAM"]
-EXAMPLE = json.loads(subprocess.check_output([PROGRAM, "example"]))
-SLOW = EXAMPLE["policies"][1]
+from program import EXAMPLE, FIRST_WEEK, example_with, only_monday, roles, run
 
 
 def cpu_seconds(**changes):
     """For the example's busiest Monday hour, with 100 times the arrivals and accounts."""
-    arrivals = [[86_000] + [0] * 23] + [[0] * 24] * 6
-    with open("shortage.json", "w") as file:
-        json.dump({**EXAMPLE, "arrivals": arrivals, "accounts": 600_000, "policies": [SLOW], **changes}, file)
-
-    before = resource.getrusage(resource.RUSAGE_CHILDREN).ru_utime
-    command = [PROGRAM, "compare", "shortage.json", "--weeks", "1", "--warm-up", "0"]
-    subprocess.run(command, check=True, stdout=subprocess.DEVNULL)
-    return resource.getrusage(resource.RUSAGE_CHILDREN).ru_utime - before
+    scenario = example_with(arrivals=only_monday([86_000]), accounts=600_000, **changes)
+    return run("compare", scenario, *FIRST_WEEK).cpu_seconds
 
 
 # The limits are multiples of the time with no shortage, so that they suit any machine.
@@ -39,9 +27,9 @@ check(4.5)
 for seed in range(8):
     rng = random.Random(seed)
     scarce = rng.randrange(len(EXAMPLE["roles"]))
-    roles = [{**role, "popularity": role["per_team"] * (rng.choice([3, 5, 7]) if number == scarce else 10)}
+    drawn = [{**role, "popularity": role["per_team"] * (rng.choice([3, 5, 7]) if number == scarce else 10)}
              for number, role in enumerate(EXAMPLE["roles"])]
-    check(9, roles=roles, policies=[{**rng.choice(EXAMPLE["policies"]), "mutual": rng.random() < 0.5}])
+    check(9, roles=drawn, policies=[{**rng.choice(EXAMPLE["policies"]), "mutual": rng.random() < 0.5}])
 
 
 def draw_small_game(rng):
@@ -51,8 +39,7 @@ def draw_small_game(rng):
         seats[rng.randrange(len(seats))] += 1
 
     return {
-        "roles": [{"name": f"role {number}", "per_team": each, "popularity": each * rng.choice([4, 7, 10, 10, 10])}
-                  for number, each in enumerate(seats)],
+        "roles": roles(*[(each, each * rng.choice([4, 7, 10, 10, 10])) for each in seats]),
         "party_sizes": rng.choice([EXAMPLE["party_sizes"], [rng.choice([1, 1, 5]) for _ in range(sum(seats))]]),
         "flexible_percent": rng.choice([0, 5, 25]),
         "policies": [rng.choice(EXAMPLE["policies"])],
