@@ -1,6 +1,5 @@
 import random
-import ./samples { Format, Sample, party_of }
-import ./seating { Shapes }
+import ./samples { Format, Sample, party_of, pieces_of }
 import ./team { Party, Role }
 
 fn total(parties: [Party]) -> Int { parties.flat_map(party => party.members).sum(m => m.rating) }
@@ -8,12 +7,10 @@ fn total(parties: [Party]) -> Int { parties.flat_map(party => party.members).sum
 // Evens out these teams, and returns the new ones.
 fn evened(home: [Party], away: [Party], lineup: [Role]) -> (List<Party>, List<Party>) {
   parties = home + away
-  var shapes = Shapes(), pieces = List<Piece>()
-  for party in parties { pieces.push(shapes.piece(party)) }
   before = List.filled(home.size, Side.home) + List.filled(away.size, Side.away)
 
   var teams = (List<Party>(), List<Party>())
-  for at, side in even_out(pieces, before, Vacancies(lineup)) {
+  for at, side in even_out(pieces_of(parties), before, Vacancies(lineup)) {
     if side == :home { teams.0.push(parties[at]) } else { teams.1.push(parties[at]) }
   }
 

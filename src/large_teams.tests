@@ -1,12 +1,9 @@
 import random
-import ./samples { Format, Sample, party_of }
-import ./seating { Shapes }
+import ./samples { Format, Sample, party_of, pieces_of }
 import ./team { Party, Role }
 
 fn pack_all(parties: [Party], lineup: [Role], effort: Effort = Effort {}) -> List<Placement>? {
-  var shapes = Shapes(), pieces = List<Piece>()
-  for party in parties { pieces.push(shapes.piece(party)) }
-  pack(pieces, Vacancies(lineup), effort)
+  pack(pieces_of(parties), Vacancies(lineup), effort)
 }
 
 const early_short_cuts = Effort { dead_ends_before_short_cuts: 1 }
@@ -50,12 +47,11 @@ test "finds a match whenever there is one, as early in the list as possible" (
 
 test "has_match says whether any party could be in a match" (drawn: [Sample; 7], format: Format) {
   parties = drawn.map(sample => sample.party())
-  var shapes = Shapes(), pieces = List<Piece>()
-  for party in parties { pieces.push(shapes.piece(party)) }
   effort = each(Effort {}, early_short_cuts)
-  expect has_match(pieces, Vacancies(format.lineup), effort) == any first in 0..parties.size {
-    samples.every_match(parties[first..], format.lineup).size > 0
-  }
+  expect has_match(pieces_of(parties), Vacancies(format.lineup), effort)
+    == any first in 0..parties.size {
+      samples.every_match(parties[first..], format.lineup).size > 0
+    }
 }
 
 // Large enough for a search to meet dead ends, and to take its short cuts past them.
@@ -95,10 +91,9 @@ test "no short cut loses a match, whatever the roles and the sizes of the partie
 
 // The harm would be to answer "no match", or with the best so far, when the work runs out.
 test "a search that runs out of work fails, and never gives another answer" {
-  var rng = random.new(each(0..300)), shapes = Shapes(), pieces = List<Piece>()
+  var rng = random.new(each(0..300))
   (lineup, parties) = draw_game(edit rng)
-  for party in parties { pieces.push(shapes.piece(party)) }
-
+  pieces = pieces_of(parties)
   (empty, limit) = (Vacancies(lineup), Effort { ..early_short_cuts, most_work: rng.below(200) })
   if each(true, false) {
     expect (pack(pieces, empty, limit) catch _ { return }) == pack(pieces, empty)

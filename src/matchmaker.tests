@@ -198,15 +198,14 @@ test "a search isn't skipped for resembling one that failed" {
 // One look at the queue with no short cuts: each party in turn sorts all whom it may take.
 fn plain_look(lobby: Lobby, policy: Policy, now: Int) -> List<Proposal> {
   (queue, empty) = (lobby.queue, Vacancies(lobby.lineup))
-  var left = queue.keys().sorted(), shapes = Shapes(), proposals = List<Proposal>()
+  var left = queue.keys().sorted(), proposals = List<Proposal>()
   for searcher in left.sorted_by(id => queue[id].joined) {
     if not left.has(searcher) { continue }
     nearest = left
       .filter(id => samples.may_take(queue[searcher], queue[id], policy, now, lobby.online.size))
       .sorted_by(id => (id != searcher, samples.distance(queue[searcher], queue[id])))
-    var pieces = List<Piece>()
-    for id in nearest { pieces.push(shapes.piece(queue[id])) }
-
+    parties = nearest.map(id => queue[id])
+    pieces = samples.pieces_of(parties)
     placements = large_teams.pack(pieces, empty) else continue
     chosen = placements.map(placed => pieces[placed.at])
     var proposal = Proposal { home: [], away: [] }

@@ -1,22 +1,8 @@
 import random
-import ./tally { Verdict }
+import ./tally { Verdict, one_seed, together }
 
-// Each day has 100 searches, of which this many are fair.
-fn one_seed(fair_by_day: [Int]) -> Tally {
-  var tally = Tally()
-  for day, fair in fair_by_day {
-    for search in 0..100 {
-      tally.add(day, 0, if search < fair { :fair } else { :no_match }, 0.0)
-    }
-  }
-
-  tally
-}
-
-fn several(seeds: [List<Int>]) -> Entrant {
-  var total = one_seed(seeds[0])
-  for seed in seeds[1..] { total.add_seed(one_seed(seed)) }
-  Entrant("any", total)
+fn entrant_of(seeds: [List<Int>]) -> Entrant {
+  Entrant("any", together(seeds.map(days => one_seed(days))))
 }
 
 test "the best has the largest share, and not the most fair games, and the first wins a tie" {
@@ -36,8 +22,8 @@ test "shares that are equal as floats aren't a tie" {
 }
 
 test "a record skips ties, and seeds where either has no searches" {
-  ours = several([[51], [51], [0], [50], [], [90], []])
-  theirs = several([[50], [50, 50], [1], [40, 60], [90], [], []])
+  ours = entrant_of([[51], [51], [0], [50], [], [90], []])
+  theirs = entrant_of([[50], [50, 50], [1], [40, 60], [90], [], []])
   expect ours.record_against(theirs) == Record { wins: 2, losses: 1 }
   expect theirs.record_against(ours) == Record { wins: 1, losses: 2 }
 }
@@ -51,24 +37,24 @@ test "a record is decisive if the lead is over twice the root of the seeds" {
 test "five narrow wins are clear, and four aren't" {
   seeds = each(4, 5)
   (ours, theirs) =
-    (several(List.filled(seeds, [41, 40, 70])), several(List.filled(seeds, [40, 40, 70])))
+    (entrant_of(List.filled(seeds, [41, 40, 70])), entrant_of(List.filled(seeds, [40, 40, 70])))
   expect ours.clearly_beats(theirs) == (seeds == 5)
   expect not theirs.clearly_beats(ours)
 }
 
 test "fewer wins are clear if each is clear alone" {
-  theirs = several([[50, 50, 53], [10, 10, 13]])
-  expect several([[80, 80, 83], [20, 20, 23]]).clearly_beats(theirs)
-  expect not several([[80, 80, 83], [0, 0, 63]]).clearly_beats(theirs)
-  expect not several([[80, 80, 83], []]).clearly_beats(theirs)
+  theirs = entrant_of([[50, 50, 53], [10, 10, 13]])
+  expect entrant_of([[80, 80, 83], [20, 20, 23]]).clearly_beats(theirs)
+  expect not entrant_of([[80, 80, 83], [0, 0, 63]]).clearly_beats(theirs)
+  expect not entrant_of([[80, 80, 83], []]).clearly_beats(theirs)
 }
 
 test "a seed where either has no searches isn't skipped, so only the record can be clear" {
   (ahead, behind): (List<Int>, List<Int>) = ([80, 80, 83], [50, 50, 53])
   (ours, theirs): (List<Int>, List<Int>) = each((ahead, []), ([], behind), ([], []))
   wins = each(4, 5)
-  leader = several(List.filled(wins, ahead) + [ours])
-  expect leader.clearly_beats(several(List.filled(wins, behind) + [theirs])) == (wins == 5)
+  leader = entrant_of(List.filled(wins, ahead) + [ours])
+  expect leader.clearly_beats(entrant_of(List.filled(wins, behind) + [theirs])) == (wins == 5)
 }
 
 // How many searches began on each day of a short run, and a tally in which all or none were fair.

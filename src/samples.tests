@@ -1,5 +1,6 @@
 // Parties for tests, and a slow, plain account of what makes a match.
 import ./policy { Policy }
+import ./seating { Piece, Shapes }
 import ./team { Member, Party, PlayerId, Role }
 
 // Each player's rating is `rating`. Their ids count up from `first_id`.
@@ -9,6 +10,12 @@ pub fn party_of(roles: [Role?], rating: Int = 1500, joined: Int = 0, first_id: I
   })
 
   Party { members, joined }
+}
+
+pub fn pieces_of(parties: [Party]) -> List<Piece> {
+  var shapes = Shapes(), pieces = List<Piece>()
+  for party in parties { pieces.push(shapes.piece(party)) }
+  pieces
 }
 
 // Generated parties are small and have few roles, so that they often make a match.

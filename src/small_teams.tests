@@ -1,7 +1,6 @@
 import random
 import ./large_teams
-import ./samples { party_of }
-import ./seating { Shapes }
+import ./samples { party_of, pieces_of }
 import ./team { Role }
 
 fn lineup_of(seats: [Int]) -> List<Role> {
@@ -43,12 +42,6 @@ fn draw_game(edit rng: random.Rng) -> (List<Role>, List<Party>) {
   }
 
   (lineup, parties)
-}
-
-fn pieces_of(parties: [Party]) -> List<Piece> {
-  var shapes = Shapes(), pieces = List<Piece>()
-  for party in parties { pieces.push(shapes.piece(party)) }
-  pieces
 }
 
 // The search is checked against brute force in its own tests.

@@ -1,3 +1,21 @@
+// Each day has 100 searches, of which this many are fair.
+pub fn one_seed(fair_by_day: [Int]) -> Tally {
+  var tally = Tally()
+  for day, fair in fair_by_day {
+    for search in 0..100 {
+      tally.add(day, 0, if search < fair { :fair } else { :no_match }, 0.0)
+    }
+  }
+
+  tally
+}
+
+pub fn together(seeds: [Tally]) -> Tally {
+  var total = seeds[0]
+  for seed in seeds[1..] { total.add_seed(seed) }
+  total
+}
+
 test "waits include searches that found no match, and shares of games don't" {
   var tally = Tally()
   tally.add(0, 600, :no_match, 0.0)
@@ -26,49 +44,31 @@ test "a percentile is the wait at that rank" (waits: List<u8>) {
   expect tally.wait(percent) == waits.sorted().get(rank - 1).map(waited => Int(waited))
 }
 
-// Each day has 100 searches, of which this many are fair.
-fn tally_of(fair_by_day: [Int]) -> Tally {
-  var tally = Tally()
-  for day, fair in fair_by_day {
-    for search in 0..100 {
-      tally.add(day, 0, if search < fair { :fair } else { :no_match }, 0.0)
-    }
-  }
-
-  tally
-}
-
 test "the margin comes from how much the days differ" {
-  expect tally_of([40, 40, 70]).fair_margin() == 20.0
-  expect tally_of([50, 50, 50]).fair_margin() == 0.0
-  expect tally_of([40, 60]).fair_margin() is none
-  expect tally_of([50]).fair_margin() is none
+  expect one_seed([40, 40, 70]).fair_margin() == 20.0
+  expect one_seed([50, 50, 50]).fair_margin() == 0.0
+  expect one_seed([40, 60]).fair_margin() is none
+  expect one_seed([50]).fair_margin() is none
 }
 
 test "a day may have two fifths of the searches, but no more" {
-  var tally = tally_of([50, 50, 50])
+  var tally = one_seed([50, 50, 50])
   for _ in 0..200 { tally.add(3, 0, :fair, 0.0) }
   expect tally.fair_margin() is not none
   tally.add(3, 0, :fair, 0.0)
   expect tally.fair_margin() is none
 }
 
-fn together(seeds: [Tally]) -> Tally {
-  var total = seeds[0]
-  for seed in seeds[1..] { total.add_seed(seed) }
-  total
-}
-
 test "with several seeds, it comes from how much those that have searches differ" {
-  expect together([tally_of([0, 80]), tally_of([60, 60])]).fair_margin() == 20.0
-  expect together([Tally(), tally_of([40]), Tally(), tally_of([60])]).fair_margin() == 20.0
-  expect together([tally_of([40, 60]), tally_of([60, 40])]).fair_margin() == 0.0
-  expect together([tally_of([40, 40, 70]), Tally()]).fair_margin() is none
+  expect together([one_seed([0, 80]), one_seed([60, 60])]).fair_margin() == 20.0
+  expect together([Tally(), one_seed([40]), Tally(), one_seed([60])]).fair_margin() == 20.0
+  expect together([one_seed([40, 60]), one_seed([60, 40])]).fair_margin() == 0.0
+  expect together([one_seed([40, 40, 70]), Tally()]).fair_margin() is none
   expect together([Tally(), Tally()]).fair_margin() is none
 }
 
 test "each seed keeps its own score, with its margin by days" {
-  expect together([tally_of([40, 40, 70]), Tally(), tally_of([70])]).seed_scores() == [
+  expect together([one_seed([40, 40, 70]), Tally(), one_seed([70])]).seed_scores() == [
     Score { searches: 300, fair: 150, margin: 20.0 },
     Score { searches: 0, fair: 0, margin: none },
     Score { searches: 100, fair: 70, margin: none },
@@ -94,7 +94,7 @@ test "seeds add up to all of their searches" (first: List<Drawn>, later: List<Li
   expect total == Tally { ..tally_of_drawn(seeds.flatten()), days: total.days, seeds: total.seeds }
 }
 
-fn score_of(fair_by_day: [Int]) -> Score { tally_of(fair_by_day).score() }
+fn score_of(fair_by_day: [Int]) -> Score { one_seed(fair_by_day).score() }
 
 test "a lead is clear only if it's larger than the margins" {
   expect score_of([80, 80, 83]).clearly_beats(score_of([50, 50, 53]))
