@@ -1,24 +1,18 @@
 // These tests run the real main on a simulated machine.
+import json
 import random
 import server/scenarios { CommandResult, run_command, start_command, write_file }
+import ./arrivals { Patience }
 import ./figure { Figure }
+import ./policy { Percent, Quiet, Top }
+import ./rating
+import ./scenario { PlayAgain, TeamRole, Terms }
+import ./scenes/tool {
+  choose, data_file, duels, evenings, example, fixed, nights, one_week, playtest, printed, refused,
+  rematches, save, save_with_mistake, second_week, widening, with_targets, with_tool,
+}
+import ./skill
 import ./study { Group }
-
-const one_week = "--weeks 1 --warm-up 0"
-
-// Evenly matched players, who arrive only at 03:00 and at noon and play one duel each. Ratings
-// never move, so every game is fair and a policy makes no difference.
-const duels: Str = embed "../test/data/duels.json"
-const duels_report: Str = embed "../test/data/duels.out"
-
-fn with_tool(scene: fn()) {
-  files = [("duels.json", duels.bytes), ("broken.json", `{"accounts": 0}`.bytes)]
-  scenarios.run(main, autostart: false, files: files, scene)
-}
-
-fn refused(message: Str) -> CommandResult {
-  CommandResult { exit_code: 2, stderr: "quiet-hours: {message}\n" }
-}
 
 test "the example is a scenario" with scenarios {
   with_tool(() => {
@@ -28,13 +22,14 @@ test "the example is a scenario" with scenarios {
 
 test "compare reports each group" with scenarios {
   with_tool(() => {
-    expect run_command("compare duels.json {one_week}") == CommandResult { stdout: duels_report }
+    expect run_command("compare duels.json {one_week}") == printed("duels.out")
   })
 }
 
 test "bad input exits with 2" with scenarios {
   with_tool(() => {
     expect run_command("compare missing.json") == refused(`"missing.json": no such file or folder`)
+    write_file("broken.json", `{"accounts": 0}`)
     expect run_command("compare broken.json")
       == refused(`broken.json: "accounts": must be 1 to 10000000`)
     expect run_command("compare duels.json --weeks 0").exit_code == 2
@@ -42,28 +37,20 @@ test "bad input exits with 2" with scenarios {
 }
 
 // The first line of the report that draws a conclusion, when the duels have these policies.
-fn conclusion_with(policies: Str) -> Text? {
-  (before, _) = duels.cut_text(`"policies"`)
-  write_file(
-    "policies.json",
-    "{before}\"policies\": [{policies}] }".replace(
-      `"ratings": { "step": 0, "placement_step": 0 },`,
-      "",
-    ),
-  )
-  run_command("compare policies.json {one_week}").stdout
+fn conclusion_with(policies: [Policy]) -> Text? {
+  save(Scenario { ..duels(), ratings: rating.Rules {}, policies })
+  run_command("compare s.json {one_week}").stdout
     .lines()
     .first_where(line => line.starts_with("Most"))
 }
 
 test "compare names the best policy, and any that are as good" with scenarios {
   with_tool(() => {
-    exact = `{ "name": "exact", "start_range": 0, "widen_per_minute": 0 }`
-    open = `{ "name": "open", "start_range": 9999, "widen_per_minute": 0 }`
-    expect conclusion_with("{exact}, {open}") == "Most fair games: open."
-    expect conclusion_with("{exact}, {open}, {open.replace("open", "twin")}")
+    (exact, open) = (fixed("exact", 0), fixed("open", 9999))
+    expect conclusion_with([exact, open]) == "Most fair games: open."
+    expect conclusion_with([exact, open, fixed("twin", 9999)])
       == "Most fair games: open. Too close to call: twin."
-    expect conclusion_with(open) is none
+    expect conclusion_with([open]) is none
   })
 }
 
@@ -71,7 +58,7 @@ test "sweep tries each rate once, on the same weeks as compare" with scenarios {
   with_tool(() => {
     lines = run_command("sweep duels.json open 10 25 10 {one_week}").stdout.lines()
     expect lines[0] == "Policy open, widening at each rate at all hours."
-    expect lines[5] == duels_report.lines()[4].replace("open  ", "10/min")
+    expect lines[5] == data_file("duels.out").lines()[4].replace("open  ", "10/min")
     expect lines[6].starts_with("25/min") and lines[7].starts_with("Most fair games")
 
     expect run_command("sweep duels.json open {one_week}").stdout.contains("\n320/min")
@@ -120,9 +107,15 @@ test "a reader that goes away ends the tool quietly" with scenarios {
 test "a CSV begins with a byte-order mark just if it has a name that isn't ASCII" with scenarios {
   with_tool(() => {
     (policy, role) = (each("open", "느림"), each("duelist", "검객"))
-    write_file("named.json", duels.replace("open", policy).replace("duelist", role))
-    figures = run_command("compare named.json --csv {one_week}").stdout
-    log = run_command("log named.json {policy} {one_week}").stdout
+    given = duels()
+    save(Scenario {
+      ..given,
+      policies: [Policy { ..given.policies[0], name: policy }],
+      roles: [TeamRole { ..given.roles[0], name: role }],
+    })
+
+    figures = run_command("compare s.json --csv {one_week}").stdout
+    log = run_command("log s.json {policy} {one_week}").stdout
     expect figures.contains("\n{policy},") and log.contains(",{role},")
     expect figures.starts_with(if policy == "open" { "policy," } else { "\u{feff}policy," })
     expect log.starts_with(if role == "duelist" { "player," } else { "\u{feff}player," })
@@ -130,49 +123,34 @@ test "a CSV begins with a byte-order mark just if it has a name that isn't ASCII
   })
 }
 
-// One night's duels, in which a loser always plays again unless the loss was lopsided.
-const rematches: Str = embed "../test/data/rematches.json"
-const log_from_60: Str = embed "../test/data/rematches-from-60.csv"
-const log_from_75: Str = embed "../test/data/rematches-from-75.csv"
-const log_from_100: Str = embed "../test/data/rematches-from-100.csv"
-const judged_at_60: Str = embed "../test/data/rematches-judged-at-60.csv"
-
 test "a stricter word for lopsided judges the same games" with scenarios {
   with_tool(() => {
-    terms = `"terms": { "lopsided_percent": 60 }, "policies"`
-    write_file("strict.json", rematches.replace(`"policies"`, terms))
-    expect run_command("log strict.json open {one_week}") == CommandResult { stdout: log_from_75 }
-    expect run_command("compare strict.json --csv {one_week}")
-      == CommandResult { stdout: judged_at_60 }
+    save(Scenario { ..rematches(), terms: Terms { lopsided_percent: 60.0 } })
+    expect run_command("log s.json open {one_week}") == printed("rematches-from-75.csv")
+    expect run_command("compare s.json --csv {one_week}") == printed("rematches-judged-at-60.csv")
   })
-}
-
-fn log_with_lopsided_from(percent: Int) -> CommandResult {
-  write_file(
-    "from.json",
-    rematches.replace(`"after_win"`, "\"lopsided_from\": {percent}, \"after_win\""),
-  )
-  run_command("log from.json open {one_week}")
 }
 
 test "lopsided_from decides which losses drive players away" with scenarios {
   with_tool(() => {
-    expect log_with_lopsided_from(60) == CommandResult { stdout: log_from_60 }
-    expect log_with_lopsided_from(100) == CommandResult { stdout: log_from_100 }
-    expect log_with_lopsided_from(50)
-      == refused(`from.json: "play_again_percent.lopsided_from": must be above 50, and at most 100`)
+    given = rematches()
+    for percent in [60, 100] {
+      play_again_percent = PlayAgain { ..given.play_again_percent, lopsided_from: F64(percent) }
+      save(Scenario { ..given, play_again_percent })
+      expect run_command("log s.json open {one_week}") == printed("rematches-from-{percent}.csv")
+    }
+
+    save_with_mistake(given, ["play_again_percent", "lopsided_from"], "50")
+    expect run_command("log s.json open {one_week}")
+      == refused(`s.json: "play_again_percent.lopsided_from": must be above 50, and at most 100`)
   })
 }
 
-// So few duels that some hours have searches in only one seed.
-const evenings: Str = embed "../test/data/evenings.json"
-const evenings_5_to_7: Str = embed "../test/data/evenings-seeds-5-to-7.csv"
-
 test "the figures cover all of the seeds together" with scenarios {
   with_tool(() => {
-    write_file("s.json", with_targets(evenings, ["everyone no_match_percent at_most 30"]))
+    save(with_targets(evenings(), ["everyone no_match_percent at_most 30"]))
     expect run_command("compare s.json --csv --seed 5 --seeds 3 {one_week}")
-      == CommandResult { stdout: evenings_5_to_7 }
+      == printed("evenings-seeds-5-to-7.csv")
   })
 }
 
@@ -181,7 +159,7 @@ test "the heading and the key say that there are several seeds" with scenarios {
     report = run_command("compare duels.json --seed -1 --seeds 3 {one_week}").stdout
     expect report.starts_with("1 week after 0 of warm-up, with seeds -1 to 1. A game")
     expect report.contains("how much the seeds differed") and not report.contains("days differed")
-    expect run_command("compare duels.json --seeds 1 {one_week}").stdout == duels_report
+    expect run_command("compare duels.json --seeds 1 {one_week}").stdout == data_file("duels.out")
   })
 }
 
@@ -206,8 +184,7 @@ test "--seeds is from 1 to 1,000, and log takes only one" with scenarios {
 
 test "with several seeds, a verdict is followed by the best's record" with scenarios {
   with_tool(() => {
-    twin = `{ "name": "twin", "start_range": 1000, "widen_per_minute": 0 }`
-    write_file("s.json", evenings.replace(`"policies": [`, `"policies": [` + "{twin},"))
+    save(Scenario { ..evenings(), policies: [fixed("twin", 1000)] + evenings().policies })
     report = run_command("compare s.json --seeds 6 {one_week}").stdout
     expect report.lines()[7..10] == [
       "Most fair games: twin. Too close to call: far.",
@@ -220,45 +197,25 @@ test "with several seeds, a verdict is followed by the best's record" with scena
   })
 }
 
-// The scenario with these targets, each written as its group, figure, kind of limit and limit.
-fn with_targets(source: Str, targets: [Str]) -> Text {
-  objects = targets.map(target => {
-    [group, figure, kind, limit] = target.words().list() else panic("a target has four words")
-    "\{ \"group\": \"{group}\", \"figure\": \"{figure}\", \"{kind}\": {limit} }"
-  })
-
-  source.replace(`"policies"`, "\"targets\": [{objects.join(", ")}], \"policies\"")
-}
-
 test "targets change nothing that compare, sweep or log prints" with scenarios {
   with_tool(() => {
     command = each("compare s.json --seeds 2", "sweep s.json near 5 50 --csv", "log s.json near")
-    write_file("s.json", evenings)
+    write_file("s.json", data_file("evenings.json"))
     without = run_command("{command} {one_week}")
     targets = ["everyone no_match_percent at_most 30", "top_players skill_gap at_least 1000000"]
-    write_file("s.json", with_targets(evenings, targets))
+    save(with_targets(evenings(), targets))
     expect without.exit_code == 0 and run_command("{command} {one_week}") == without
   })
 }
 
 test "every command refuses a bad target" with scenarios {
   with_tool(() => {
-    both = with_targets(evenings, ["everyone fair_percent at_least 40"])
-      .replace(`"at_least"`, `"at_most": 90, "at_least"`)
-    write_file("s.json", both)
+    given = with_targets(evenings(), ["everyone fair_percent at_least 40"])
+    save_with_mistake(given, ["targets", "0", "at_most"], "90")
     command = each("compare s.json", "sweep s.json near", "choose s.json", "log s.json near")
     expect run_command(command)
       == refused(`s.json: "targets[0]": needs exactly one of at_most and at_least`)
   })
-}
-
-const nights: Str = embed "../test/data/nights.json"
-
-fn choose(source: Str, targets: [Str], arguments: Str) -> Text {
-  write_file("s.json", with_targets(source, targets))
-  result = run_command("choose s.json {arguments}")
-  expect result.exit_code == 0 and result.stderr == ""
-  result.stdout
 }
 
 test "choose picks the best of the policies that meet every target" with scenarios {
@@ -268,7 +225,7 @@ test "choose picks the best of the policies that meet every target" with scenari
       "everyone no_match_percent at_most 12.5",
     ]
 
-    expect choose(nights, targets, "--seeds 8 --weeks 1 --warm-up 1") == """
+    expect choose(nights(), targets, "--seeds 8 {second_week}") == """
       1 week after 1 of warm-up, with seeds 1 to 8. A game is lopsided from a 75% chance.
 
       late_night_parties median_wait_seconds at most 60
@@ -294,8 +251,8 @@ test "choose picks the best of the policies that meet every target" with scenari
 
 test "choose plays a sweep, and goes by everyone's share of fair games" with scenarios {
   with_tool(() => {
-    arguments = "slow 0 30 60 2000 --seed 1 --seeds 3 --weeks 1 --warm-up 1"
-    expect choose(nights, ["newcomers fair_percent at_least 20"], arguments) == """
+    arguments = "slow 0 30 60 2000 --seed 1 --seeds 3 {second_week}"
+    expect choose(nights(), ["newcomers fair_percent at_least 20"], arguments) == """
       Policy slow, widening at each rate at all hours.
       1 week after 1 of warm-up, with seeds 1 to 3. A game is lopsided from a 75% chance.
 
@@ -314,8 +271,11 @@ test "choose plays a sweep, and goes by everyone's share of fair games" with sce
 }
 
 // The evenings, with one more player at night and skills that are further apart.
-fn uneven_evenings() -> Text {
-  evenings.replace("[[0, 0, 0, 1,", "[[0, 0, 0, 2,").replace(`"spread": 150`, `"spread": 200`)
+fn uneven_evenings() -> Scenario {
+  var given = evenings()
+  given.arrivals[0][3] = 2.0
+  given.skill = skill.Model { ..given.skill, spread: 200 }
+  given
 }
 
 test "choose says so if no policy meets every target" with scenarios {
@@ -346,14 +306,14 @@ test "choose says so if no policy meets every target" with scenarios {
 
 test "the first wins a tie, and is compared only with those that meet the targets" with scenarios {
   with_tool(() => {
-    source = uneven_evenings()
-      .replace(`"far"`, `"twin"`)
-      .replace(
-        `"policies": [`,
-        `"policies": [{ "name": "far", "start_range": 1000, "widen_per_minute": 0 },`,
-      )
+    near = evenings().policies[0]
+    given = Scenario {
+      ..uneven_evenings(),
+      policies: [fixed("far", 1000), near, fixed("twin", 1000)],
+    }
+
     targets = ["everyone median_wait_seconds at_most 120"]
-    expect choose(source, targets, "--seeds 6 {one_week}") == """
+    expect choose(given, targets, "--seeds 6 {one_week}") == """
       1 week after 0 of warm-up, with seeds 1 to 6. A game is lopsided from a 75% chance.
 
       everyone median_wait_seconds at most 120
@@ -371,7 +331,8 @@ test "the first wins a tie, and is compared only with those that meet the target
 
 test "a policy that meets the targets is chosen even with no fair games" with scenarios {
   with_tool(() => {
-    never_filled = evenings.replace(`"per_team": 1`, `"per_team": 1000`)
+    roles = [TeamRole { name: "any", per_team: 1000, popularity: 1.0 }]
+    never_filled = Scenario { ..evenings(), roles }
     targets = ["everyone fair_percent at_most 0"]
     expect choose(never_filled, targets, one_week)
       .ends_with("\n\nChoose: near. Too close to call: far.\n")
@@ -382,7 +343,8 @@ test "a policy that meets the targets is chosen even with no fair games" with sc
 
 test "choose sweeps the usual rates if it's given none" with scenarios {
   with_tool(() => {
-    expect choose(duels, ["everyone skill_gap at_most 0"], "open {one_week}").contains("\n320/min ")
+    expect choose(duels(), ["everyone skill_gap at_most 0"], "open {one_week}")
+      .contains("\n320/min ")
     expect run_command("choose s.json shut")
       == refused("there's no policy called shut. The scenario has: open")
   })
@@ -390,7 +352,8 @@ test "choose sweeps the usual rates if it's given none" with scenarios {
 
 test "choose refuses a scenario without targets" with scenarios {
   with_tool(() => {
-    write_file("s.json", each(uneven_evenings(), with_targets(evenings, [])))
+    // The file has no `targets`, and a saved Scenario has an empty list.
+    write_file("s.json", each(data_file("evenings.json"), json.encode(evenings())))
     expect run_command("choose s.json {each("", "near")} {one_week}")
       == refused("s.json: choose needs a scenario with targets")
   })
@@ -403,7 +366,7 @@ test "choose's CSV has a row for each policy and target" with scenarios {
       "top_players p90_wait_seconds at_most 420",
     ]
 
-    expect choose(nights, targets, "quiet 20 100 400 --csv --seed 3 --seeds 4 {one_week}") == """
+    expect choose(nights(), targets, "quiet 20 100 400 --csv --seed 3 --seeds 4 {one_week}") == """
       policy,target,value,met,seeds_met,chosen
       20/min,late_night_parties no_match_percent at most 17.95,31.81,false,0,false
       20/min,top_players p90_wait_seconds at most 420,401,true,2,false
@@ -424,7 +387,7 @@ test "choose's CSV treats blanks and names as the others do" with scenarios {
       ("=1+1", "", `"'=1+1","late_night_parties skill_gap at least 0","","false","0","false"`),
     )
 
-    named = duels.replace("open", name)
+    named = Scenario { ..duels(), policies: [Policy { ..duels().policies[0], name }] }
     expect choose(named, ["late_night_parties skill_gap at_least 0"], "--csv {one_week}")
       == "{mark}policy,target,value,met,seeds_met,chosen\n{row}\n"
   })
@@ -432,27 +395,20 @@ test "choose's CSV treats blanks and names as the others do" with scenarios {
 
 test "a policy's name can't control the terminal" with scenarios {
   with_tool(() => {
-    named = evenings.replace("near", `ne\u001bar`).replace("far", `f\u001bar`)
-    printed = choose(named, ["everyone skill_gap at_least 0"], "--seeds 2 {one_week}")
-    expect printed.contains("Seeds won") and not printed.contains("\u{1b}")
+    policies = evenings().policies.map(policy => Policy { ..policy, name: "\u{1b}{policy.name}" })
+    named = Scenario { ..evenings(), policies }
+    output = choose(named, ["everyone skill_gap at_least 0"], "--seeds 2 {one_week}")
+    expect output.contains("Seeds won") and not output.contains("\u{1b}")
   })
 }
 
-// A policy that starts at a range of 50, with any other fields.
-fn widening(name: Str, rate: Int, fields: [Str] = []) -> Text {
-  others = fields.map(field => ", {field}").join("")
-  "\{ \"name\": \"{name}\", \"start_range\": 50, \"widen_per_minute\": {rate}{others} }"
-}
-
-fn top(percent: F64, rate: Int) -> Text {
-  "\"top\": \{ \"percent\": {percent}, \"widen_per_minute\": {rate} }"
+fn with_top(policy: Policy, percent: Percent, rate: Points) -> Policy {
+  Policy { ..policy, top: Top { percent, widen_per_minute: rate } }
 }
 
 // The nights with these policies, and 400 accounts that never change.
-fn nights_with(policies: [Text]) -> Text {
-  (before, _) = nights.cut_text(`"policies"`)
-  before.replace(`"accounts": 150`, `"accounts": 400, "newcomer_percent": 0`)
-    + "\"policies\": [{policies.join(", ")}] }"
+fn nights_with(policies: [Policy]) -> Scenario {
+  Scenario { ..nights(), accounts: 400, newcomer_percent: 0.0, policies }
 }
 
 const top_targets = [
@@ -460,20 +416,18 @@ const top_targets = [
   "everyone fair_percent at_least 50",
 ]
 
-const second_week = "--weeks 1 --warm-up 1"
-
 test "a top of nobody changes nothing, and one of everybody is the faster rate" with scenarios {
   with_tool(() => {
-    source = nights_with([
+    given = nights_with([
       widening("slow", 10),
-      widening("none", 10, [top(0.0, 80)]),
-      widening("too-few", 10, [top(0.1, 80)]),
-      widening("all", 10, [top(100.0, 80)]),
-      widening("rounds-up", 10, [top(99.875, 80)]),
+      with_top(widening("none", 10), 0.0, 80),
+      with_top(widening("too-few", 10), 0.1, 80),
+      with_top(widening("all", 10), 100.0, 80),
+      with_top(widening("rounds-up", 10), 99.875, 80),
       widening("fast", 80),
     ])
 
-    expect choose(source, top_targets, "--seeds 3 {second_week}") == """
+    expect choose(given, top_targets, "--seeds 3 {second_week}") == """
       1 week after 1 of warm-up, with seeds 1 to 3. A game is lopsided from a 75% chance.
 
       top_players p90_wait_seconds at most 360
@@ -502,14 +456,14 @@ test "a top of nobody changes nothing, and one of everybody is the faster rate" 
 
 test "the usual or quiet rate applies whenever it's above the top rate" with scenarios {
   with_tool(() => {
-    quiet = `"quiet": { "below_online": 25, "widen_per_minute": 150 }`
-    source = nights_with([
-      widening("lower", 60, [top(100.0, 5)]),
-      widening("between", 10, [quiet, top(100.0, 60)]),
-      widening("above", 10, [quiet, top(100.0, 200)]),
+    quiet = Quiet { below_online: 25, widen_per_minute: 150 }
+    given = nights_with([
+      with_top(widening("lower", 60), 100.0, 5),
+      with_top(Policy { ..widening("between", 10), quiet }, 100.0, 60),
+      with_top(Policy { ..widening("above", 10), quiet }, 100.0, 200),
     ])
 
-    expect choose(source, top_targets, "--csv {second_week}") == """
+    expect choose(given, top_targets, "--csv {second_week}") == """
       policy,target,value,met,seeds_met,chosen
       lower,top_players p90_wait_seconds at most 360,390,false,0,false
       lower,everyone fair_percent at least 50,44.04,false,0,false
@@ -524,13 +478,13 @@ test "the usual or quiet rate applies whenever it's above the top rate" with sce
 
 test "max_range and mutual apply to the top rate" with scenarios {
   with_tool(() => {
-    source = nights_with([
-      widening("capped", 10, [`"max_range": 120`, top(100.0, 80)]),
-      widening("mutual", 10, [`"mutual": true`, top(100.0, 80)]),
-      widening("free", 10, [top(100.0, 80)]),
+    given = nights_with([
+      with_top(Policy { ..widening("capped", 10), max_range: 120 }, 100.0, 80),
+      with_top(Policy { ..widening("mutual", 10), mutual: true }, 100.0, 80),
+      with_top(widening("free", 10), 100.0, 80),
     ])
 
-    expect choose(source, top_targets, "--seed 2 {second_week}") == """
+    expect choose(given, top_targets, "--seed 2 {second_week}") == """
       1 week after 1 of warm-up, with seed 2. A game is lopsided from a 75% chance.
 
       top_players p90_wait_seconds at most 360
@@ -555,15 +509,19 @@ test "an account that was opened since midnight doesn't get the top rate" with s
   with_tool(() => {
     policies = [
       widening("slow", 2),
-      widening("new-today", 2, [top(100.0, 80)]),
+      with_top(widening("new-today", 2), 100.0, 80),
       widening("fast", 80),
     ]
-    source = nights_with(policies)
-      .replace("25, 12", "25, 40")
-      .replace("70, 70", "0, 0")
-      .replace(`"newcomer_percent": 0`, `"newcomer_percent": 100`)
-      .replace(`"spread": 300, "friend_spread": 100`, `"spread": 100, "friend_spread": 50`)
-    expect choose(source, ["newcomers median_wait_seconds at_most 120"], second_week) == """
+
+    // Everyone who arrives is new, and they only come at night.
+    given = Scenario {
+      ..nights_with(policies),
+      arrivals: [[0.0, 0.0, 25.0, 40.0] + List.filled(20, 0.0)],
+      newcomer_percent: 100.0,
+      skill: skill.Model { spread: 100, friend_spread: 50 },
+    }
+
+    expect choose(given, ["newcomers median_wait_seconds at_most 120"], second_week) == """
       1 week after 1 of warm-up, with seed 1. A game is lopsided from a 75% chance.
 
       newcomers median_wait_seconds at most 120
@@ -580,8 +538,8 @@ test "an account that was opened since midnight doesn't get the top rate" with s
 
 test "a sweep keeps top, and varies the other rate" with scenarios {
   with_tool(() => {
-    source = nights_with([widening("slow", 10, [top(100.0, 60)])])
-    expect choose(source, top_targets, "slow 0 60 200 --seed 4 {second_week}") == """
+    given = nights_with([with_top(widening("slow", 10), 100.0, 60)])
+    expect choose(given, top_targets, "slow 0 60 200 --seed 4 {second_week}") == """
       Policy slow, widening at each rate at all hours.
       1 week after 1 of warm-up, with seed 4. A game is lopsided from a 75% chance.
 
@@ -604,36 +562,31 @@ test "a sweep keeps top, and varies the other rate" with scenarios {
 }
 
 // One Monday evening's duels, in which only the top rate widens a search.
-const first_evening: Str = embed "../test/data/first-evening.json"
-const first_evening_log: Str = embed "../test/data/first-evening-all-top.csv"
+fn first_evening() -> Scenario { scenario.parse(data_file("first-evening.json")) }
 
 test "top applies from the first day, and the log's top column still goes by skill" with scenarios {
   with_tool(() => {
-    write_file("s.json", first_evening)
-    expect run_command("log s.json p {one_week}") == CommandResult { stdout: first_evening_log }
+    save(first_evening())
+    expect run_command("log s.json p {one_week}") == printed("first-evening-all-top.csv")
   })
 }
 
 test "every command refuses a bad top" with scenarios {
   with_tool(() => {
     (bad, message) = each(
-      (`"percent": 100.5, "widen_per_minute": 80`, `"policies[0].top.percent": must be 0 to 100`),
-      (`"percent": 5`, `"policies[0].top.widen_per_minute": is needed`),
+      (`{"percent": 100.5, "widen_per_minute": 80}`, `"policies[0].top.percent": must be 0 to 100`),
+      (`{"percent": 5}`, `"policies[0].top.widen_per_minute": is needed`),
     )
 
-    write_file("s.json", first_evening.replace(`"percent": 100, "widen_per_minute": 40`, bad))
+    save_with_mistake(first_evening(), ["policies", "0", "top"], bad)
     command = each("compare s.json", "sweep s.json p", "choose s.json", "log s.json p")
     expect run_command("{command} {second_week}") == refused("s.json: {message}")
   })
 }
 
-// One Saturday evening, under two policies that are level over 400 seeds. A few searches begin
-// after midnight, so its rows have two days.
-const playtest: Str = embed "../test/data/playtest.json"
-
 test "one evening has no margin, and names no clear winner" with scenarios {
   with_tool(() => {
-    write_file("s.json", playtest)
+    save(playtest())
     lines = run_command("compare s.json {one_week}").stdout.lines()
     expect lines[4].ends_with("47.5%       -") and lines[5].ends_with("51.3%       -")
     expect lines[6] == "Most fair games: b. Too close to call: a."
@@ -643,7 +596,7 @@ test "one evening has no margin, and names no clear winner" with scenarios {
 test "nor is a lead clear in every seed alone, if each is one evening" with scenarios {
   with_tool(() => {
     targets = ["everyone no_match_percent at_most 5"]
-    expect choose(playtest, targets, "--seed 4 --seeds 2 {one_week}") == """
+    expect choose(playtest(), targets, "--seed 4 --seeds 2 {one_week}") == """
       1 week after 0 of warm-up, with seeds 4 to 5. A game is lopsided from a 75% chance.
 
       everyone no_match_percent at most 5
@@ -659,26 +612,27 @@ test "nor is a lead clear in every seed alone, if each is one evening" with scen
 }
 
 // Duels at 03:00 on three days, at noon on two and at 20:00 on four.
-const some_days: Str = embed "../test/data/some-days.json"
-const some_days_seed_68: Str = embed "../test/data/some-days-seed-68.csv"
-
 test "each row keeps or loses its margin by its own days" with scenarios {
   with_tool(() => {
-    write_file("s.json", some_days)
+    write_file("s.json", data_file("some-days.json"))
     expect run_command("compare s.json --csv --seed 68 {one_week}")
-      == CommandResult { stdout: some_days_seed_68 }
+      == printed("some-days-seed-68.csv")
   })
 }
 
 // The example, with players who give up after about two minutes.
-fn impatient_example() -> Text {
-  run_command("example").stdout.replace(`420, "spread": 1.6`, "120")
+fn impatient_example() -> Scenario {
+  Scenario { ..example(), patience: Patience { typical_seconds: 120 } }
 }
 
 test "choose warns if a wait is short only because players gave up" with scenarios {
   with_tool(() => {
-    (before, _) = impatient_example().replace("[66, 21, 7, 2, 4]", "[0, 1]").cut_text(`"policies"`)
-    only_pairs = "{before}\"policies\": [{widening("slow", 20)}] }"
+    only_pairs = Scenario {
+      ..impatient_example(),
+      party_sizes: [0.0, 1.0],
+      policies: [widening("slow", 20)],
+    }
+
     targets = [
       "top_players p90_wait_seconds at_most 300",
       "everyone no_match_percent at_most 100",
@@ -715,16 +669,20 @@ test "choose warns if a wait is short only because players gave up" with scenari
 
 test "warnings come last, and are about the chosen policy over all the seeds" with scenarios {
   with_tool(() => {
-    (_, some(rest)) = impatient_example().cut_text(`"accounts": 6000`) else panic("it has accounts")
-    quarter = `{ "arrivals": [[82, 50, 25, 13, 8, 7, 10, 15, 22, 30, 40, 50, `
-      + `65, 67, 70, 80, 100, 120, 140, 170, 200, 215, 190, 135]], "accounts": 1500`
+    // Every day has a quarter of Monday's arrivals, rounded down.
+    quarter = Scenario {
+      ..impatient_example(),
+      arrivals: [example().arrivals[0].map(players => (players / 4.0).floor())],
+      accounts: 1500,
+    }
+
     targets = [
       "top_players median_wait_seconds at_most 300",
       "top_players p90_wait_seconds at_most 300",
       "late_night median_wait_seconds at_most 200",
     ]
 
-    expect choose(quarter + rest, targets, "slow 20 400 --seeds 2 {second_week}") == """
+    expect choose(quarter, targets, "slow 20 400 --seeds 2 {second_week}") == """
       Policy slow, widening at each rate at all hours.
       1 week after 1 of warm-up, with seeds 1 to 2. A game is lopsided from a 75% chance.
 
@@ -753,8 +711,6 @@ test "warnings come last, and are about the chosen policy over all the seeds" wi
 }
 
 // With seed 1154, exactly one search in ten finds no match.
-const patient_duels: Str = embed "../test/data/patient-duels.json"
-
 test "a 90% wait has no warning if just 10% found no match" with scenarios {
   with_tool(() => {
     targets = [
@@ -762,7 +718,8 @@ test "a 90% wait has no warning if just 10% found no match" with scenarios {
       "late_night median_wait_seconds at_most 900",
     ]
 
-    expect choose(patient_duels, targets, "--seed 1154 {one_week}") == """
+    given = scenario.parse(data_file("patient-duels.json"))
+    expect choose(given, targets, "--seed 1154 {one_week}") == """
       1 week after 0 of warm-up, with seed 1154. A game is lopsided from a 75% chance.
 
       everyone p90_wait_seconds at most 900
@@ -812,9 +769,9 @@ test "choose ends with a warning for just the waits that lean on lost searches" 
       targets.push("{group.name} {figure.name} {limit}")
     }
 
-    source = nights.replace(`"typical_seconds": 400`, "\"typical_seconds\": {rng.between(20, 400)}")
+    given = Scenario { ..nights(), patience: Patience { typical_seconds: rng.between(20, 400) } }
     options = "--seed {rng.below(100)} --seeds {rng.between(1, 2)} {one_week}"
-    lines = choose(source, targets, options).lines()
+    lines = choose(given, targets, options).lines()
     figures = run_command("compare s.json --csv {options}").stdout
     chosen = lines.filter_map(line => line.strip_prefix("Choose: ")).first()
     owed = if chosen is some(verdict) {
@@ -825,6 +782,6 @@ test "choose ends with a warning for just the waits that lean on lost searches" 
 
     expect lines.count(line => line.contains("Warning")) == owed.size
     expect lines.last_items(owed.size).join("\n") == owed.join("\n")
-    expect not choose(source, targets, "--csv {options}").contains("Warning")
+    expect not choose(given, targets, "--csv {options}").contains("Warning")
   })
 }
