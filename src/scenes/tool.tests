@@ -33,6 +33,9 @@ pub fn nights() -> Scenario { scenario.parse(data_file("nights.json")) }
 // One night's duels, in which a loser always plays again unless the loss was lopsided.
 pub fn rematches() -> Scenario { scenario.parse(data_file("rematches.json")) }
 
+// One Monday evening's duels, in which only the top rate widens a search.
+pub fn first_evening() -> Scenario { scenario.parse(data_file("first-evening.json")) }
+
 // One Saturday evening, under two policies that are level over 400 seeds. A few searches begin
 // after midnight, so its rows have two days.
 pub fn playtest() -> Scenario { scenario.parse(data_file("playtest.json")) }
