@@ -11,10 +11,9 @@ EXACT = {"name": "exact", "start_range": 0, "widen_per_minute": 0}
 
 
 def play(command, policies, *arguments, hours=EXAMPLE_MONDAY, **changes):
-    scenario = example_with(arrivals=only_monday(hours), roles=roles(*[(2, 1)] * 12), flexible_percent=0,
-                            policies=policies, **changes)
+    scenario = example_with(arrivals=only_monday(hours), roles=roles(*[(2, 1)] * 12), flexible_percent=0, policies=policies)
     options = ["--weeks", "1"] + ([] if "--warm-up" in arguments else ["--warm-up", "0"])
-    return attempt(command, scenario, *arguments, *options)
+    return attempt(command, {**scenario, **changes}, *arguments, *options)
 
 
 def refusal(*arguments, **changes):
@@ -34,6 +33,10 @@ assert refusal("compare", [SLOW, EXACT]) == ("slow", slow_at, "")
 assert refusal("compare", [EXACT, SLOW], "--csv") == ("exact", exact_at, "")
 assert refusal("sweep", [EXACT], "exact", "0", "200") == ("exact at 0/min", exact_at, "")
 assert refusal("sweep", [EXACT], "exact", "200", "0", "--csv") == ("exact at 200/min", slow_at, "")
+
+# A sweep of a single rate names it too. These are eleven positions.
+name, _, report = refusal("sweep", [SLOW], "slow", "10", "--csv", roles=roles(*[(1, 10)] * 11))
+assert (name, report) == ("slow at 10/min", ""), (name, report)
 
 TARGETS = [{"group": "everyone", "figure": "fair_percent", "at_least": 0}]
 assert refusal("choose", [EXACT], "exact", "200", targets=TARGETS) == ("exact at 200/min", slow_at, "")

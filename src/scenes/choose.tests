@@ -5,8 +5,8 @@ import ../policy { Policy }
 import ../scenario { Scenario, TeamRole }
 import ../skill
 import ./tool {
-  choose, data_file, duels, evenings, fixed, nights, one_week, playtest, refused, second_week,
-  with_tool,
+  choose, data_file, duels, evenings, fixed, nights, one_week, playtest, refused, save, second_week,
+  small_server, with_targets, with_tool,
 }
 
 // The evenings, with one more player at night and skills that are further apart.
@@ -164,6 +164,18 @@ test "choose refuses a scenario without targets" with scenarios {
     // The file has no `targets`, and a saved Scenario has an empty list.
     write_file("s.json", each(data_file("evenings.json"), json.encode(evenings())))
     expect run_command("choose s.json {each("", "near")} {one_week}")
+      == refused("s.json: choose needs a scenario with targets")
+  })
+}
+
+test "choose refuses an unknown policy, but first a lack of targets" with scenarios {
+  with_tool(() => {
+    save(with_targets(small_server(), ["everyone fair_percent at_least 50"]))
+    expect run_command("choose s.json medium 10 20 {one_week}")
+      == refused("there's no policy called medium. The scenario has: slow, fast")
+
+    save(small_server())
+    expect run_command("choose s.json medium {one_week}")
       == refused("s.json: choose needs a scenario with targets")
   })
 }

@@ -1,11 +1,11 @@
 // The report and the CSV that `compare` and `sweep` print.
 import server/scenarios { run_command, write_file }
-import ../policy { Policy }
+import ../policy { Policy, Quiet }
 import ../rating
-import ../scenario { Scenario, Terms }
+import ../scenario { Scenario, TeamRole, Terms }
 import ./tool {
   data_file, duels, evenings, fixed, one_week, playtest, printed, refused, rematches, save,
-  with_targets, with_tool,
+  small_server, with_targets, with_tool,
 }
 
 // The first line of the report that draws a conclusion, when the duels have these policies.
@@ -32,6 +32,15 @@ test "compare names the best policy, and any that are as good" with scenarios {
   })
 }
 
+test "no policy is named if none found a fair game" with scenarios {
+  with_tool(() => {
+    // Pairs can't make up a team of three.
+    roles = [TeamRole { name: "any", per_team: 3, popularity: 1.0 }]
+    save(Scenario { ..small_server(), party_sizes: [0.0, 1.0], roles })
+    expect run_command("compare s.json {one_week}") == printed("small-server-only-pairs.out")
+  })
+}
+
 test "the CSV has the report's figures, and blanks where there are none" with scenarios {
   with_tool(() => {
     lines = run_command("compare duels.json --csv {one_week}").stdout.lines()
@@ -51,6 +60,29 @@ test "a stricter word for lopsided judges the same games" with scenarios {
   })
 }
 
+test "the report's titles and groups follow the scenario's terms" with scenarios {
+  with_tool(() => {
+    terms = Terms {
+      lopsided_percent: 70.0,
+      newcomer_games: 6,
+      top_percent: 12.5,
+      late_night_from: 23,
+      late_night_until: 3,
+    }
+
+    [slow, fast] = small_server().policies else panic("it has two policies")
+    policies = [
+      fixed("still", 30),
+      Policy { ..slow, max_range: 150 },
+      Policy { ..fast, mutual: true },
+    ]
+
+    save(Scenario { ..small_server(), terms, policies })
+    expect run_command("compare s.json --seed 7 {one_week}")
+      == printed("small-server-own-terms.out")
+  })
+}
+
 test "sweep tries each rate once, on the same weeks as compare" with scenarios {
   with_tool(() => {
     lines = run_command("sweep duels.json open 10 25 10 {one_week}").stdout.lines()
@@ -62,6 +94,16 @@ test "sweep tries each rate once, on the same weeks as compare" with scenarios {
     expect run_command("sweep duels.json shut")
       == refused("there's no policy called shut. The scenario has: open")
     expect run_command("sweep duels.json open -5").exit_code == 2
+  })
+}
+
+test "sweep varies a quiet rate, in the order given, over several seeds" with scenarios {
+  with_tool(() => {
+    quiet = Quiet { below_online: 15, widen_per_minute: 60 }
+    night = Policy { name: "night", start_range: 30, widen_per_minute: 5, quiet }
+    save(Scenario { ..small_server(), policies: [night] })
+    expect run_command("sweep s.json night 120 0 30 120 --seed -2 --seeds 5 {one_week}")
+      == printed("small-server-sweep.out")
   })
 }
 

@@ -1,7 +1,9 @@
 // The rows that `log` prints.
-import server/scenarios { run_command }
+import server/scenarios { run_command, write_file }
 import ../scenario { PlayAgain, Scenario }
-import ./tool { one_week, printed, refused, rematches, save, save_with_mistake, with_tool }
+import ./tool {
+  data_file, one_week, printed, refused, rematches, save, save_with_mistake, with_tool,
+}
 
 test "the log has a row for each search that the report counts" with scenarios {
   with_tool(() => {
@@ -9,6 +11,14 @@ test "the log has a row for each search that the report counts" with scenarios {
     expect rows.size == 1 + 259 and rows.all(row => row.count(",") == 14)
     expect rows.count(row => row.contains("gave_up")) == 31
     expect rows.count(row => row.contains("won")) == 114
+  })
+}
+
+// Seven roles are too many for src/small_teams. Two of them have Korean names.
+test "the log of a large team has each player's side and role" with scenarios {
+  with_tool(() => {
+    write_file("s.json", data_file("seven-roles.json"))
+    expect run_command("log s.json p {one_week}") == printed("seven-roles-log.csv")
   })
 }
 

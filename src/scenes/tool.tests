@@ -30,6 +30,9 @@ pub fn evenings() -> Scenario { scenario.parse(data_file("evenings.json")) }
 // Two a side, with a busy evening and a quiet night, under four policies.
 pub fn nights() -> Scenario { scenario.parse(data_file("nights.json")) }
 
+// Duels at noon, and from the evening into the night. Its policies are slow and fast.
+pub fn small_server() -> Scenario { scenario.parse(data_file("small-server.json")) }
+
 // One night's duels, in which a loser always plays again unless the loss was lopsided.
 pub fn rematches() -> Scenario { scenario.parse(data_file("rematches.json")) }
 

@@ -1,10 +1,11 @@
 // A policy's rate for top players, as the commands show it.
 import server/scenarios { run_command }
 import ../policy { Percent, Points, Policy, Quiet, Top }
-import ../scenario { Scenario }
+import ../scenario { Scenario, Terms }
 import ../skill
 import ./tool {
-  choose, first_evening, nights, one_week, printed, save, second_week, widening, with_tool,
+  choose, first_evening, nights, one_week, printed, save, second_week, small_server, widening,
+  with_tool,
 }
 
 const top_targets = [
@@ -170,5 +171,20 @@ test "top applies from the first day, and the log's top column still goes by ski
   with_tool(() => {
     save(first_evening())
     expect run_command("log s.json p {one_week}") == printed("first-evening-all-top.csv")
+  })
+}
+
+test "2.3% of 1,500 accounts is 35 for the top rate, and 34 for the report" with scenarios {
+  with_tool(() => {
+    save(Scenario {
+      ..small_server(),
+      arrivals: [List.filled_by(24, hour => if hour is 19 | 20 { 150.0 } else { 0.0 })],
+      accounts: 1500,
+      newcomer_percent: 0.0,
+      terms: Terms { top_percent: 2.3 },
+      policies: [with_top(Policy { name: "p", start_range: 30, widen_per_minute: 2 }, 2.3, 400)],
+    })
+
+    expect run_command("compare s.json --csv {one_week}") == printed("top-2.3-percent.csv")
   })
 }
