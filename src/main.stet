@@ -2,6 +2,7 @@
 import cli
 import io
 import system
+import ./choice
 import ./policy { Points, Policy }
 import ./report
 import ./scenario { Scenario }
@@ -94,8 +95,9 @@ fn perform(options: Options) {
         ("", study.compare(given, given.policies, run))
       }
 
-      if options.csv { return print(sheets.decision(compared, given.targets)) }
-      print(heading + report.decision(compared, given, run))
+      decided = choice.decide(compared, given.targets)
+      if options.csv { return print(sheets.decision(decided)) }
+      print(heading + report.decision(decided, given, run))
     }
     :log(file, name) => {
       given = load(file)

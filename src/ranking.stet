@@ -20,19 +20,17 @@ spec fn is_ahead(ours: Entrant, theirs: Entrant) -> Bool {
   exceeds(ours.total.fair, ours.total.searches, theirs.total.fair, theirs.total.searches)
 }
 
-// A policy can only win by both finding matches in time and keeping them even.
-pub fn best(entrants: [Entrant]) -> read Entrant? {
+// The position of the best. A policy can only win by both finding matches in time and keeping them
+// even.
+pub fn best(entrants: [Entrant]) -> Size? {
   claim (result is none) == entrants.is_empty()
-  claim if result is some(winner) {
-    every entrant in entrants { not is_ahead(entrant, winner) }
+  claim if result is some(at) {
+    at < entrants.size and every entrant in entrants { not is_ahead(entrant, entrants[at]) }
   }
 
   // The first wins a tie.
-  claim if result is some(winner) {
-    any at in 0..entrants.size {
-      identical(winner, entrants[at])
-        and every before in 0..at { is_ahead(winner, entrants[before]) }
-    }
+  claim if result is some(at) {
+    every before in 0..at { is_ahead(entrants[at], entrants[before]) }
   }
 
   if entrants.is_empty() { return none }
@@ -44,7 +42,7 @@ pub fn best(entrants: [Entrant]) -> read Entrant? {
     if has_larger_share(entrant.total, entrants[leader].total) { leader = at }
   }
 
-  entrants[leader]
+  leader
 }
 
 // This is exact, since floats would round close shares to a tie.

@@ -12,7 +12,7 @@ test "the best has the largest share, and not the most fair games, and the first
     Entrant("second", one_seed([50, 50])),
   ]
 
-  expect best(entrants)?.name == "first"
+  expect best(entrants) == 1
   expect best(entrants[..0]) is none
 }
 

@@ -2,13 +2,12 @@
 import printf
 import unicode
 import ./arrivals { hours_per_day, hours_per_week, seconds_per_hour }
-import ./choice
+import ./choice { Decision, Warning }
 import ./policy { Policy }
 import ./ranking { Entrant }
 import ./scenario { Scenario, Terms }
 import ./simulation { Refusal }
 import ./study { Group, Results, Run, SeedCount }
-import ./target { Target }
 
 const legend = """
   searches    one for each player, each time that they join the queue
@@ -40,41 +39,31 @@ pub fn text(compared: [Results], terms: Terms, run: Run) -> Text {
 }
 
 // How each policy did against each of the scenario's targets, and which to choose.
-pub fn decision(compared: [Results], given: Scenario, run: Run) -> Text {
+pub fn decision(decided: Decision, given: Scenario, run: Run) -> Text {
   var sections: List<Text> = [heading(given.terms, run)]
   for at, target in given.targets {
     var rows: List<List<Text>> = [["policy", "value", "result", "seeds met"]]
-    for results in compared {
-      rows.push([
-        results.policy.name,
-        target.figure.printed(results.of_group(target.group)) else "-",
-        if results.meets(target) { "met" } else { "missed" },
-        "{results.seeds_met[at]}",
-      ])
+    for candidate in decided.candidates {
+      check = candidate.checks[at]
+      met = if check.is_met { "met" } else { "missed" }
+      rows.push([candidate.name, check.value else "-", met, "{check.seeds_met}"])
     }
 
     sections.push("{target.title()}\n{aligned(rows)}")
   }
 
-  sections.push(match choice.chosen(compared, given.targets) {
-    some(chosen) => verdict("Choose", chosen, choice.finalists(compared, given.targets), run)
-      + warnings(compared, chosen, given.targets)
+  ending = match decided.choice {
+    some(choice) => verdict("Choose", choice.winner, choice.finalists, run)
     none => "No policy meets every target.\n"
-  })
+  }
 
+  sections.push(ending + decided.warnings.map(warning_line).join(""))
   sections.join("\n")
 }
 
-// A line for each wait that the chosen policy may have kept short only by losing players.
-fn warnings(compared: [Results], chosen: Entrant, targets: [Target]) -> Text {
-  results = compared.first_where(other => other.policy.name == chosen.name)
-    else panic("the chosen policy was compared")
-  lines = targets.filter_map(target => {
-    no_match = try target.misleading_no_match(results.of_group(target.group))
-    "Warning: {target.title()} is met, but {no_match}% of those searches found no match.\n"
-  })
-
-  lines.join("")
+fn warning_line(warning: Warning) -> Text {
+  "Warning: {warning.target.title()} is met, "
+    + "but {warning.no_match_percent}% of those searches found no match.\n"
 }
 
 // Goes above the report, when its policies are this one at several rates.
@@ -139,7 +128,7 @@ fn conclusion(compared: [Results], group: Group, run: Run) -> Text {
     if tally.searches == 0 { none } else { Entrant(results.policy.name, tally) }
   })
 
-  best = ranking.best(entrants) else return ""
+  best = entrants[ranking.best(entrants) else return ""]
   if best.total.fair == 0 { return "No policy found a fair game.\n" }
   verdict("Most fair games", best, entrants, run)
 }

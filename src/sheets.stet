@@ -1,12 +1,11 @@
 // The CSV outputs: the comparison's figures, the choice of a policy, and a log of every search.
 import csv
-import ./choice
+import ./choice { Decision }
 import ./figure { Figure, decimal }
 import ./scenario { TeamRole }
 import ./simulation { Search }
 import ./study { Group, Results }
 import ./tally { Tally }
-import ./target { Target }
 
 // Names come from the scenario, so a spreadsheet mustn't run one as a formula.
 fn writer() -> csv.Writer { csv.Writer.for_people(',', line_ending: :lf) }
@@ -48,25 +47,25 @@ fn write_figures(edit out: csv.Writer, labels: [Text], tally: Tally) {
 const decision_header = "policy,target,value,met,seeds_met,chosen\n"
 
 // Each policy has a row for each of the scenario's targets.
-pub fn decision(compared: [Results], targets: [Target]) -> Text {
-  chosen = choice.chosen(compared, targets)
+pub fn decision(decided: Decision) -> Text {
   var out = writer()
-  for results in compared {
-    for at, target in targets {
+  for at, candidate in decided.candidates {
+    for check in candidate.checks {
       row: List<Text> = [
-        results.policy.name,
-        target.title(),
-        target.figure.printed(results.of_group(target.group)) else "",
-        "{results.meets(target)}",
-        "{results.seeds_met[at]}",
-        "{chosen?.name == results.policy.name}",
+        candidate.name,
+        check.target.title(),
+        check.value else "",
+        "{check.is_met}",
+        "{check.seeds_met}",
+        "{decided.choice?.at == at}",
       ]
 
       out.write_row(row)
     }
   }
 
-  byte_order_mark(compared.map(results => results.policy.name)) + decision_header + out.take_text()
+  names = decided.candidates.map(candidate => candidate.name)
+  byte_order_mark(names) + decision_header + out.take_text()
 }
 
 const log_columns = "player,party_leader,party_size,rating,newcomer,top,asked_role,joined,"
