@@ -31,6 +31,10 @@ type Command =
 
 Options is cli.Cli { command as "COMMAND" }
 
+fn Options.run(self) -> Run {
+  Run { seed: @seed, seeds: @seeds, weeks: @weeks, warm_up: @warm_up }
+}
+
 const usual_rates: List<Points> = [0, 10, 20, 40, 80, 160, 320]
 
 // Each holds the message for the user.
@@ -52,59 +56,52 @@ fn find_policy(given: Scenario, name: Str) -> Policy {
   }
 }
 
-fn sweep(given: Scenario, swept: Policy, rates: [Points], run: Run) -> List<Results> {
+// Plays the scenario's policies or, given a name, that policy at each of the rates. The heading
+// says which policy was swept.
+fn play_policies(given: Scenario, name: Text?, rates: [Points], run: Run) -> (Text, List<Results>) {
+  wanted = name else return ("", study.compare(given, given.policies, run))
+  swept = find_policy(given, wanted)
   tried = Set.of(if rates.is_empty() { usual_rates } else { rates })
-  study.compare(given, tried.map(rate => swept.at_rate(rate)), run) catch refused {
+  compared = study.compare(given, tried.map(rate => swept.at_rate(rate)), run) catch refused {
     fail Refusal { ..refused, policy: "{swept.name} at {refused.policy}" }
   }
+
+  (report.sweep_heading(swept), compared)
+}
+
+fn print_comparison(file: cli.File, name: Text?, rates: [Points], options: Options) {
+  given = load(file)
+  (heading, compared) = play_policies(given, name, rates, options.run())
+  if options.csv { return print(sheets.figures(compared)) }
+  print(heading + report.text(compared, given.terms, options.run()))
+}
+
+fn print_decision(file: cli.File, name: Text?, rates: [Points], options: Options) {
+  given = load(file)
+  if given.targets.is_empty() {
+    fail Failure.bad_input("{file.text()}: choose needs a scenario with targets")
+  }
+
+  (heading, compared) = play_policies(given, name, rates, options.run())
+  decided = choice.decide(compared, given.targets)
+  if options.csv { return print(sheets.decision(decided)) }
+  print(heading + report.decision(decided, given, options.run()))
+}
+
+fn print_log(file: cli.File, name: Str, run: Run) {
+  given = load(file)
+  logged = find_policy(given, name)
+  print(sheets.log_header(given.roles))
+  study.play(given, logged, run, hour => print(sheets.log_rows(hour.searches, given.roles)))
 }
 
 fn perform(options: Options) {
-  run = Run {
-    seed: options.seed,
-    seeds: options.seeds,
-    weeks: options.weeks,
-    warm_up: options.warm_up,
-  }
-
   match options.command {
     :example => print(scenario.example)
-    :compare(file) => {
-      given = load(file)
-      compared = study.compare(given, given.policies, run)
-      if options.csv { return print(sheets.figures(compared)) }
-      print(report.text(compared, given.terms, run))
-    }
-    :sweep(file, name, rates) => {
-      given = load(file)
-      swept = find_policy(given, name)
-      compared = sweep(given, swept, rates, run)
-      if options.csv { return print(sheets.figures(compared)) }
-      print(report.sweep_heading(swept) + report.text(compared, given.terms, run))
-    }
-    :choose(file, name, rates) => {
-      given = load(file)
-      if given.targets.is_empty() {
-        fail Failure.bad_input("{file.text()}: choose needs a scenario with targets")
-      }
-
-      (heading, compared) = if name is some(wanted) {
-        swept = find_policy(given, wanted)
-        (report.sweep_heading(swept), sweep(given, swept, rates, run))
-      } else {
-        ("", study.compare(given, given.policies, run))
-      }
-
-      decided = choice.decide(compared, given.targets)
-      if options.csv { return print(sheets.decision(decided)) }
-      print(heading + report.decision(decided, given, run))
-    }
-    :log(file, name) => {
-      given = load(file)
-      logged = find_policy(given, name)
-      print(sheets.log_header(given.roles))
-      study.play(given, logged, run, hour => print(sheets.log_rows(hour.searches, given.roles)))
-    }
+    :compare(file) => print_comparison(file, none, [], options)
+    :sweep(file, name, rates) => print_comparison(file, name, rates, options)
+    :choose(file, name, rates) => print_decision(file, name, rates, options)
+    :log(file, name) => print_log(file, name, options.run())
   }
 }
 
