@@ -31,7 +31,7 @@ pub fn decide(compared: [Results], targets: [Target]) -> Decision {
   claim if result.choice is some(choice) {
     every results in compared {
       if meets_all(results, targets) {
-        (tally, best) = (results.of_group(:everyone), choice.winner.total)
+        (tally, best) = (results.of_group(:everyone), choice.winner.total.share)
         not exceeds(tally.fair, tally.searches, best.fair, best.searches)
       }
     }
@@ -100,5 +100,5 @@ fn meets_all(results: Results, targets: [Target]) -> Bool {
 spec fn stands_for(entrant: Entrant, results: Results) -> Bool {
   tally = results.of_group(:everyone)
   entrant.name == results.policy.name
-    and (entrant.total.fair, entrant.total.searches) == (tally.fair, tally.searches)
+    and (entrant.total.share.fair, entrant.total.share.searches) == (tally.fair, tally.searches)
 }

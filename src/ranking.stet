@@ -1,8 +1,9 @@
 // Which policy has the largest share of fair games, and whether luck could explain its lead.
-import ./tally { Score, Tally }
+import ./score { Score, Share }
+import ./tally { Tally }
 
 // A policy, with its score over all the seeds together and in each one alone.
-pub data Entrant { name: Text, total: Score, seeds: List<Score> } where total.searches > 0
+pub data Entrant { name: Text, total: Score, seeds: List<Score> } where total.share.searches > 0
 
 pub fn Entrant.new(name: Str, tally: Tally) -> Entrant {
   Entrant { name, total: tally.score(), seeds: tally.seed_scores() }
@@ -17,7 +18,8 @@ pub spec fn exceeds(part: Int, whole: Int, other_part: Int, other_whole: Int) ->
 }
 
 spec fn is_ahead(ours: Entrant, theirs: Entrant) -> Bool {
-  exceeds(ours.total.fair, ours.total.searches, theirs.total.fair, theirs.total.searches)
+  (our, their) = (ours.total.share, theirs.total.share)
+  exceeds(our.fair, our.searches, their.fair, their.searches)
 }
 
 // The position of the best. A policy can only win by both finding matches in time and keeping them
@@ -39,14 +41,14 @@ pub fn best(entrants: [Entrant]) -> Size? {
     invariant every other in 0..at { not is_ahead(entrants[other], entrants[leader]) }
     invariant every before in 0..leader { is_ahead(entrants[leader], entrants[before]) }
 
-    if has_larger_share(entrant.total, entrants[leader].total) { leader = at }
+    if is_larger(entrant.total.share, entrants[leader].total.share) { leader = at }
   }
 
   leader
 }
 
 // This is exact, since floats would round close shares to a tie.
-fn has_larger_share(ours: Score, theirs: Score) -> Bool {
+fn is_larger(ours: Share, theirs: Share) -> Bool {
   i128(ours.fair) * i128(theirs.searches) > i128(theirs.fair) * i128(ours.searches)
 }
 
@@ -59,7 +61,7 @@ fn seeds_won(ours: [Score], theirs: [Score]) -> Size {
 
   var won = 0
   for at, our in ours {
-    if has_larger_share(our, theirs[at]) { won += 1 }
+    if is_larger(our.share, theirs[at].share) { won += 1 }
   }
 
   won

@@ -17,8 +17,8 @@ test "the best has the largest share, and not the most fair games, and the first
 }
 
 test "shares that are equal as floats aren't a tie" {
-  larger = Score { fair: 1_000_000_001, searches: 2_000_000_001, margin: none }
-  expect has_larger_share(larger, Score { ..larger, fair: 1_000_000_002, searches: 2_000_000_003 })
+  larger = Share { fair: 1_000_000_001, searches: 2_000_000_001 }
+  expect is_larger(larger, Share { fair: 1_000_000_002, searches: 2_000_000_003 })
 }
 
 test "a record skips ties, and seeds where either has no searches" {

@@ -129,7 +129,7 @@ fn conclusion(compared: [Results], group: Group, run: Run) -> Text {
   })
 
   best = entrants[ranking.best(entrants) else return ""]
-  if best.total.fair == 0 { return "No policy found a fair game.\n" }
+  if best.total.share.fair == 0 { return "No policy found a fair game.\n" }
   verdict("Most fair games", best, entrants, run)
 }
 

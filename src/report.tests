@@ -2,7 +2,7 @@
 // ones.
 import ./policy { Quiet }
 import ./scenario { Scenario, TeamRole }
-import ./tally { Score }
+import ./score { Score, Share }
 
 const one_week = Run { seed: 1, weeks: 1, warm_up: 0 }
 
@@ -117,6 +117,11 @@ test "with several seeds, a refusal says which" {
 }
 
 test "a best with nobody to compare it with has no record" {
-  alone = Entrant { name: "alone", total: Score { searches: 2, fair: 1, margin: none }, seeds: [] }
+  alone = Entrant {
+    name: "alone",
+    total: Score { share: Share { searches: 2, fair: 1 }, margin: none },
+    seeds: [],
+  }
+
   expect verdict("Best", alone, [alone], Run { ..one_week, seeds: 3 }) == "Best: alone.\n"
 }

@@ -1,13 +1,8 @@
 // Adds up searches. Each member of a party counts as one.
+import ./score { Score, Share }
 
 // How a search turned out for the player. A lopsided game is `outmatched` for the weaker team.
 pub type Verdict = no_match | fair | favored | outmatched
-
-// The searches of one day or one seed, and how many of them ended in a fair game.
-type Sample { searches: Int = 0, fair: Int = 0 }
-
-// A tally's share of fair games, and that share's margin.
-pub data Score { searches: Int, fair: Int, margin: F64? }
 
 pub type Tally {
   pub readonly searches: Int = 0,
@@ -19,7 +14,7 @@ pub type Tally {
   waits: Map<Int, Int> = Map(),
   skill_gaps: F64 = 0.0,
   // A tally of one seed has `days`, and a tally of several has `seeds` instead.
-  days: Map<Int, Sample> = Map(),
+  days: Map<Int, Share> = Map(),
   seeds: List<Score> = [],
 }
   // Every search has one verdict and one wait, even if it found no match.
@@ -43,7 +38,7 @@ pub fn Tally.add(edit self, day: Int, waited: Int, verdict: Verdict, skill_gap: 
     :outmatched => @outmatched += 1
   }
 
-  edit today = @days.get_or_insert(day, Sample {})
+  edit today = @days.get_or_insert(day, Share {})
   today.searches += 1
   if verdict == :fair { today.fair += 1 }
 }
@@ -76,13 +71,15 @@ fn add_counts(edit counts: Map<Int, Int>, more: Map<Int, Int>) {
   for key, count in more { counts.get_or_insert(key, 0) += count }
 }
 
+pub fn Tally.share(self) -> Share { Share { searches: @searches, fair: @fair } }
+
 pub fn Tally.score(self) -> Score {
   // Leads are judged by scores, so one seed's mustn't have a margin that's mostly from one day.
   claim if @seeds.is_empty() and result.margin is not none {
-    every _, day in @days { 2 * day.searches <= @searches }
+    every _, day in @days { 5 * day.searches <= 2 * @searches }
   }
 
-  Score { searches: @searches, fair: @fair, margin: @fair_margin() }
+  Score { share: @share(), margin: @fair_margin() }
 }
 
 // How each seed went alone, in order.
@@ -112,7 +109,7 @@ fn percent_of(part: Int, whole: Int) -> F64? { ratio(100.0 * F64(part), whole) }
 
 // These two are out of all searches.
 pub fn Tally.no_match_percent(self) -> F64? { percent_of(@no_match, @searches) }
-pub fn Tally.fair_percent(self) -> F64? { percent_of(@fair, @searches) }
+pub fn Tally.fair_percent(self) -> F64? { @share().percent() }
 
 // These three are out of the games played.
 pub fn Tally.lopsided_percent(self) -> F64? { percent_of(@favored + @outmatched, @games()) }
@@ -130,29 +127,14 @@ pub fn Tally.fair_margin(self) -> F64? {
   }
 
   samples = @samples()
-  if samples.size < 2 { return none }
 
   // A day that has much of the total pulls the share toward its own, and so seems to agree with it.
   if @seeds.is_empty() and samples.any(day => 5 * day.searches > 2 * @searches) { return none }
 
-  share = F64(@fair) / F64(@searches)
-  squares = samples.sum(sample => (F64(sample.fair) - share * F64(sample.searches)).powi(2))
-  200.0 * (squares * F64(samples.size) / F64(samples.size - 1)).sqrt() / F64(@searches)
+  @share().margin(samples)
 }
 
-fn Tally.samples(self) -> List<Sample> {
+fn Tally.samples(self) -> List<Share> {
   if @seeds.is_empty() { return @days.values() }
-  @seeds
-    .filter(seed => seed.searches > 0)
-    .map(seed => Sample { searches: seed.searches, fair: seed.fair })
-}
-
-// Whether this has a larger share of fair games than `other`, by more than their margins.
-pub fn Score.clearly_beats(self, other: Score) -> Bool {
-  claim if result { @margin is not none and other.margin is not none }
-
-  share = percent_of(@fair, @searches) else return false
-  other_share = percent_of(other.fair, other.searches) else return false
-  (some(margin), some(other_margin)) = (@margin, other.margin) else return false
-  share - other_share > margin.hypot(other_margin)
+  @seeds.map(seed => seed.share).filter(share => share.searches > 0)
 }

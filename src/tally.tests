@@ -69,9 +69,9 @@ test "with several seeds, it comes from how much those that have searches differ
 
 test "each seed keeps its own score, with its margin by days" {
   expect together([one_seed([40, 40, 70]), Tally(), one_seed([70])]).seed_scores() == [
-    Score { searches: 300, fair: 150, margin: 20.0 },
-    Score { searches: 0, fair: 0, margin: none },
-    Score { searches: 100, fair: 70, margin: none },
+    Score { share: Share { searches: 300, fair: 150 }, margin: 20.0 },
+    Score { share: Share { searches: 0, fair: 0 }, margin: none },
+    Score { share: Share { searches: 100, fair: 70 }, margin: none },
   ]
 }
 
