@@ -31,7 +31,7 @@ pub fn decide(compared: [Results], targets: [Target]) -> Decision {
   claim if result.choice is some(choice) {
     every results in compared {
       if meets_all(results, targets) {
-        (tally, best) = (results.of_group(:everyone), choice.winner.total.share)
+        (tally, best) = (results.tally(:everyone), choice.winner.total.share)
         not exceeds(tally.fair, tally.searches, best.fair, best.searches)
       }
     }
@@ -50,7 +50,7 @@ fn Candidate.new(results: Results, targets: [Target]) -> Candidate {
     target = targets[at]
     Check {
       target,
-      value: target.figure.printed(results.of_group(target.group)),
+      value: target.figure.printed(results.tally(target.group)),
       is_met: results.meets(target),
       seeds_met: results.seeds_met[at],
     }
@@ -62,8 +62,7 @@ fn Candidate.new(results: Results, targets: [Target]) -> Candidate {
 // Finalists are judged on everyone's searches, whichever groups the targets are about.
 fn choose(compared: [Results], targets: [Target]) -> Choice? {
   positions = shortlist(compared, targets)
-  finalists =
-    positions.map(at => Entrant(compared[at].policy.name, compared[at].of_group(:everyone)))
+  finalists = positions.map(at => Entrant(compared[at].policy.name, compared[at].row(:everyone)))
   best = try ranking.best(finalists)
   Choice { at: positions[best], winner: finalists[best], finalists }
 }
@@ -82,23 +81,20 @@ fn shortlist(compared: [Results], targets: [Target]) -> List<Size> {
 
 fn warnings(chosen: Results, targets: [Target]) -> List<Warning> {
   targets.filter_map(target => {
-    Warning {
-      target,
-      no_match_percent: try target.misleading_no_match(chosen.of_group(target.group)),
-    }
+    Warning { target, no_match_percent: try target.misleading_no_match(chosen.tally(target.group)) }
   })
 }
 
 fn meets_all(results: Results, targets: [Target]) -> Bool {
   claim every target in targets {
-    if result and target.is_met(results.of_group(target.group)) returns is_met { is_met }
+    if result and target.is_met(results.tally(target.group)) returns is_met { is_met }
   }
 
   targets.all(target => results.meets(target))
 }
 
 spec fn stands_for(entrant: Entrant, results: Results) -> Bool {
-  tally = results.of_group(:everyone)
+  tally = results.tally(:everyone)
   entrant.name == results.policy.name
     and (entrant.total.share.fair, entrant.total.share.searches) == (tally.fair, tally.searches)
 }

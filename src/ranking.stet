@@ -1,12 +1,12 @@
 // Which policy has the largest share of fair games, and whether luck could explain its lead.
+import ./row { Row }
 import ./score { Score, Share }
-import ./tally { Tally }
 
 // A policy, with its score over all the seeds together and in each one alone.
 pub data Entrant { name: Text, total: Score, seeds: List<Score> } where total.share.searches > 0
 
-pub fn Entrant.new(name: Str, tally: Tally) -> Entrant {
-  Entrant { name, total: tally.score(), seeds: tally.seed_scores() }
+pub fn Entrant.new(name: Str, row: Row) -> Entrant {
+  Entrant { name, total: row.score(), seeds: row.seeds }
 }
 
 // In how many seeds one policy had a larger share than another, and in how many a smaller.

@@ -1,17 +1,13 @@
 import random
-import ./tally { Verdict, one_seed, together }
+import ./row { SeedRow, one_seed, together }
+import ./tally { Verdict }
 
 fn entrant_of(seeds: [List<Int>]) -> Entrant {
   Entrant("any", together(seeds.map(days => one_seed(days))))
 }
 
 test "the best has the largest share, and not the most fair games, and the first wins a tie" {
-  entrants = [
-    Entrant("busy", one_seed([40, 40, 40])),
-    Entrant("first", one_seed([50])),
-    Entrant("second", one_seed([50, 50])),
-  ]
-
+  entrants = [entrant_of([[40, 40, 40]]), entrant_of([[50]]), entrant_of([[50, 50]])]
   expect best(entrants) == 1
   expect best(entrants[..0]) is none
 }
@@ -57,9 +53,9 @@ test "a seed where either has no searches isn't skipped, so only the record can 
   expect leader.clearly_beats(entrant_of(List.filled(wins, behind) + [theirs])) == (wins == 5)
 }
 
-// How many searches began on each day of a short run, and a tally in which all or none were fair.
-fn draw_seed(verdict: Verdict, edit rng: random.Rng) -> (List<Int>, Tally) {
-  var days = List<Int>(), drawn = Tally()
+// How many searches began on each day of a short run, and a row in which all or none were fair.
+fn draw_seed(verdict: Verdict, edit rng: random.Rng) -> (List<Int>, SeedRow) {
+  var days = List<Int>(), drawn = SeedRow()
   for day in 0..rng.between(1, 7) {
     days.push(rng.between(1, if rng.chance(0.1) { 60 } else { 4 }))
     for _ in 0..days[day] { drawn.add(day, 0, verdict, 0.0) }
@@ -70,12 +66,12 @@ fn draw_seed(verdict: Verdict, edit rng: random.Rng) -> (List<Int>, Tally) {
 
 // No lead could be larger or steadier, and there are too few seeds for a record to decide.
 test "a lead is clear just if, in every seed, both policies' searches are spread over the days" {
-  var rng = random.new(each(0..400)), totals = List<Tally>(), is_spread = true
-  for seed in 0..rng.between(1, 3) {
+  var rng = random.new(each(0..400)), totals = [Row(), Row()], is_spread = true
+  for _ in 0..rng.between(1, 3) {
     for at, verdict in [Verdict.fair, :no_match] {
       (days, alone) = draw_seed(verdict, edit rng)
       if days.any(searches => F64(searches) / F64(days.sum()) > 0.4) { is_spread = false }
-      if seed == 0 { totals.push(alone) } else { totals[at].add_seed(alone) }
+      totals[at].add_seed(alone)
     }
   }
 

@@ -103,7 +103,7 @@ fn group_table(compared: [Results], group: Group, terms: Terms, run: Run) -> Tex
   ]
 
   for results in compared {
-    tally = results.of_group(group)
+    tally = results.tally(group)
     rows.push([
       results.policy.name,
       tally.searches.with_commas(),
@@ -114,7 +114,7 @@ fn group_table(compared: [Results], group: Group, terms: Terms, run: Run) -> Tex
       percent(tally.outmatched_percent()),
       whole(tally.skill_gap()),
       percent(tally.fair_percent()),
-      tally.fair_margin().map(margin => "±{margin.to_fixed(1)}") else "-",
+      results.row(group).score().margin.map(margin => "±{margin.to_fixed(1)}") else "-",
     ])
   }
 
@@ -124,8 +124,8 @@ fn group_table(compared: [Results], group: Group, terms: Terms, run: Run) -> Tex
 fn conclusion(compared: [Results], group: Group, run: Run) -> Text {
   if compared.size < 2 { return "" }
   entrants = compared.filter_map(results => {
-    tally = results.of_group(group)
-    if tally.searches == 0 { none } else { Entrant(results.policy.name, tally) }
+    row = results.row(group)
+    if row.tally.searches == 0 { none } else { Entrant(results.policy.name, row) }
   })
 
   best = entrants[ranking.best(entrants) else return ""]
@@ -168,10 +168,10 @@ fn hourly_table(compared: [Results]) -> Text {
   var rows: List<List<Text>> = [["hour", "online"]]
   rows[0].append(compared.map(results => results.policy.name))
   for hour in 0..hours_per_day {
-    online = compared.sum(results => results.online[hour]) / F64(compared.size)
+    online = compared.sum(results => results.online(hour)) / F64(compared.size)
     var row: List<Text> = [clock(hour), whole(online)]
     for results in compared {
-      tally = results.by_hour[hour]
+      tally = results.by_hour[hour].tally
       row.push(
         "{duration(tally.wait(90))} {percent(tally.lopsided_percent(), places: 0).pad_start(4)}"
       )

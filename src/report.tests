@@ -47,10 +47,11 @@ test "each figure is in its own row and column, and each table draws its own con
   for group in Group.all {
     lines = section(report, group.title)
     for at, results in compared {
-      tally = results.of_group(group)
+      tally = results.tally(group)
 
       // With so few accounts, most of the newcomers' games are on the first day.
-      margin = if group == :newcomers { "-" } else { "±{fixed(tally.fair_margin(), 1)}" }
+      score = results.row(group).score()
+      margin = if group == :newcomers { "-" } else { "±{fixed(score.margin, 1)}" }
       expect lines[at]
         == "{results.policy.name} {tally.searches.with_commas()} "
           + "{minutes(tally.wait(50))} {minutes(tally.wait(90))} "
@@ -60,7 +61,7 @@ test "each figure is in its own row and column, and each table draws its own con
     }
 
     best = compared.first_where(results => compared.all(other => {
-      (ours, theirs) = (results.of_group(group), other.of_group(group))
+      (ours, theirs) = (results.tally(group), other.tally(group))
       ours.fair * theirs.searches >= theirs.fair * ours.searches
     })) else panic("some share is the largest")
 
@@ -71,9 +72,10 @@ test "each figure is in its own row and column, and each table draws its own con
   expect winners.size > 1
 
   for hour, line in section(report, "Hour by hour") {
-    online = compared.map(results => results.online[hour]).sum() / 2.0
+    online = compared.map(results => results.online(hour)).sum() / 2.0
     cells = compared.map(results => {
-      "{minutes(results.by_hour[hour].wait(90))} {fixed(results.by_hour[hour].lopsided_percent(), 0)}%"
+      tally = results.by_hour[hour].tally
+      "{minutes(tally.wait(90))} {fixed(tally.lopsided_percent(), 0)}%"
     })
 
     expect line == "{hour.zero_pad(2)}:00 {online.to_fixed(0)} {cells.join(" ")}"

@@ -2,10 +2,10 @@
 import csv
 import ./choice { Decision }
 import ./figure { Figure, decimal }
+import ./row { Row }
 import ./scenario { TeamRole }
 import ./simulation { Search }
 import ./study { Group, Results }
-import ./tally { Tally }
 
 // Names come from the scenario, so a spreadsheet mustn't run one as a formula.
 fn writer() -> csv.Writer { csv.Writer.for_people(',', line_ending: :lf) }
@@ -24,12 +24,12 @@ pub fn figures(compared: [Results]) -> Text {
   var out = writer()
   for results in compared {
     for group in Group.all {
-      write_figures(edit out, [results.policy.name, group.name, "", ""], results.of_group(group))
+      write_figures(edit out, [results.policy.name, group.name, "", ""], results.row(group))
     }
 
-    for hour, tally in results.by_hour {
-      online = decimal(results.online[hour]) else ""
-      write_figures(edit out, [results.policy.name, Group.everyone.name, "{hour}", online], tally)
+    for hour, row in results.by_hour {
+      online = decimal(results.online(hour)) else ""
+      write_figures(edit out, [results.policy.name, Group.everyone.name, "{hour}", online], row)
     }
   }
 
@@ -37,11 +37,11 @@ pub fn figures(compared: [Results]) -> Text {
 }
 
 // A figure that has nothing to measure is left blank.
-fn write_figures(edit out: csv.Writer, labels: [Text], tally: Tally) {
-  var row = labels + ["{tally.searches}"]
-  for column in Figure.all { row.push(column.printed(tally) else "") }
-  row.push(decimal(tally.fair_margin()) else "")
-  out.write_row(row)
+fn write_figures(edit out: csv.Writer, labels: [Text], row: Row) {
+  var cells = labels + ["{row.tally.searches}"]
+  for column in Figure.all { cells.push(column.printed(row.tally) else "") }
+  cells.push(decimal(row.score().margin) else "")
+  out.write_row(cells)
 }
 
 const decision_header = "policy,target,value,met,seeds_met,chosen\n"

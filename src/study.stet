@@ -3,6 +3,7 @@ import cores
 import tasks
 import ./arrivals { hours_per_day, hours_per_week, seconds_per_hour }
 import ./policy { Policy }
+import ./row { Row, SeedRow }
 import ./scenario { Scenario, Terms }
 import ./simulation { Hour, Outcome, Search, Simulation, Standing, carry_on }
 import ./tally { Tally, Verdict }
@@ -25,20 +26,32 @@ pub table Group      | title: Str {
   late_night_parties | "Late-night parties"
 }
 
-// `by_hour` and `online` have an item for each hour of the day. A search belongs to the hour in
-// which it began, and `online` is the average number of players.
-pub type Results {
-  pub readonly policy: Policy,
-  by_group: List<Tally>,
-  pub readonly by_hour: List<Tally>,
-  pub readonly online: List<F64>,
-  // For each of the scenario's targets, how many seeds met it alone.
-  pub readonly seeds_met: List<Int> = [],
+// One policy's results with one seed. `by_hour` and `online` have an item for each hour of the day.
+// A search belongs to the hour in which it began, and `online` is the average number of players.
+type SeedResults {
+  by_group: List<SeedRow>,
+  by_hour: List<SeedRow>,
+  online: List<F64>,
+  is_met: List<Bool> = [],  // for each of the scenario's targets
 }
 
-pub fn Results.of_group(self, group: Group) -> read Tally { @by_group[Int(group)] }
+// One policy's results over all the seeds.
+pub type Results {
+  pub readonly policy: Policy,
+  seeds: Int = 0,
+  by_group: List<Row>,
+  pub readonly by_hour: List<Row>,
+  online_sums: List<F64>,  // the seeds' averages, added up
+  // For each of the scenario's targets, how many seeds met it alone.
+  pub readonly seeds_met: List<Int>,
+}
 
-pub fn Results.meets(self, target: Target) -> Bool { target.is_met(@of_group(target.group)) }
+pub fn Results.row(self, group: Group) -> read Row { @by_group[Int(group)] }
+pub fn Results.tally(self, group: Group) -> read Tally { @row(group).tally }
+pub fn Results.meets(self, target: Target) -> Bool { target.is_met(@tally(target.group)) }
+
+// The average number of players who were online in this hour of the day.
+pub fn Results.online(self, hour: Size) -> F64 { @online_sums[hour] / F64(@seeds) }
 
 // One policy, by its position, with one seed.
 type Trial { policy: Size, seed: Int }
@@ -53,25 +66,19 @@ pub fn compare(scenario: Scenario, policies: [Policy], run: Run) -> List<Results
 
   // A fold holds only a few trials' results at a time. It adds them in order, so that sums of
   // floats don't depend on which core finishes first.
-  var compared = cores.fold(
+  cores.fold(
     trials,
     :in_order,
-    List<Results>(),
+    policies.map(policy => Results(policy, scenario.targets)),
     trial => {
       alone = Run { ..run, seed: trial.seed, seeds: 1 }
       (trial.policy, measure(scenario, policies[trial.policy], alone))
     },
     (edit totals, take trial) => {
       (at, some(alone)) = take trial else panic("a canceled trial isn't added")
-      if at == totals.size { totals.push(alone) } else { totals[at].add_seed(alone) }
+      totals[at].add_seed(alone)
     },
   )
-
-  for edit results in compared {
-    for edit online in results.online { online /= F64(run.seeds) }
-  }
-
-  compared
 }
 
 type Canceled {}
@@ -82,8 +89,8 @@ fn stop_if_canceled() {
 }
 
 // Returns none if it's canceled.
-fn measure(scenario: Scenario, policy: Policy, run: Run) -> Results? {
-  var results = Results.new(policy)
+fn measure(scenario: Scenario, policy: Policy, run: Run) -> SeedResults? {
+  var results = SeedResults()
   play(
     scenario,
     policy,
@@ -97,7 +104,9 @@ fn measure(scenario: Scenario, policy: Policy, run: Run) -> Results? {
     return none
   }
 
-  results.seeds_met = scenario.targets.map(target => if results.meets(target) { 1 } else { 0 })
+  results.is_met =
+    scenario.targets.map(target => { target.is_met(results.by_group[Int(target.group)].tally) })
+
   results
 }
 
@@ -121,16 +130,15 @@ pub fn play<E>(
   handle(last)
 }
 
-fn Results.new(policy: Policy) -> Results {
-  Results {
-    policy,
-    by_group: List.filled(Group.all.size, Tally()),
-    by_hour: List.filled(hours_per_day, Tally()),
+fn SeedResults.new() -> SeedResults {
+  SeedResults {
+    by_group: List.filled(Group.all.size, SeedRow()),
+    by_hour: List.filled(hours_per_day, SeedRow()),
     online: List.filled(hours_per_day, 0.0),
   }
 }
 
-fn Results.add(edit self, search: Search, terms: Terms) {
+fn SeedResults.add(edit self, search: Search, terms: Terms) {
   waited = search.ended - search.party.joined
   verdict = judge(search.outcome, terms)
   skill_gap = if search.outcome is :played(game) { game.skill_gap } else { 0.0 }
@@ -146,12 +154,24 @@ fn Results.add(edit self, search: Search, terms: Terms) {
   }
 }
 
-// This leaves `online` as a sum, for `compare` to divide.
-fn Results.add_seed(edit self, later: Results) {
-  for at, tally in later.by_group { @by_group[at].add_seed(tally) }
-  for hour, tally in later.by_hour { @by_hour[hour].add_seed(tally) }
-  for hour, online in later.online { @online[hour] += online }
-  for at, met in later.seeds_met { @seeds_met[at] += met }
+fn Results.new(policy: Policy, targets: [Target]) -> Results {
+  Results {
+    policy,
+    by_group: List.filled(Group.all.size, Row()),
+    by_hour: List.filled(hours_per_day, Row()),
+    online_sums: List.filled(hours_per_day, 0.0),
+    seeds_met: List.filled(targets.size, 0),
+  }
+}
+
+fn Results.add_seed(edit self, seed: SeedResults) {
+  @seeds += 1
+  for at, row in seed.by_group { @by_group[at].add_seed(row) }
+  for hour, row in seed.by_hour { @by_hour[hour].add_seed(row) }
+  for hour, online in seed.online { @online_sums[hour] += online }
+  for at, is_met in seed.is_met {
+    if is_met { @seeds_met[at] += 1 }
+  }
 }
 
 fn Group.has(self, player: Standing, is_late: Bool, party_size: Size) -> Bool {

@@ -2,7 +2,6 @@ import ./lobby { MatchId }
 import ./samples { party_of }
 import ./simulation { Game }
 
-const any_policy = Policy { name: "any", start_range: 0, widen_per_minute: 0 }
 const regular = Standing { is_newcomer: false, is_top: false }
 
 fn played(win_chance: F64) -> Outcome {
@@ -24,9 +23,9 @@ fn search_of(standings: [Standing], joined: Int) -> Search {
 
 // How many searches each group gains from this one.
 fn counts(search: Search) -> List<Int> {
-  var results = Results.new(any_policy)
+  var results = SeedResults()
   results.add(search, Terms {})
-  Group.all.map(group => results.of_group(group).searches)
+  results.by_group.map(row => row.tally.searches)
 }
 
 test "each player counts in their own groups, by the hour that they joined" {
@@ -62,11 +61,11 @@ test "a search counts in the hour that it began, unless it ended in the warm-up"
     `)
 
   both_weeks = compare(given, given.policies, Run { seed: 1, weeks: 2, warm_up: 0 })[0]
-  arrived = both_weeks.of_group(:everyone).searches
-  expect 760 < arrived < 920 and both_weeks.by_hour[23].searches == arrived
-  expect 25.0 < both_weeks.online[23] < 35.0 and both_weeks.online[1] == 0.0
+  arrived = both_weeks.tally(:everyone).searches
+  expect 760 < arrived < 920 and both_weeks.by_hour[23].tally.searches == arrived
+  expect 25.0 < both_weeks.online(23) < 35.0 and both_weeks.online(1) == 0.0
 
   // Sunday's arrivals are still waiting when the first week ends, so they count in the second.
   second_week = compare(given, given.policies, Run { seed: 1, weeks: 1, warm_up: 1 })[0]
-  expect 420 < second_week.of_group(:everyone).searches < 540
+  expect 420 < second_week.tally(:everyone).searches < 540
 }

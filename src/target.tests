@@ -1,9 +1,9 @@
 // Three searches, of which one is fair. That's printed as 33.33%, and the rest as 66.67%.
 fn one_in_three() -> Tally {
   var tally = Tally()
-  tally.add(0, 10, :fair, 100.0)
-  tally.add(0, 20, :no_match, 0.0)
-  tally.add(0, 30, :no_match, 0.0)
+  tally.add(10, :fair, 100.0)
+  tally.add(20, :no_match, 0.0)
+  tally.add(30, :no_match, 0.0)
   tally
 }
 
@@ -32,7 +32,7 @@ test "a figure with nothing to measure is missed" {
   expect not at_least(figure, 0.0).is_met(Tally())
 
   var no_games = Tally()
-  no_games.add(0, 10, :no_match, 0.0)
+  no_games.add(10, :no_match, 0.0)
   expect at_least(figure, 0.0).is_met(no_games)
     == (figure is not :lopsided_percent | :outmatched_percent | :skill_gap)
 }
@@ -48,7 +48,7 @@ test "a wait misleads once the printed share with no match is above what it leav
 
   var tally = Tally()
   for search in 0..25_000 {
-    tally.add(0, 10, if search < no_match { :no_match } else { :fair }, 0.0)
+    tally.add(10, if search < no_match { :no_match } else { :fair }, 0.0)
   }
 
   expect at_most(figure, 100.0).misleading_no_match(tally) == printed
