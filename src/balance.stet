@@ -5,7 +5,8 @@ import ./seating { Piece, Side, Vacancies }
 // that was found, since the number of divisions doubles with each party.
 const most_steps = 10_000
 
-type Search {
+// The division that's being tried, and the most even so far.
+type Divider {
   totals: List<Int>,  // each party's ratings, added up
   vacancies: Vacancies,
   sides: List<Side> = [],
@@ -26,13 +27,13 @@ pub fn even_out(pieces: [Piece], take sides: List<Side>, empty: Vacancies) -> Li
   var lead = 0
   for at, side in sides { lead += signed(totals[at], side) }
 
-  var search = Search { totals, vacancies: empty, best: sides, best_gap: lead.abs() }
-  search.place_next(pieces, 0)
-  search.best
+  var divider = Divider { totals, vacancies: empty, best: sides, best_gap: lead.abs() }
+  divider.place_next(pieces, 0)
+  divider.best
 }
 
 // `lead` is how far the home team is ahead so far.
-fn Search.place_next(edit self, pieces: [Piece], lead: Int) {
+fn Divider.place_next(edit self, pieces: [Piece], lead: Int) {
   claim if old @best.size == pieces.size { @best.size == pieces.size }
 
   at = @sides.size

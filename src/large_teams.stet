@@ -68,7 +68,8 @@ pub data Effort {
 // A search ran out of work, so nobody knows whether it had a match, or which.
 pub data TooHard {}
 
-type Search {
+// The state of one search for teams.
+type Filler {
   effort: Effort,
   roles: Size,
   work: Int = 0,
@@ -83,7 +84,7 @@ type Search {
 
 // Keeps no more pieces of each shape than a match could hold, so a long queue is no harder to
 // search than a short one.
-fn Search.new(offered: [Piece], empty: Vacancies, effort: Effort) -> Search {
+fn Filler.new(offered: [Piece], empty: Vacancies, effort: Effort) -> Filler {
   var pieces = List<Piece>(), options = List<Option>()
   var players_by_shape = List<Int>(), latest_by_shape = List<Size?>()
   for at, piece in offered {
@@ -97,7 +98,7 @@ fn Search.new(offered: [Piece], empty: Vacancies, effort: Effort) -> Search {
     pieces.push(piece)
   }
 
-  Search {
+  Filler {
     effort,
     roles: empty.roles(),
     supply: Supply(pieces, empty),
@@ -116,8 +117,8 @@ pub fn unplayable(pieces: [Piece], empty: Vacancies) -> BitSet {
 // Whether any of these pieces make two full teams.
 fn has_match(pieces: [Piece], empty: Vacancies, effort: Effort = Effort {}) -> Bool {
   // Large parties are the hardest to fit, so starting with them reaches dead ends soonest.
-  var search = Search(pieces.sorted_by(piece => -piece.party.members.size), empty, effort)
-  search.fill(0, search.pieces.size)
+  var filler = Filler(pieces.sorted_by(piece => -piece.party.members.size), empty, effort)
+  filler.fill(0, filler.pieces.size)
 }
 
 // Returns two full teams that include the first piece, and reach as short a way down the list as
@@ -125,22 +126,22 @@ fn has_match(pieces: [Piece], empty: Vacancies, effort: Effort = Effort {}) -> B
 pub fn pack(pieces: [Piece], empty: Vacancies, effort: Effort = Effort {}) -> List<Placement>? {
   claim if succeeds and result is some(placements) { placements.size > 0 and placements[0].at == 0 }
 
-  var search = Search(pieces, empty, effort)
-  if not search.vacancies.seat((try pieces.first()).party, :home) { return none }
-  vacancies = search.vacancies
-  var best: List<Placement>? = none, reach = search.pieces.size
-  while search.fill(1, reach) {
-    found = [Placement { at: 0, side: :home }] + replace(edit search.placements, [])
-    reach = search.options.partition_point(option => option.at < found[found.size - 1].at)
+  var filler = Filler(pieces, empty, effort)
+  if not filler.vacancies.seat((try pieces.first()).party, :home) { return none }
+  vacancies = filler.vacancies
+  var best: List<Placement>? = none, reach = filler.pieces.size
+  while filler.fill(1, reach) {
+    found = [Placement { at: 0, side: :home }] + replace(edit filler.placements, [])
+    reach = filler.options.partition_point(option => option.at < found[found.size - 1].at)
     best = found
-    search.vacancies = vacancies
+    filler.vacancies = vacancies
   }
 
   best
 }
 
 // Fills the vacancies from pieces[from..to], or else leaves them as they were.
-fn Search.fill(edit self, from: Size, to: Size) -> Bool {
+fn Filler.fill(edit self, from: Size, to: Size) -> Bool {
   if @vacancies.seats() == 0 { return true }
   if not @supply.is_enough(from, to, @vacancies) { return false }
 
@@ -173,7 +174,7 @@ fn Search.fill(edit self, from: Size, to: Size) -> Bool {
 
 // Two teams have about the square of one team's ways to be part full, so it's far quicker to find
 // that an easier search fails. But most searches meet few dead ends, and for them it's a waste.
-fn Search.is_hopeless(edit self, from: Size, to: Size) -> Bool {
+fn Filler.is_hopeless(edit self, from: Size, to: Size) -> Bool {
   if @dead_ends.size < @effort.dead_ends_before_short_cuts { return false }
   for easier in take @vacancies.easier() {
     (real, placed) = (replace(edit @vacancies, easier), @placements.size)

@@ -32,7 +32,7 @@ test "under a mutual policy, both ranges have to reach" {
 }
 
 test "a top party reaches sooner, but under a mutual policy the other has to reach it too" {
-  (mutual, is_top, meet_at) = each(
+  (mutual, top_rated, meet_at) = each(
     (false, [true, false], 50),
     (false, [false, true], 50),
     (true, [true, false], 200),
@@ -43,7 +43,10 @@ test "a top party reaches sooner, but under a mutual policy the other has to rea
   policy = Policy { ..steady, mutual, top: Top { percent: 5.0, widen_per_minute: 240 } }
   var lobby = Lobby([0])
   for first_id, rating in [1500, 1800] {
-    _ = lobby.join(Party { ..party_of([0], rating, 0, first_id), has_top_rated: is_top[first_id] })
+    _ = lobby.join(Party {
+      ..party_of([0], rating, 0, first_id),
+      has_top_rated: top_rated[first_id],
+    })
   }
 
   expect propose(lobby.queue, lobby.lineup, policy, meet_at - 1, 2).size == 0

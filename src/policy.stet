@@ -48,26 +48,26 @@ pub fn Policy.at_rate(self, rate: Points) -> Policy {
 }
 
 // The README's rule, which the matchmaker's claims are stated in.
-pub spec fn allowed_range(policy: Policy, waited: Int, online: Int, is_top: Bool) -> Int {
+pub spec fn allowed_range(policy: Policy, waited: Int, online: Int, has_top_rated: Bool) -> Int {
   otherwise = match policy.quiet {
     some(quiet) if online < quiet.below_online => quiet.widen_per_minute
     else => policy.widen_per_minute
   }
 
   top_rate = policy.top.widen_per_minute
-  per_minute = if is_top and top_rate > otherwise { top_rate } else { otherwise }
+  per_minute = if has_top_rated and top_rate > otherwise { top_rate } else { otherwise }
   reach = policy.start_range + per_minute * waited / 60
   if policy.max_range is some(most) and reach > most { most } else { reach }
 }
 
 // The range of a party that has waited this many seconds, while this many players are online.
-// `is_top` is whether it had one of this policy's top players when it joined the queue.
-pub fn Policy.range(self, waited: Size, online: Size, is_top: Bool) -> Int {
+// `has_top_rated` is whether it had one of this policy's top players, by rating, when it joined.
+pub fn Policy.range(self, waited: Size, online: Size, has_top_rated: Bool) -> Int {
   claim result >= @start_range and (@max_range is not some(most) or result <= most)
   claim if waited == 0 { result == @start_range }
-  claim result == allowed_range(self, waited, online, is_top)
+  claim result == allowed_range(self, waited, online, has_top_rated)
 
-  rate = if is_top { max(@rate(online), @top.widen_per_minute) } else { @rate(online) }
+  rate = if has_top_rated { max(@rate(online), @top.widen_per_minute) } else { @rate(online) }
   widened = @start_range + rate * waited / 60
   min(widened, @max_range else widened)
 }
@@ -76,17 +76,20 @@ pub fn Policy.range(self, waited: Size, online: Size, is_top: Bool) -> Int {
 pub proof fn waiting_never_narrows(policy: Policy, shorter: Size, longer: Size, online: Size) {
   require shorter <= longer
 
-  claim every is_top: Bool {
-    allowed_range(policy, shorter, online, is_top) <= allowed_range(policy, longer, online, is_top)
+  claim every has_top_rated: Bool {
+    allowed_range(policy, shorter, online, has_top_rated)
+      <= allowed_range(policy, longer, online, has_top_rated)
   }
 }
 
 // `top` can only widen a range, and never past its limit. Any other party has the range that it
 // would have under a policy without `top`.
-pub proof fn top_never_narrows(policy: Policy, waited: Size, online: Size, is_top: Bool) {
-  claim policy.range(waited, online, is_top) >= without_top(policy).range(waited, online, is_top)
-  claim policy.max_range is not some(most) or policy.range(waited, online, is_top) <= most
-  claim policy.range(waited, online, false) == without_top(policy).range(waited, online, is_top)
+pub proof fn top_never_narrows(policy: Policy, waited: Size, online: Size, has_top_rated: Bool) {
+  claim policy.range(waited, online, has_top_rated)
+    >= without_top(policy).range(waited, online, has_top_rated)
+  claim policy.max_range is not some(most) or policy.range(waited, online, has_top_rated) <= most
+  claim policy.range(waited, online, false)
+    == without_top(policy).range(waited, online, has_top_rated)
 }
 
 spec fn without_top(policy: Policy) -> Policy {

@@ -156,18 +156,25 @@ pub fn Population.skill(self, id: PlayerId) -> F64 {
 pub fn Population.top_skill(self, percent: Percent) -> F64 {
   var skills =
     @players.map((_, player) => @settings.skill.skill(player.talent, player.games_played))
-  count = (F64(skills.size) * percent / 100.0).round().to_int() else panic("it's a share")
+  count = places_by_skill(skills.size, percent)
   if count == 0 { return F64.infinity() }
   sorted.select_nth(edit skills, count - 1, (a, b) => a > b)
   skills[count - 1]
 }
 
+// How many accounts the report calls top players. This rounds a product of floats, so it can put a
+// half on the other side than `places_by_rating` does: 2.3% of 1,500 is 34 here, and 35 there. Both
+// answers show in the output, so the two can't be merged.
+fn places_by_skill(accounts: Size, percent: Percent) -> Int {
+  (F64(accounts) * percent / 100.0).round().to_int() else panic("it's a share")
+}
+
 // The best `percent` of accounts by rating, as they are now, and all who tie with the last of them.
 pub fn Population.top_rated(self, percent: Percent) -> Set<PlayerId> {
   // Talent has no say in it.
-  claim are_best_rated(result, @players, places(@players.size, percent))
+  claim are_best_rated(result, @players, places_by_rating(@players.size, percent))
 
-  @best_rated(places(@players.size, percent))
+  @best_rated(places_by_rating(@players.size, percent))
 }
 
 // Whether `best` has just the players who have fewer than `count` rated above them.
@@ -220,10 +227,10 @@ fn nth_highest(take ratings: List<Int>, place: Size) -> Int {
   ratings[at]
 }
 
-// That share of the accounts, rounded to the nearest, halves up. Rounding a product would miss some
-// halves, since in floats 2.3% of 1,500 is just under 34.5. So this works out the percentage that's
-// halfway, which comes to the same float as writing it does.
-fn places(accounts: Size, percent: Percent) -> Size {
+// How many accounts get a policy's top rate, rounded to the nearest, halves up. Rounding a product,
+// as `places_by_skill` does, would miss some halves, since in floats 2.3% of 1,500 is just under
+// 34.5. So this works out the percentage that's halfway, which is the same float as writing it is.
+fn places_by_rating(accounts: Size, percent: Percent) -> Size {
   whole = (F64(accounts) * percent / 100.0).floor().to_int() else panic("it's a share")
   halfway = F64(100 * whole + 50) / F64(accounts)
   if percent >= halfway { whole + 1 } else { whole }

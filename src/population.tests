@@ -74,13 +74,17 @@ test "the top rated go by rating alone, and include all who tie with the last" {
   expect population.top_rated(percent) == Set.of(best.map(id => PlayerId(id)))
 }
 
-expect places(1500, 2.3) == 35 and places(1500, 2.299) == 34
-expect places(400, 0.1) == 0 and places(400, 0.125) == 1 and places(400, 99.875) == 400
+expect places_by_skill(1500, 2.3) == 34
+expect places_by_rating(1500, 2.3) == 35 and places_by_rating(1500, 2.299) == 34
+
+expect places_by_rating(400, 0.1) == 0
+  and places_by_rating(400, 0.125) == 1
+  and places_by_rating(400, 99.875) == 400
 
 test "every percentage of up to three decimals is rounded as it's written, halves up" {
   accounts = each(1, 3, 250, 375, 1000, 1500, 6000, 50_000, 9_999_999, 10_000_000)
   for thousandths in 0..=100_000 {
-    expect places(accounts, F64(thousandths) / 1000.0)
+    expect places_by_rating(accounts, F64(thousandths) / 1000.0)
       == (accounts * thousandths + 50_000) / 100_000
   }
 }

@@ -1,6 +1,6 @@
 import random
 import ./row { SeedRow, one_seed, together }
-import ./tally { Verdict }
+import ./tally { Ending }
 
 fn entrant_of(seeds: [List<Int>]) -> Entrant {
   Entrant("any", together(seeds.map(days => one_seed(days))))
@@ -54,11 +54,11 @@ test "a seed where either has no searches isn't skipped, so only the record can 
 }
 
 // How many searches began on each day of a short run, and a row in which all or none were fair.
-fn draw_seed(verdict: Verdict, edit rng: random.Rng) -> (List<Int>, SeedRow) {
+fn draw_seed(ending: Ending, edit rng: random.Rng) -> (List<Int>, SeedRow) {
   var days = List<Int>(), drawn = SeedRow()
   for day in 0..rng.between(1, 7) {
     days.push(rng.between(1, if rng.chance(0.1) { 60 } else { 4 }))
-    for _ in 0..days[day] { drawn.add(day, 0, verdict, 0.0) }
+    for _ in 0..days[day] { drawn.add(day, 0, ending, 0.0) }
   }
 
   (days, drawn)
@@ -68,8 +68,8 @@ fn draw_seed(verdict: Verdict, edit rng: random.Rng) -> (List<Int>, SeedRow) {
 test "a lead is clear just if, in every seed, both policies' searches are spread over the days" {
   var rng = random.new(each(0..400)), totals = [Row(), Row()], is_spread = true
   for _ in 0..rng.between(1, 3) {
-    for at, verdict in [Verdict.fair, :no_match] {
-      (days, alone) = draw_seed(verdict, edit rng)
+    for at, ending in [Ending.fair, :no_match] {
+      (days, alone) = draw_seed(ending, edit rng)
       if days.any(searches => F64(searches) / F64(days.sum()) > 0.4) { is_spread = false }
       totals[at].add_seed(alone)
     }

@@ -178,7 +178,7 @@ pub fn Record.check_skills(self, talent_of: fn(PlayerId) -> F64, top_skill: F64)
   teams = teams_in(turns)
   for turn in turns {
     own_skill = skill_in(turn, talent_of(turn.member.player), model)
-    expect turn.standing.is_top == (own_skill >= top_skill)
+    expect turn.standing.is_top_by_skill == (own_skill >= top_skill)
     game = turn.game else continue
 
     [ours, theirs] = [game.side, opposite(game.side)].map(side => {

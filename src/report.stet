@@ -52,12 +52,12 @@ pub fn decision(decided: Decision, given: Scenario, run: Run) -> Text {
     sections.push("{target.title()}\n{aligned(rows)}")
   }
 
-  ending = match decided.choice {
+  last_lines = match decided.choice {
     some(choice) => verdict("Choose", choice.winner, choice.finalists, run)
     none => "No policy meets every target.\n"
   }
 
-  sections.push(ending + decided.warnings.map(warning_line).join(""))
+  sections.push(last_lines + decided.warnings.map(warning_line).join(""))
   sections.join("\n")
 }
 

@@ -1,7 +1,7 @@
 // A row of a report: its searches, and the margin on their share of fair games. The players in a
-// match share its verdict, so the samples for a margin are whole days or seeds, and not searches.
+// match share its ending, so the samples for a margin are whole days or seeds, and not searches.
 import ./score { Score, Share }
-import ./tally { Tally, Verdict, is_sum }
+import ./tally { Tally, Ending, is_sum }
 
 // One seed's part of a row, which is filled a search at a time.
 pub type SeedRow { pub readonly tally: Tally = Tally(), days: Map<Int, Share> = Map() }
@@ -9,13 +9,13 @@ pub type SeedRow { pub readonly tally: Tally = Tally(), days: Map<Int, Share> = 
 pub fn SeedRow.new() -> SeedRow { SeedRow {} }
 
 // `day` is the day of the run on which the search began.
-pub fn SeedRow.add(edit self, day: Int, waited: Int, verdict: Verdict, skill_gap: F64) {
+pub fn SeedRow.add(edit self, day: Int, waited: Int, ending: Ending, skill_gap: F64) {
   claim @tally.searches == old @tally.searches + 1
 
-  @tally.add(waited, verdict, skill_gap)
+  @tally.add(waited, ending, skill_gap)
   edit today = @days.get_or_insert(day, Share {})
   today.searches += 1
-  if verdict == :fair { today.fair += 1 }
+  if ending == :fair { today.fair += 1 }
 }
 
 // The margin comes from how much the days differ.

@@ -49,12 +49,12 @@ test "each seed keeps its own score, with its margin by days" {
   ]
 }
 
-data Drawn { waited: u8, verdict: Verdict, skill_gap: u8 }
+data Drawn { waited: u8, ending: Ending, skill_gap: u8 }
 
 fn seed_of(searches: [Drawn]) -> SeedRow {
   var seed = SeedRow()
   for search in searches {
-    seed.add(0, search.waited, search.verdict, F64(search.skill_gap))
+    seed.add(0, search.waited, search.ending, F64(search.skill_gap))
   }
 
   seed

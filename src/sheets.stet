@@ -100,7 +100,7 @@ pub fn log_rows(searches: [Search], roles: [TeamRole]) -> Text {
         "{party.members.size}",
         "{member.rating}",
         "{search.standings[at].is_newcomer}",
-        "{search.standings[at].is_top}",
+        "{search.standings[at].is_top_by_skill}",
         member.role.map(role => roles[role].name) else "",
         "{party.joined}",
         "{search.ended}",

@@ -12,7 +12,10 @@ import ./team { Party, PlayerId, Role, Team }
 
 // One party's time in the queue, and what came of it. `standings` is in the order of its members.
 pub data Search { party: Party, standings: List<Standing>, ended: Int, outcome: Outcome }
-pub data Standing { is_newcomer: Bool, is_top: Bool }
+
+// The report's groups that a player is in. A policy's top players go by rating, and are in `Party`.
+pub data Standing { is_newcomer: Bool, is_top_by_skill: Bool }
+
 pub type Outcome = played(Game) | gave_up | still_waiting
 
 // A match as one party saw it. `win_chance` and `skill_gap` go by hidden skill.
@@ -262,7 +265,7 @@ fn Simulation.queue_again_or_leave(edit self, side: Team, win_chance: F64, won: 
 fn Simulation.search(self, party: Party, take outcome: Outcome) -> Search {
   standings = party.members.map(member => Standing {
     is_newcomer: @population.players[member.player].games_played < @scenario.terms.newcomer_games,
-    is_top: @population.skill(member.player) >= @top_skill,
+    is_top_by_skill: @population.skill(member.player) >= @top_skill,
   })
 
   Search { party, standings, ended: @now, outcome }

@@ -238,10 +238,11 @@ test "the top rate goes to each midnight's best rated, and lasts for a whole sea
 
   // Everyone ties on the first day, so only the later ones tell players apart.
   later = record.searches.filter(search => search.ended >= 24 * 3600)
-  is_top = each(false, true)
-  expect later.count(search => search.party.has_top_rated == is_top) > 100
+  has_top_rated = each(false, true)
+  expect later.count(search => search.party.has_top_rated == has_top_rated) > 100
   expect later.any(search => {
-    search.party.has_top_rated == is_top and search.party.joined / 86_400 < search.ended / 86_400
+    search.party.has_top_rated == has_top_rated
+      and search.party.joined / 86_400 < search.ended / 86_400
   })
 }
 
@@ -396,7 +397,7 @@ test "favorites win as often as their odds say, and the best players climb" {
   var favored = 0.0, expected_wins = 0.0, wins = 0.0, top_ratings = List<Int>()
   for search in play(given, 4, seed: 1, hours: 48) {
     :played(game) = search.outcome else continue
-    if search.standings[0].is_top and search.ended > 40 * 3600 {
+    if search.standings[0].is_top_by_skill and search.ended > 40 * 3600 {
       top_ratings.push(search.party.rating())
     }
 
@@ -414,7 +415,7 @@ test "about one search in twenty is a top player's, however many accounts there 
   // One account soon grows to hundreds. Of 20,000, most still have their handicap.
   given = Scenario { ..small_scenario(), accounts: each(1, 20_000), party_sizes: [1.0] }
   second_day = play(given, 4, seed: 1, hours: 48).filter(search => search.ended >= 24 * 3600)
-  by_top_players = second_day.count(search => search.standings[0].is_top)
+  by_top_players = second_day.count(search => search.standings[0].is_top_by_skill)
   expect 35 * second_day.size < 1000 * by_top_players < 70 * second_day.size
 }
 
@@ -449,7 +450,8 @@ test "a top player ranks within the given share of everyone who had an account t
     for search in simulation.play_hour().searches {
       if search.outcome is not :played(_) { continue }
       own = simulation.population.skill(search.party.members[0].player)
-      expect search.standings[0].is_top == (F64(at_midnight.count(other => other > own)) < places)
+      expect search.standings[0].is_top_by_skill
+        == (F64(at_midnight.count(other => other > own)) < places)
     }
   }
 }

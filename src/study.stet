@@ -6,7 +6,7 @@ import ./policy { Policy }
 import ./row { Row, SeedRow }
 import ./scenario { Scenario, Terms }
 import ./simulation { Hour, Outcome, Search, Simulation, Standing, carry_on }
-import ./tally { Tally, Verdict }
+import ./tally { Tally, Ending }
 import ./target { Target }
 
 pub type Weeks = Int where 1 <= it <= 10_000
@@ -140,16 +140,16 @@ fn SeedResults.new() -> SeedResults {
 
 fn SeedResults.add(edit self, search: Search, terms: Terms) {
   waited = search.ended - search.party.joined
-  verdict = judge(search.outcome, terms)
+  ending = judge(search.outcome, terms)
   skill_gap = if search.outcome is :played(game) { game.skill_gap } else { 0.0 }
   hours = search.party.joined / seconds_per_hour
   (day, hour) = (hours / hours_per_day, hours % hours_per_day)
   is_late = terms.is_late_night(hour)
   for standing in search.standings {
-    @by_hour[hour].add(day, waited, verdict, skill_gap)
+    @by_hour[hour].add(day, waited, ending, skill_gap)
     for group in Group.all {
       if not group.has(standing, is_late, search.party.members.size) { continue }
-      @by_group[Int(group)].add(day, waited, verdict, skill_gap)
+      @by_group[Int(group)].add(day, waited, ending, skill_gap)
     }
   }
 }
@@ -178,13 +178,13 @@ fn Group.has(self, player: Standing, is_late: Bool, party_size: Size) -> Bool {
   match self {
     :everyone => true
     :newcomers => player.is_newcomer
-    :top_players => player.is_top
+    :top_players => player.is_top_by_skill
     :late_night => is_late
     :late_night_parties => is_late and party_size > 1
   }
 }
 
-fn judge(outcome: Outcome, terms: Terms) -> Verdict {
+fn judge(outcome: Outcome, terms: Terms) -> Ending {
   match outcome {
     :gave_up | :still_waiting => :no_match
     :played(game) if terms.is_underdog(game.win_chance) => :outmatched

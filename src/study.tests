@@ -2,7 +2,7 @@ import ./lobby { MatchId }
 import ./samples { party_of }
 import ./simulation { Game }
 
-const regular = Standing { is_newcomer: false, is_top: false }
+const regular = Standing { is_newcomer: false, is_top_by_skill: false }
 
 fn played(win_chance: F64) -> Outcome {
   :played(Game {
@@ -30,7 +30,7 @@ fn counts(search: Search) -> List<Int> {
 
 test "each player counts in their own groups, by the hour that they joined" {
   newcomer = Standing { ..regular, is_newcomer: true }
-  star = Standing { ..regular, is_top: true }
+  star = Standing { ..regular, is_top_by_skill: true }
   expect counts(search_of([newcomer, star, star], joined: 2 * 3600 - 1)) == [3, 1, 2, 0, 0]
   expect counts(search_of([regular], joined: 26 * 3600)) == [1, 0, 0, 1, 0]
   expect counts(search_of([regular, newcomer], joined: 7 * 3600 - 1)) == [2, 1, 0, 2, 2]

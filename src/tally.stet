@@ -2,7 +2,7 @@
 import ./score { Share }
 
 // How a search turned out for the player. A lopsided game is `outmatched` for the weaker team.
-pub type Verdict = no_match | fair | favored | outmatched
+pub type Ending = no_match | fair | favored | outmatched
 
 pub type Tally {
   pub readonly searches: Int = 0,
@@ -14,7 +14,7 @@ pub type Tally {
   waits: Map<Int, Int> = Map(),
   skill_gaps: F64 = 0.0,
 }
-  // Every search has one verdict and one wait, even if it found no match.
+  // Every search has one ending and one wait, even if it found no match.
   claim @searches == @no_match + @fair + @favored + @outmatched
   claim @searches == @waits.values().sum()
   claim @searches >= 0
@@ -22,13 +22,13 @@ pub type Tally {
 pub fn Tally.new() -> Tally { Tally {} }
 
 // `skill_gap` is 0 if there was no match.
-pub fn Tally.add(edit self, waited: Int, verdict: Verdict, skill_gap: F64) {
+pub fn Tally.add(edit self, waited: Int, ending: Ending, skill_gap: F64) {
   claim @searches == old @searches + 1
 
   @searches += 1
   @waits.get_or_insert(waited, 0) += 1
   @skill_gaps += skill_gap
-  match verdict {
+  match ending {
     :no_match => @no_match += 1
     :fair => @fair += 1
     :favored => @favored += 1
@@ -48,7 +48,7 @@ pub fn Tally.add_all(edit self, other: Tally) {
   add_counts(edit @waits, other.waits)
 }
 
-// Whether `total` has exactly the searches, verdicts and waits of the other two.
+// Whether `total` has exactly the searches, endings and waits of the other two.
 pub spec fn is_sum(total: Tally, a: Tally, b: Tally) -> Bool {
   total.searches == a.searches + b.searches
     and total.no_match == a.no_match + b.no_match
