@@ -8,7 +8,7 @@ import ./report
 import ./scenario { Scenario }
 import ./sheets
 import ./simulation { Refusal }
-import ./study { Results, Run, SeedCount, WarmUpWeeks, Weeks }
+import ./study { Canceled, Results, Run, SeedCount, WarmUpWeeks, Weeks }
 
 // Simulates weeks of matchmaking, to show how quickly a search should widen when few are online.
 data Options {
@@ -62,7 +62,11 @@ fn play_policies(given: Scenario, name: Text?, rates: [Points], run: Run) -> (Te
   wanted = name else return ("", study.compare(given, given.policies, run))
   swept = find_policy(given, wanted)
   tried = Set.of(if rates.is_empty() { usual_rates } else { rates })
-  compared = study.compare(given, tried.map(rate => swept.at_rate(rate)), run) catch refused {
+  compared = study.compare(
+    given,
+    tried.map(rate => swept.at_rate(rate)),
+    run,
+  ) catch Refusal(refused) {
     fail Refusal { ..refused, policy: "{swept.name} at {refused.policy}" }
   }
 
@@ -116,6 +120,7 @@ fn main() -> u8 {
       Failure(:bad_input(message)) => report_error(2, message)
       Failure(:output_lost(message)) => report_error(3, message)
       Refusal(refused) => report_error(2, report.refusal(refused, options.seeds))
+      Canceled(_) => panic("nothing cancels main")
     }
   }
 

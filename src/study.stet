@@ -56,8 +56,12 @@ pub fn Results.online(self, hour: Size) -> F64 { @online_sums[hour] / F64(@seeds
 // One policy, by its position, with one seed.
 type Trial { policy: Size, seed: Int }
 
+// The task that was playing a trial was told to stop.
+pub data Canceled {}
+
 // Each policy's results cover all of the seeds. If several trials are refused, it fails with the
-// first such policy's lowest seed, as soon as every trial before that one has ended.
+// first such policy's lowest seed, as soon as every trial before that one has ended. The later ones
+// are canceled and dropped, so it only fails with `Canceled` if its own caller is.
 pub fn compare(scenario: Scenario, policies: [Policy], run: Run) -> List<Results> uses tasks {
   var trials = List<Trial>()
   for policy in 0..policies.size {
@@ -74,22 +78,16 @@ pub fn compare(scenario: Scenario, policies: [Policy], run: Run) -> List<Results
       alone = Run { ..run, seed: trial.seed, seeds: 1 }
       (trial.policy, measure(scenario, policies[trial.policy], alone))
     },
-    (edit totals, take trial) => {
-      (at, some(alone)) = take trial else panic("a canceled trial isn't added")
-      totals[at].add_seed(alone)
-    },
+    (edit totals, (at, seed)) => totals[at].add_seed(seed),
   )
 }
 
-type Canceled {}
-
-// The fold cancels the later trials once a refusal is certain, but they only stop if they ask.
+// A trial that has been canceled only stops if it asks.
 fn stop_if_canceled() {
   if not tasks.yield_now() { fail Canceled {} }
 }
 
-// Returns none if it's canceled.
-fn measure(scenario: Scenario, policy: Policy, run: Run) -> SeedResults? {
+fn measure(scenario: Scenario, policy: Policy, run: Run) -> SeedResults {
   var results = SeedResults()
   play(
     scenario,
@@ -100,9 +98,7 @@ fn measure(scenario: Scenario, policy: Policy, run: Run) -> SeedResults? {
       for search in hour.searches { results.add(search, scenario.terms) }
     },
     () => stop_if_canceled(),
-  ) catch Canceled(_) {
-    return none
-  }
+  )
 
   results.is_met =
     scenario.targets.map(target => { target.is_met(results.by_group[Int(target.group)].tally) })
