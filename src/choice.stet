@@ -37,6 +37,15 @@ pub fn decide(compared: [Results], targets: [Target]) -> Decision {
     }
   }
 
+  // The winner is held up against every policy that meets the targets.
+  claim if result.choice is some(choice) {
+    every results in compared {
+      if meets_all(results, targets) {
+        any entrant in choice.finalists { stands_for(entrant, results) }
+      }
+    }
+  }
+
   choice = choose(compared, targets)
   Decision {
     candidates: compared.map(results => Candidate(results, targets)),
