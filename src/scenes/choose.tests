@@ -5,9 +5,11 @@ import ../policy { Policy }
 import ../scenario { Scenario, TeamRole }
 import ../skill
 import ./tool {
-  choose, data_file, duels, evenings, fixed, nights, one_week, playtest, refused, save, second_week,
-  small_server, with_targets, with_tool,
+  choose, data_file, duels, evenings, example, fixed, nights, one_week, playtest, refused, save,
+  second_week, small_server, with_targets, with_tool,
 }
+
+const readme_scenario: [u8] = embed "../../examples/launch-with-targets.json"
 
 // The evenings, with one more player at night and skills that are further apart.
 fn uneven_evenings() -> Scenario {
@@ -15,6 +17,15 @@ fn uneven_evenings() -> Scenario {
   given.arrivals[0][3] = 2.0
   given.skill = skill.Model { ..given.skill, spread: 200 }
   given
+}
+
+test "the README's scenario is the example, with the targets that it shows" {
+  targets = [
+    "top_players p90_wait_seconds at_most 300",
+    "late_night_parties no_match_percent at_most 12.5",
+  ]
+
+  expect scenario.parse(readme_scenario) == with_targets(example(), targets)
 }
 
 test "choose picks the best of the policies that meet every target" with scenarios {
