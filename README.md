@@ -87,7 +87,7 @@ A warning changes neither the choice nor the exit code, and `--csv` has none.
 If it ends with `No policy meets every target.`, the exit code is still 0. `--csv` prints a row for each policy and target.
 
 ### A rate for top players
-70/min speeds up everyone for the sake of one player in twenty. With the same targets, try a `top` rate instead:
+70/min speeds up everyone for the sake of one player in twenty. To try a `top` rate instead, copy tmp/launch.json to tmp/top.json, and replace its policies with these:
 
 ```json
 "policies": [
@@ -98,7 +98,7 @@ If it ends with `No policy meets every target.`, the exit code is still 0. `--cs
 ]
 ```
 
-    tmp/quiet-hours choose tmp/launch.json --seeds 12
+    tmp/quiet-hours choose tmp/top.json --seeds 12
 
 ```
 4 weeks after 4 of warm-up, with seeds 1 to 12. A game is lopsided from a 75% chance.
@@ -131,15 +131,15 @@ Seeds won and lost against all-70: 12-0.
 It does much less for late-night parties, though. Once ratings have settled, with `--warm-up 12`, top-100 still keeps the five minutes (4:52, where 70/min takes 5:24), but it misses the late-night target, at 13.34%.
 
 ### How many seeds
-**Explore with one seed, and decide with 12.** Play 30 or more if it's still too close to call, or if the chosen policy meets a target in only about half of the seeds. Time grows in step with seeds, which are shared among all the cores, and each decision above takes under a minute on four. Each seed adds only about 2 KB of memory for each policy.
+**Explore with one seed, and decide with 12.** If luck could explain the chosen policy's lead, `choose` says that it's too close to call. Play 30 or more if that happens with 12, or if the chosen policy meets a target in only about half of the seeds. Time grows in step with seeds, which are shared among all the cores, and each decision above takes under a minute on four. Each seed adds only about 2 KB of memory for each policy.
 
-With several seeds, every figure covers all their searches together, and the margin comes from how much the seeds differ. Policies are also compared seed by seed, by their share of fair games. The best clearly beats another if wins − losses > 2√(wins + losses), or if each seed's own report would say so. The first takes a record of at least 5-0, 10-2 in 12 seeds, or 21-9 in 30. Four seeds or fewer can only show a large lead.
+With several seeds, every figure covers all their searches together, and the *margin*, which is how far luck may have moved a share of fair games, comes from how much the seeds differ. Policies are also compared seed by seed, by their share of fair games. The best clearly beats another if wins − losses > 2√(wins + losses), or if each seed's own report would say so. The first takes a record of at least 5-0, 10-2 in 12 seeds, or 21-9 in 30. Four seeds or fewer can only show a large lead.
 
 ## What can mislead you
 The program gives no warning of any of these.
 - **A sweep of a quiet rate that never applied ties at every rate, and `choose` picks the first.** That happens if the number online is never below the policy's `below_online` while anyone waits. The first is 0/min by default, which would never widen a search on a night that really was quiet. The report's hourly table shows how many were online.
 - **Accounts that have never played count toward a policy's `top`.** They all tie at 1500, so with very many of them nearly everyone gets the top rate, for weeks.
-- **Too few `accounts` are made up.** If nearly everyone is online, new accounts are opened so that no arrival is turned away. So a run may have had many more players than you asked for.
+- **If there are too few `accounts`, more are made up.** When nearly everyone is online, new accounts are opened so that no arrival is turned away. So a run may have had many more players than you asked for.
 - **Teams of about 15 or more are now and then needlessly uneven.** Teams of more than seven get the best division that a short search finds. From about 15 a side, that can leave their average ratings 100 points or more apart.
 
 ## Seeing every figure
@@ -151,7 +151,7 @@ The program gives no warning of any of these.
     tmp/quiet-hours compare tmp/launch.json --seeds 12  # twelve runs of each, together
     tmp/quiet-hours log tmp/launch.json slow --weeks 1 > tmp/searches.csv
 
-A report has a table each for everyone, newcomers, top players, late night and late-night parties, then one for the hours of the day, and a key. This is from the first sweep above:
+A report has a table each for everyone, newcomers, top players, late night and late-night parties, then one for the hours of the day, and a key. A late-night party has at least two players, so someone who queues alone counts only in late night as a whole. This is from the first sweep above:
 
 ```
 Late-night parties (two or more, queuing from 02:00 to 07:00)
